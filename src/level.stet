@@ -17,12 +17,7 @@ pub data Point { row: Int, column: Int }
 // A door is open at a tick if all of opened_by are held at that tick, and none of shut_by are.
 pub data Door { opened_by: List<Letter>, shut_by: List<Letter> }
 
-pub data Level {
-  steps: Steps,
-  start: Point,
-  rows: List<List<Tile>>,
-  doors: [Door; letter_count],
-}
+pub data Level { steps: Steps, start: Point, rows: List<List<Tile>>, doors: [Door; letter_count] }
 
 // Rows may differ in length, and whatever isn't drawn is a wall.
 pub fn Level.tile(self, at: Point) -> Tile {

@@ -1,0 +1,137 @@
+// The rules of the game, and a referee that replays a plan by them. It knows nothing of the
+// solver's masks.
+//
+// Selves, and the loops that record them, count from 0 here. Loop n has the selves 0 to n.
+import ./level { Letter, Level, Tile }
+import ./plan { Moves, position }
+
+pub type Fault =
+  | too_many_moves(who: Size)
+  | hits_wall(who: Size, tick: Size)
+  // A door isn't open for the newest self.
+  | locked_out(who: Size, tick: Size, door: Letter)
+  // A door that was open for a self is shut on it in a later loop, by that loop's newest self.
+  | paradox(who: Size, tick: Size, door: Letter, culprit: Size)
+  | no_escape
+
+spec fn is_on(level: Level, moves: Moves, tick: Size, tile: Tile) -> Bool {
+  level.tile(position(level.start, moves, tick)) == tile
+}
+
+spec fn is_held(level: Level, plan: [Moves], newest: Int, tick: Size, switch: Letter) -> Bool {
+  any who in 0..plan.size {
+    who <= newest and is_on(level, plan[who], tick, :switch(switch))
+  }
+}
+
+spec fn is_open(level: Level, plan: [Moves], newest: Int, tick: Size, door: Letter) -> Bool {
+  (every switch in level.doors[door].opened_by { is_held(level, plan, newest, tick, switch) })
+    and (every switch in level.doors[door].shut_by {
+      not is_held(level, plan, newest, tick, switch)
+    })
+}
+
+// In this loop, no self is ever in a wall or in a door that isn't open.
+spec fn is_legal_loop(level: Level, plan: [Moves], newest: Int) -> Bool {
+  every who in 0..plan.size {
+    every tick in 0..level.steps + 1 {
+      if who <= newest { may_stand(level, plan, newest, plan[who], tick) }
+    }
+  }
+}
+
+spec fn may_stand(level: Level, plan: [Moves], newest: Int, moves: Moves, tick: Size) -> Bool {
+  match level.tile(position(level.start, moves, tick)) {
+    :wall => false
+    :door(door) => is_open(level, plan, newest, tick, door)
+    :floor | :exit | :switch(_) => true
+  }
+}
+
+pub spec fn wins(level: Level, plan: [Moves]) -> Bool {
+  plan.size > 0
+    and (every moves in plan { moves.size <= level.steps })
+    and (every newest in 0..plan.size { is_legal_loop(level, plan, newest) })
+    and is_on(level, plan[plan.size - 1], level.steps, :exit)
+}
+
+// Plays the loops in order, and returns the first thing that goes wrong.
+pub fn first_fault(level: Level, plan: [Moves]) -> Fault? {
+  claim (result is none) == wins(level, plan)
+
+  if plan.find_where(moves => moves.size > level.steps) is some(who) { return :too_many_moves(who) }
+
+  for newest in 0..plan.size {
+    if fault_in_loop(level, plan, newest) is some(fault) { return fault }
+  }
+
+  last = plan.last() else return :no_escape
+  if tile_under(level, last, level.steps) == :exit { none } else { :no_escape }
+}
+
+fn fault_in_loop(level: Level, plan: [Moves], newest: Size) -> Fault? {
+  require newest < plan.size
+  claim (result is none) == is_legal_loop(level, plan, newest)
+
+  for tick in 0..level.steps + 1 {
+    for who in 0..newest + 1 {
+      match tile_under(level, plan[who], tick) {
+        :wall => return :hits_wall(who, tick)
+        :door(door) if not door_is_open(level, plan, newest, tick, door) => {
+          if who == newest { return :locked_out(who, tick, door) }
+          return :paradox(who, tick, door, newest)
+        }
+        else => {}
+      }
+    }
+  }
+
+  none
+}
+
+fn door_is_open(level: Level, plan: [Moves], newest: Size, tick: Size, door: Letter) -> Bool {
+  require newest < plan.size
+  claim result == is_open(level, plan, newest, tick, door)
+
+  level.doors[door].opened_by.all(switch => someone_holds(level, plan, newest, tick, switch))
+    and not level.doors[door].shut_by.any(
+      switch => someone_holds(level, plan, newest, tick, switch)
+    )
+}
+
+fn someone_holds(level: Level, plan: [Moves], newest: Size, tick: Size, switch: Letter) -> Bool {
+  require newest < plan.size
+  claim result == is_held(level, plan, newest, tick, switch)
+
+  for who in 0..newest + 1 {
+    if tile_under(level, plan[who], tick) == :switch(switch) { return true }
+  }
+
+  false
+}
+
+pub fn tile_under(level: Level, moves: Moves, tick: Size) -> Tile {
+  level.tile(position(level.start, moves, tick))
+}
+
+// No self of a winning plan is ever in a door while any self, earlier or later, shuts it.
+pub proof fn nobody_is_crushed(level: Level, plan: [Moves], victim: Size, other: Size, tick: Size) {
+  require wins(level, plan), victim < plan.size, other < plan.size, tick <= level.steps
+  claim if tile_under(level, plan[victim], tick) is :door(door)
+      and tile_under(level, plan[other], tick) is :switch(switch) {
+    not level.doors[door].shut_by.has(switch)
+  }
+}
+
+// Whoever opens a door for a self of a winning plan was recorded before that self.
+pub proof fn no_help_from_the_future(level: Level, plan: [Moves], who: Size, tick: Size) {
+  require wins(level, plan), who < plan.size, tick <= level.steps
+  claim if tile_under(level, plan[who], tick) is :door(door) {
+    every switch in level.doors[door].opened_by {
+      any earlier in 0..who { is_on(level, plan[earlier], tick, :switch(switch)) }
+    }
+  }
+
+  prove is_legal_loop(level, plan, who)
+  prove may_stand(level, plan, who, plan[who], tick)
+}
