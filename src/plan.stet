@@ -22,7 +22,8 @@ pub fn position(start: Point, moves: [Move], tick: Size) -> Point {
   at
 }
 
-spec fn made(moves: [Move], tick: Int, kind: Move) -> Int {
+// Counts the moves of one kind that a self has made by a tick.
+pub spec fn made(moves: [Move], tick: Int, kind: Move) -> Int {
   moves[..tick.clamp(0, moves.size)].count(move => move == kind)
 }
 

@@ -3,7 +3,7 @@
 //
 // Selves, and the loops that record them, count from 0 here. Loop n has the selves 0 to n.
 import ./level { Letter, Level, Tile }
-import ./plan { Moves, position }
+import ./plan { Moves, made, position }
 
 pub type Fault =
   | too_many_moves(who: Size)
@@ -14,13 +14,17 @@ pub type Fault =
   | paradox(who: Size, tick: Size, door: Letter, culprit: Size)
   | no_escape
 
-spec fn is_on(level: Level, moves: Moves, tick: Size, tile: Tile) -> Bool {
-  level.tile(position(level.start, moves, tick)) == tile
+// The tile that a self's first moves have brought it to.
+spec fn tile_at(level: Level, moves: Moves, tick: Size) -> Tile {
+  row = level.start.row + made(moves, tick, :down) - made(moves, tick, :up)
+  column = level.start.column + made(moves, tick, :right) - made(moves, tick, :left)
+  is_drawn = 0 <= row < level.rows.size and 0 <= column < level.rows[row].size
+  if is_drawn { level.rows[row][column] } else { :wall }
 }
 
 spec fn is_held(level: Level, plan: [Moves], newest: Int, tick: Size, switch: Letter) -> Bool {
   any who in 0..plan.size {
-    who <= newest and is_on(level, plan[who], tick, :switch(switch))
+    who <= newest and tile_at(level, plan[who], tick) == :switch(switch)
   }
 }
 
@@ -41,7 +45,7 @@ spec fn is_legal_loop(level: Level, plan: [Moves], newest: Int) -> Bool {
 }
 
 spec fn may_stand(level: Level, plan: [Moves], newest: Int, moves: Moves, tick: Size) -> Bool {
-  match level.tile(position(level.start, moves, tick)) {
+  match tile_at(level, moves, tick) {
     :wall => false
     :door(door) => is_open(level, plan, newest, tick, door)
     :floor | :exit | :switch(_) => true
@@ -52,7 +56,7 @@ pub spec fn wins(level: Level, plan: [Moves]) -> Bool {
   plan.size > 0
     and (every moves in plan { moves.size <= level.steps })
     and (every newest in 0..plan.size { is_legal_loop(level, plan, newest) })
-    and is_on(level, plan[plan.size - 1], level.steps, :exit)
+    and tile_at(level, plan[plan.size - 1], level.steps) == :exit
 }
 
 // Plays the loops in order, and returns the first thing that goes wrong.
@@ -111,14 +115,16 @@ fn someone_holds(level: Level, plan: [Moves], newest: Size, tick: Size, switch: 
 }
 
 pub fn tile_under(level: Level, moves: Moves, tick: Size) -> Tile {
+  claim result == tile_at(level, moves, tick)
+
   level.tile(position(level.start, moves, tick))
 }
 
 // No self of a winning plan is ever in a door while any self, earlier or later, shuts it.
 pub proof fn nobody_is_crushed(level: Level, plan: [Moves], victim: Size, other: Size, tick: Size) {
   require wins(level, plan), victim < plan.size, other < plan.size, tick <= level.steps
-  claim if tile_under(level, plan[victim], tick) is :door(door)
-      and tile_under(level, plan[other], tick) is :switch(switch) {
+  claim if tile_at(level, plan[victim], tick) is :door(door)
+      and tile_at(level, plan[other], tick) is :switch(switch) {
     not level.doors[door].shut_by.has(switch)
   }
 }
@@ -126,9 +132,9 @@ pub proof fn nobody_is_crushed(level: Level, plan: [Moves], victim: Size, other:
 // Whoever opens a door for a self of a winning plan was recorded before that self.
 pub proof fn no_help_from_the_future(level: Level, plan: [Moves], who: Size, tick: Size) {
   require wins(level, plan), who < plan.size, tick <= level.steps
-  claim if tile_under(level, plan[who], tick) is :door(door) {
+  claim if tile_at(level, plan[who], tick) is :door(door) {
     every switch in level.doors[door].opened_by {
-      any earlier in 0..who { is_on(level, plan[earlier], tick, :switch(switch)) }
+      any earlier in 0..who { tile_at(level, plan[earlier], tick) == :switch(switch) }
     }
   }
 
