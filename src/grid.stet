@@ -1,0 +1,102 @@
+// The part of a map that a self could reach in one loop, as a flat list of cells. It has a border
+// of walls, so a step from any other cell stays in the list.
+import ./level { Level, Point, Steps, Tile }
+import ./plan { Move, Moves }
+import ./ticks { Ticks }
+
+pub type Cell = Int
+
+// A number of steps. Anything that takes longer than the longest loop is too_far.
+pub type Distance = u8
+pub const too_far: Distance = 64
+
+pub type Grid { width: Int, pub readonly start: Cell, pub readonly tiles: List<Tile> }
+
+pub fn Grid.new(level: Level) -> Grid {
+  top = max(level.start.row - level.steps, 0)
+  bottom = min(level.start.row + level.steps + 1, level.rows.size)
+  left = max(level.start.column - level.steps, 0)
+  longest_row = level.rows.map(row => row.size).max() else panic("a level has a row")
+  right = min(level.start.column + level.steps + 1, longest_row)
+
+  width = right - left + 2
+  var tiles = List.filled(width * (bottom - top + 2), Tile.wall)
+  for row in top..bottom {
+    for column in left..right {
+      tiles[(row - top + 1) * width + column - left + 1] = level.tile(Point { row, column })
+    }
+  }
+
+  start = (level.start.row - top + 1) * width + level.start.column - left + 1
+  var grid = Grid { width, start, tiles }
+  for cell, distance in grid.distances([start], _ => true) {
+    if distance > level.steps { grid.tiles[cell] = :wall }
+  }
+
+  grid
+}
+
+pub fn Grid.step(self, from: Cell, move: Move) -> Cell { from + move.rows * @width + move.columns }
+
+// Returns the cells that a self can be on one tick later, which include the cell itself.
+pub fn Grid.around(self, cell: Cell) -> List<Cell> {
+  Move.all.map(move => @step(cell, move)).filter(next => @tiles[next] != :wall)
+}
+
+// Returns each cell's distance from the nearest source. A walk may end on a cell that it can't
+// cross.
+pub fn Grid.distances(self, sources: [Cell], can_cross: fn(Cell) -> Bool) -> List<Distance> {
+  var distances = List.filled(@tiles.size, too_far), queue = Deque<Cell>()
+  for source in sources {
+    distances[source] = 0
+    queue.push_back(source)
+  }
+
+  while queue.pop_front() is some(cell) {
+    if not can_cross(cell) { continue }
+    for move in Move.all {
+      next = @step(cell, move)
+      if @tiles[next] == :wall or distances[next] <= distances[cell] + 1 { continue }
+      distances[next] = distances[cell] + 1
+      queue.push_back(next)
+    }
+  }
+
+  distances
+}
+
+// Finds a walk from the start that's on each tile only at the ticks allowed for it. It takes as
+// few steps as it can, and takes them early.
+pub fn Grid.walk(self, steps: Steps, allowed: fn(Tile) -> Ticks) -> Moves? {
+  // costs[tick][cell] is the fewest steps that get a self from there to the end of the loop.
+  var costs = List.filled(steps + 1, List.filled(@tiles.size, too_far))
+  for tick in reverse 0..=steps {
+    for cell, tile in @tiles {
+      if tile == :wall or not ticks.has(allowed(tile), tick) { continue }
+      costs[tick][cell] = if tick == steps { 0 } else { @best_move(cell, costs[tick + 1]).1 }
+    }
+  }
+
+  if costs[0][@start] == too_far { return none }
+
+  var moves = List<Move>(), cell = @start
+  for tick in 1..=steps {
+    (move, _) = @best_move(cell, costs[tick])
+    moves.push(move)
+    cell = @step(cell, move)
+  }
+
+  while moves.last() == :wait { _ = moves.pop() }
+  moves
+}
+
+// Waiting is the last of the moves, so a step wins a tie with it.
+fn Grid.best_move(self, cell: Cell, next_costs: [Distance]) -> (Move, Distance) {
+  var best = (Move.wait, too_far)
+  for move in Move.all {
+    cost = next_costs[@step(cell, move)] + if move == :wait { 0 } else { 1 }
+    if cost < best.1 { best = (move, cost) }
+  }
+
+  best
+}

@@ -1,0 +1,52 @@
+// A set of ticks, packed into one word. Bit t stands for tick t.
+
+pub type Ticks = u64
+pub type Tick = Int where 0 <= it < 64
+
+pub spec fn includes(set: Ticks, tick: Int) -> Bool { 0 <= tick < 64 and (set >> tick) & 1 == 1 }
+
+pub inline fn has(set: Ticks, tick: Tick) -> Bool {
+  claim result == includes(set, tick) by bits
+
+  set & only(tick) != 0
+}
+
+pub inline fn only(tick: Tick) -> Ticks {
+  claim every t in 0..64 { includes(result, t) == (t == tick) } by bits
+
+  u64(1) << tick
+}
+
+// The end may be past the last tick, or before the first.
+pub inline fn before(end: Int) -> Ticks {
+  claim every t in 0..64 { includes(result, t) == (t < end) } by bits
+
+  if end <= 0 { 0 } else if end >= 64 { u64.max_value() } else { (u64(1) << end) - 1 }
+}
+
+// Moves each tick later, and drops those that no longer fit.
+pub inline fn delayed(set: Ticks, delay: Tick) -> Ticks {
+  claim every t in 0..64 { includes(result, t) == includes(set, t - delay) } by bits
+
+  set <<% delay
+}
+
+pub inline fn first(set: Ticks) -> Tick {
+  require set != 0
+
+  set.trailing_zeros()
+}
+
+pub inline fn for_each(set: Ticks, visit: fn(Tick)) {
+  var rest = set
+  while rest != 0 {
+    visit(first(rest))
+    rest &= rest - 1
+  }
+}
+
+test "for_each lists a set's ticks in order" (set: Ticks) {
+  var listed = List<Int>()
+  for_each(set, tick => listed.push(tick))
+  expect listed == List.filled_by(64, tick => tick).filter(tick => has(set, tick))
+}
