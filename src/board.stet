@@ -1,0 +1,147 @@
+// A level reduced to what matters to other selves: its switches, doors and exits, and how long it
+// takes to get from one to another.
+//
+// A *feature* is a switch, a door or the exit, and a *spot* is one of the cells that it's drawn on.
+// A cell is *safe* if a self can stand there at any tick, needing nothing and shutting nothing.
+import ./grid { Cell, Distance, Grid, too_far }
+import ./level { Door, Letter, Level, Steps, Tile, letter_count }
+import ./plan { Moves }
+import ./ticks { Tick, Ticks }
+
+// A run has a mask for each feature: the ticks at which it holds that switch, or needs that door
+// to be open. At every other tick it's on some safe cell, and it doesn't matter which.
+pub type Run = List<Ticks>
+
+// The exit is treated as a switch that the last self has to hold on the last tick.
+pub const exit = 0
+
+pub data Feature {
+  tile: Tile,
+  first_spot: Size,
+  end_spot: Size,
+  // The switches that have to be held while a self is here.
+  opened_by: List<Size>,
+  // The features that no self can be on while one is here.
+  clashes: List<Size>,
+}
+
+pub data Spot { cell: Cell, feature: Size, can_step_to_safety: Bool }
+
+// The features are in order: the exit, the safe switches, the switches that shut a door, and then
+// the doors. A switch that no door within reach depends on is just floor.
+pub type Board {
+  pub readonly steps: Steps,
+  pub readonly features: List<Feature>,
+  pub readonly first_unsafe: Size,
+  pub readonly first_door: Size,
+  pub readonly spots: List<Spot>,
+  grid: Grid,
+  // It has a row for each spot, and then one for the start.
+  gaps: List<Ticks>,
+}
+
+pub fn Board.new(level: Level) -> Board {
+  grid = Grid.new(level)
+  letters = List.filled_by(letter_count, letter => Letter(letter))
+  doors = letters.filter(letter => grid.tiles.has(:door(letter)))
+  shutting = letters.filter(switch => doors.any(door => level.doors[door].shut_by.has(switch)))
+  opening = letters.filter(switch => doors.any(door => level.doors[door].opened_by.has(switch)))
+
+  var tiles: List<Tile> = [:exit]
+  for switch in opening {
+    if not shutting.has(switch) { tiles.push(:switch(switch)) }
+  }
+
+  first_unsafe = tiles.size
+  for switch in shutting { tiles.push(:switch(switch)) }
+  first_door = tiles.size
+  for door in doors { tiles.push(:door(door)) }
+
+  is_safe = grid.tiles.map(tile => tile != :wall and not tiles[first_unsafe..].has(tile))
+  var features = List<Feature>(), spots = List<Spot>()
+  for feature, tile in tiles {
+    first_spot = spots.size
+    for cell, drawn in grid.tiles {
+      if drawn != tile { continue }
+      can_step_to_safety = grid.around(cell).any(next => is_safe[next])
+      spots.push(Spot { cell, feature, can_step_to_safety })
+    }
+
+    needs = conditions(level, tile)
+    features.push(Feature {
+      tile,
+      first_spot,
+      end_spot: spots.size,
+      opened_by: indexes_where(tiles, other => {
+        tile is :door(_) and other is :switch(switch) and needs.opened_by.has(switch)
+      }),
+      clashes: indexes_where(tiles, other => contradict(needs, conditions(level, other))),
+    })
+  }
+
+  var gaps = List<Ticks>()
+  for spot in spots { gaps.append(measure_gaps(grid, is_safe, spot.cell, spots)) }
+  gaps.append(measure_gaps(grid, is_safe, grid.start, spots))
+
+  Board { steps: level.steps, features, first_unsafe, first_door, spots, grid, gaps }
+}
+
+fn indexes_where(tiles: [Tile], matches: fn(Tile) -> Bool) -> List<Size> {
+  var indexes = List<Size>()
+  for index, tile in tiles {
+    if matches(tile) { indexes.push(index) }
+  }
+
+  indexes
+}
+
+// Returns which switches are sure to be held, and which are sure not to be, while a self is on a
+// tile.
+fn conditions(level: Level, tile: Tile) -> Door {
+  match tile {
+    :door(door) => level.doors[door]
+    :switch(switch) => Door { opened_by: [switch], shut_by: [] }
+    :wall | :floor | :exit => Door { opened_by: [], shut_by: [] }
+  }
+}
+
+fn contradict(a: Door, b: Door) -> Bool {
+  a.opened_by.any(switch => b.shut_by.has(switch))
+    or b.opened_by.any(switch => a.shut_by.has(switch))
+}
+
+// A walk with a safe cell in it can wait there, and so can take any longer time. One that steps
+// straight from spot to spot can't.
+fn measure_gaps(grid: Grid, is_safe: [Bool], from: Cell, spots: [Spot]) -> List<Ticks> {
+  first_steps = grid.around(from)
+  distances = grid.distances(first_steps.filter(cell => is_safe[cell]), cell => is_safe[cell])
+  spots.map(spot => {
+    direct = if first_steps.has(spot.cell) { ticks.only(1) } else { 0 }
+    direct | ~ticks.before(1 + Int(distances[spot.cell]))
+  })
+}
+
+// For each spot, bit n says whether a self can be there exactly n ticks after it was at `from`,
+// with only safe cells in between.
+pub inline fn Board.gaps_from(self, from: Size) -> [Ticks] {
+  @gaps[from * @spots.size..(from + 1) * @spots.size]
+}
+
+pub inline fn Board.gaps_from_start(self) -> [Ticks] { @gaps_from(@spots.size) }
+
+// Says whether a self that's on a spot at this tick can see out the loop with no more effects.
+pub inline fn Board.can_retire(self, spot: Size, tick: Tick) -> Bool {
+  tick == @steps or @spots[spot].can_step_to_safety
+}
+
+// Turns a run back into moves.
+pub fn Board.moves_for(self, run: [Ticks]) -> Moves? {
+  var elsewhere = u64.max_value()
+  for mask in run { elsewhere &= ~mask }
+
+  @grid.walk(@steps, tile => match @features.find_where(feature => feature.tile == tile) {
+    some(feature) if feature >= @first_unsafe => run[feature]
+    some(feature) => run[feature] | elsewhere
+    none => elsewhere
+  })
+}
