@@ -129,6 +129,8 @@ pub inline fn Board.gaps_from(self, from: Size) -> [Ticks] {
 
 pub inline fn Board.gaps_from_start(self) -> [Ticks] { @gaps_from(@spots.size) }
 
+pub inline fn Board.first_door_spot(self) -> Size { @features[@first_door - 1].end_spot }
+
 // Says whether a self that's on a spot at this tick can see out the loop with no more effects.
 pub inline fn Board.can_retire(self, spot: Size, tick: Tick) -> Bool {
   tick == @steps or @spots[spot].can_step_to_safety

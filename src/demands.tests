@@ -1,0 +1,11 @@
+import ./level_file
+
+test "a run pays off some demands, and adds its own" {
+  // The features are the exit, a, b, B and C.
+  airlock = Board.new(level_file.parse("steps 7\ndoor C = a !b\n@.ab\nBC.*"))
+  later = Demands { wanted: [0, 0b0110_0000, 0, 0, 0], barred: [0, 0, 0b1000_0000, 0, 0] }
+  var rest = Demands.nothing(airlock)
+  rest.set_after(airlock, later, [0, 0b0010_0000, 0b0100_0000, 0b0010, 0b0100])
+  expect rest.wanted == [0, 0b0100_0100, 0b0010, 0, 0]
+  expect rest.barred == [0, 0, 0b1000_0100, 0b0100, 0b0100_0010]
+}
