@@ -1,0 +1,56 @@
+import ./level_file
+import ./model
+import ./referee
+import ./samples
+
+// Returns the fewest selves that win, up to a limit, and has the referee check their plan.
+fn fewest(text: Str, limit: Size) -> Int? {
+  map = level_file.parse(text)
+  on = Board.new(map)
+  var search = Search.new()
+  for selves in 1..=limit {
+    match search.try_selves(on, selves, effort: 1 << 40) {
+      :ruled_out => {}
+      :gave_up => panic("there was effort to spare")
+      :found(runs) => {
+        moves = runs.map(run => on.moves_for(run) else panic("no walk makes {run}"))
+        expect referee.first_fault(map, moves) is none and runs.size == selves
+        return selves
+      }
+    }
+  }
+
+  none
+}
+
+test "one self can hold two switches in turn, if there's time" {
+  map = "  a\nb.@A.B*"
+  expect fewest("steps 5\n{map}", 4) == 2
+  expect fewest("steps 4\n{map}", 4) == 3
+  expect fewest("steps 3\n{map}", 4) is none
+}
+
+test "two selves can't each open the other's way" {
+  expect fewest("steps 9\n   *\n   A\naB.@.Ab", 4) is none
+}
+
+test "a plan whose last self has to shut a door on an earlier one is rejected" {
+  // Self 1 is in B at tick 1, on its way to a. Self 2 has to cross b just then to be out in time.
+  expect fewest("steps 3\ndoor B = !b\n*\nA\nb\n@Ba", 4) is none
+  expect fewest("steps 4\ndoor B = !b\n*\nA\nb\n@Ba", 4) == 2
+  expect fewest("steps 3\ndoor B = !c\n*\nA\nb\n@Bac", 4) == 2
+}
+
+test "it gives up when its effort runs out, and no later" {
+  var search = Search.new()
+  on = Board.new(level_file.parse("steps 9\nb.a@A.B*"))
+  expect search.try_selves(on, 2, effort: 3) == :gave_up and search.combinations == 3
+  expect search.try_selves(on, 2, effort: 0) == :gave_up and search.combinations == 3
+  expect search.try_selves(on, 2, effort: 1000) is :found(_)
+}
+
+test "it needs as many selves as the plain solver does" (seed: u32) {
+  text = samples.level_needing_help(seed, max_cells: 10, max_steps: 9)
+  map = level_file.parse(text)
+  expect fewest(text, 3) == [1, 2, 3].first_where(selves => model.can_win(map, selves))
+}
