@@ -1,0 +1,41 @@
+import ./level_file
+import ./model
+import ./samples
+
+fn verdict_on(text: Str, effort: Size = 1_000_000) -> Verdict {
+  solve(level_file.parse(text), effort).verdict
+}
+
+test "a level with no doors takes one self" {
+  expect verdict_on("steps 5\n@.*") == :minimum([[:right, :right]])
+}
+
+test "a level can be impossible for any number of selves" {
+  expect verdict_on("steps 1\n@.*") == :impossible
+  expect verdict_on("steps 9\n@#*") == :impossible
+  expect verdict_on("steps 5\n@Aa*") == :impossible
+  expect verdict_on("steps 3\ndoor B = !b\n*\nA\nb\n@Ba") == :impossible
+}
+
+test "a door with three switches takes three helpers" {
+  expect verdict_on("steps 4\ndoor A = a b c\n b\na@AAA*\n c") is :minimum(plan) and plan.size == 4
+}
+
+test "with no effort, nothing is ruled out" {
+  expect verdict_on("steps 5\na@A*", effort: 0) == :undecided(0)
+}
+
+test "however little effort it has, all that it says is true" (seed: u32, effort: u8) {
+  map = level_file.parse(samples.level_needing_help(seed, max_cells: 8, max_steps: 7))
+  answer = solve(map, effort)
+  expect answer.combinations <= effort
+
+  ruled_out = match answer.verdict {
+    :minimum(plan) => plan.size - 1
+    :best_found(_, count) | :undecided(count) => count
+    :impossible => 3
+  }
+
+  // The plain solver is too slow for more than three.
+  for selves in 1..=min(ruled_out, 3) { expect not model.can_win(map, selves) }
+}
