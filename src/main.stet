@@ -1,3 +1,4 @@
+// selves solve LEVEL [--effort N]
 // selves check LEVEL MOVES...
 import cli
 import io
@@ -7,22 +8,31 @@ import ./level_file
 import ./plan { Moves }
 import ./referee
 import ./report
+import ./solver
 
 // Works on time-loop puzzles, in which your earlier selves replay their moves beside you.
 data Options { command: Command }
 
 type Command =
+  | solve(level: cli.FileOrDash, Solve)          // find a plan with the fewest selves
   | check(level: cli.FileOrDash, moves: Selves)  // replay a plan: a word of U D L R . for each self
 
+data Solve {
+  effort: Effort = 100_000_000,  // the most combinations of runs to try
+}
+
+type Effort = Size where it >= 1
 type Selves = List<Text> where it.size > 0
 
 Options is cli.Cli { command as "COMMAND" }
+Solve is cli.Cli { effort as "--effort N" }
 
 table Status  | code: u8 {
   success     | 0
   no_win      | 1
   bad_input   | 2
   lost_output | 3
+  undecided   | 4
 }
 
 type Reply { status: Status, text: Text }
@@ -33,6 +43,17 @@ fn read_level(file: cli.FileOrDash) -> Level {
   level_file.parse(bytes.utf8_lossy()) catch mistake {
     fail BadInput { message: mistake.message() }
   }
+}
+
+fn solve_level(level: Level, effort: Effort) -> Reply {
+  answer = solver.solve(level, effort)
+  status: Status = match answer.verdict {
+    :minimum(_) | :best_found(_, _) => :success
+    :impossible => :no_win
+    :undecided(_) => :undecided
+  }
+
+  Reply { status, text: report.answer_text(level, answer) }
 }
 
 fn check_plan(level: Level, words: [Text]) -> Reply {
@@ -53,6 +74,7 @@ fn check_plan(level: Level, words: [Text]) -> Reply {
 
 fn run(command: Command) -> Reply {
   match command {
+    :solve(file, options) => solve_level(read_level(file), options.effort)
     :check(file, words) => check_plan(read_level(file), words)
   }
 }

@@ -1,10 +1,61 @@
 // These tests run the real main on a simulated machine.
 import server/scenarios { CommandResult, run_command }
+import ./samples
 
 const trap = "steps 4\ndoor B = !b\n *\n A\n b\n @Ba\n"
 
 fn with_tool(scene: fn()) {
   scenarios.run(main, autostart: false, files: [("trap", trap)], scene)
+}
+
+// The count changes whenever the search is tuned.
+fn without_count(output: Str) -> Text {
+  output.lines().filter(line => not line.starts_with("Tried ")).join("\n")
+}
+
+test "solve prints the moves and a timeline" with scenarios {
+  with_tool(() => {
+    result = run_command("solve trap")
+    expect result.exit_code == 0 and without_count(result.stdout) == """
+      Solved with 2 selves, which is the minimum.
+
+      Moves
+        self 1  RR
+        self 2  .UUU
+
+      Timeline
+        tick    0
+        self 1  .Baaa
+        self 2  ..bA*
+        door A  ##___
+        door B  __#__
+      """
+  })
+}
+
+test "solve tells an impossible level from one that it couldn't decide" with scenarios {
+  with_tool(() => {
+    impossible = run_command("solve -", input: trap.replace("steps 4", "steps 3"))
+    expect impossible.exit_code == 1
+    expect without_count(impossible.stdout) == "No number of selves can solve this level."
+
+    undecided = run_command("solve trap --effort 1")
+    expect undecided.exit_code == 4
+    expect undecided.stdout.starts_with("No plan was found. The effort ran out before ")
+    expect undecided.stdout.ends_with("\nTried 1 combination of runs.\n")
+  })
+}
+
+test "the moves that solve prints are a plan that check accepts" (seed: u32) with scenarios {
+  text = samples.level_needing_help(seed, max_cells: 10, max_steps: 8)
+  with_tool(() => {
+    solved = run_command("solve - --effort 5000", input: text)
+    if solved.exit_code is 1 | 4 { return }
+
+    listing = solved.stdout.split_text("\n\n").get(1) else panic("no moves in {solved.stdout}")
+    words = listing.lines()[1..].map(line => line.cut_last(' ').1 else panic("no word"))
+    expect run_command("check - {words.join(" ")}", input: text).exit_code == 0
+  })
 }
 
 test "check accepts a plan that wins" with scenarios {
@@ -41,5 +92,6 @@ test "bad input is refused" with scenarios {
     expect run_command("check - R", input: "steps 1\n@@")
       == refusal("line 2: the map already has a start")
     expect run_command("check trap").exit_code == 2
+    expect run_command("solve trap --effort 0").exit_code == 2
   })
 }

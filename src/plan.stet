@@ -40,5 +40,15 @@ pub fn parse_moves(text: Str) -> Moves? {
   moves
 }
 
+// A self that never moves is written as one wait, so that it's still a word.
+pub fn moves_text(moves: [Move]) -> Text {
+  if moves.is_empty() { return moves_text([:wait]) }
+
+  var text = ""
+  for move in moves { text.push_char(Char(move.symbol)) }
+  text
+}
+
+expect moves_text([:up, :down, :left, :right, :wait]) == "UDLR." and moves_text([]) == "."
 expect parse_moves("UDLR.") == [:up, :down, :left, :right, :wait]
 expect parse_moves("RX") is none

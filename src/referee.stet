@@ -93,7 +93,7 @@ fn fault_in_loop(level: Level, plan: [Moves], newest: Size) -> Fault? {
   none
 }
 
-fn door_is_open(level: Level, plan: [Moves], newest: Size, tick: Size, door: Letter) -> Bool {
+pub fn door_is_open(level: Level, plan: [Moves], newest: Size, tick: Size, door: Letter) -> Bool {
   require newest < plan.size
   claim result == is_open(level, plan, newest, tick, door)
 
