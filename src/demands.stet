@@ -40,3 +40,16 @@ pub fn Demands.set_after(edit self, on: Board, later: Demands, run: [Ticks]) {
     for other in on.features[feature].clashes { @barred[other] |= mask }
   }
 }
+
+// Only a switch or the exit can be wanted, and only an unsafe feature can be barred. Without a
+// switch that shuts a door, nothing is.
+pub fn key_size(on: Board) -> Size {
+  can_bar = on.first_unsafe < on.first_door
+  on.first_door + if can_bar { on.features.size - on.first_unsafe } else { 0 }
+}
+
+// Writes the masks that can be nonzero into key_size words.
+pub fn Demands.write_key(self, on: Board, edit key: [u64]) {
+  key[..on.first_door].copy_from(@wanted[..on.first_door])
+  if key.size > on.first_door { key[on.first_door..].copy_from(@barred[on.first_unsafe..]) }
+}

@@ -3,7 +3,8 @@
 // It picks a run for the last self, and then asks whether one self fewer can meet what that run
 // demands. A run that would shut a door on another self is barred before it's ever combined.
 import ./board { Board, Run }
-import ./demands { Demands }
+import ./demands { Demands, key_size }
+import ./memo { Memo, Selves }
 import ./runs { RunLister }
 
 pub type Outcome =
@@ -13,29 +14,56 @@ pub type Outcome =
 
 type OutOfEffort {}
 
+// 512 MB, and half as much again while the table is doubling.
+const max_memo_words = 1 << 26
+
 // The working space for one self.
-type Layer { lister: RunLister, rest: Demands }
+type Layer { lister: RunLister, rest: Demands, key: List<u64> }
 
-// A combination is one run, or the start of one, tried together with the later selves' runs.
-pub type Search { pub readonly combinations: Int = 0, limit: Int = 0 }
+fn Layer.new(on: Board) -> Layer {
+  Layer {
+    lister: RunLister.new(on),
+    rest: Demands.nothing(on),
+    key: List.filled(key_size(on), u64(0)),
+  }
+}
 
-pub fn Search.new() -> Search { Search {} }
+// A combination is one run, or the start of one, tried together with the later selves' runs. What
+// a search learns carries over to its next try, so each try has to be on the same board.
+pub type Search { pub readonly combinations: Int = 0, limit: Int = 0, memo: Memo }
+
+pub fn Search.new(on: Board, memo_words: Size = max_memo_words) -> Search {
+  Search { memo: Memo.new(key_size(on), memo_words) }
+}
 
 // It gives up rather than try more than `effort` combinations to decide.
 pub fn Search.try_selves(edit self, on: Board, selves: Size, effort: Size) -> Outcome {
-  var layers = List.filled(selves, Layer { lister: RunLister.new(on), rest: Demands.nothing(on) })
+  var layers = List.filled(selves, Layer.new(on))
   @limit = @combinations + effort
   is_possible = @can_meet(on, Demands.escape(on), edit layers) catch _ { return :gave_up }
-  if not is_possible { return :ruled_out }
+  if is_possible { :found(@retrace(on, edit layers)) } else { :ruled_out }
+}
 
-  // The search that succeeded left each self's run in its layer.
-  var runs = List<Run>()
-  for layer in reverse layers {
-    runs.insert(0, layer.lister.run)
-    if layer.rest.are_met() { break }
+// The memo keeps only yes or no, so this finds the runs again, one self at a time. It goes over old
+// ground, which isn't counted as effort.
+fn Search.retrace(edit self, on: Board, edit layers: [Layer]) -> List<Run> {
+  counted = @combinations
+  @limit = Int.max_value()
+
+  var runs = List<Run>(), demands = Demands.escape(on), left = layers.size
+  while not demands.are_met() {
+    left -= 1
+    is_found = @find_run(on, demands, edit layers[left], edit layers[..left]) catch _ {
+      panic("there's no limit on the effort")
+    }
+
+    if not is_found { panic("the search can't repeat its success") }
+    runs.push(layers[left].lister.run)
+    demands = layers[left].rest
   }
 
-  :found(runs)
+  @combinations = counted
+  runs.reversed()
 }
 
 // Says whether the demands can be met with one self for each layer, or with fewer.
@@ -43,10 +71,18 @@ fn Search.can_meet(edit self, on: Board, demands: Demands, edit layers: [Layer])
   if demands.are_met() { return true }
   if layers.is_empty() { return false }
 
+  selves = Selves(u32(layers.size))
   last = layers.size - 1
-  @find_run(on, demands, edit layers[last], edit layers[..last])
+  demands.write_key(on, edit layers[last].key)
+  if @memo.recall(layers[last].key, selves) is some(is_enough) { return is_enough }
+
+  // Running out of effort fails here, and so records nothing.
+  is_found = @find_run(on, demands, edit layers[last], edit layers[..last])
+  @memo.record(layers[last].key, selves, is_found)
+  is_found
 }
 
+// If some run leaves demands that the earlier selves can meet, it leaves both in the layer.
 fn Search.find_run(
   edit self,
   on: Board,

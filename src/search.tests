@@ -7,7 +7,7 @@ import ./samples
 fn fewest(text: Str, limit: Size) -> Int? {
   map = level_file.parse(text)
   on = Board.new(map)
-  var search = Search.new()
+  var search = Search.new(on)
   for selves in 1..=limit {
     match search.try_selves(on, selves, effort: 1 << 40) {
       :ruled_out => {}
@@ -42,8 +42,8 @@ test "a plan whose last self has to shut a door on an earlier one is rejected" {
 }
 
 test "it gives up when its effort runs out, and no later" {
-  var search = Search.new()
   on = Board.new(level_file.parse("steps 9\nb.a@A.B*"))
+  var search = Search.new(on)
   expect search.try_selves(on, 2, effort: 3) == :gave_up and search.combinations == 3
   expect search.try_selves(on, 2, effort: 0) == :gave_up and search.combinations == 3
   expect search.try_selves(on, 2, effort: 1000) is :found(_)

@@ -39,7 +39,7 @@ pub fn solve(level: Level, effort: Size) -> Answer {
 
   on = Board.new(level)
   most = most_selves(on)
-  var search = Search.new(), ruled_out: Size = 0, best: List<Run>? = none, selves: Size = 0
+  var search = Search.new(on), ruled_out: Size = 0, best: List<Run>? = none, selves: Size = 0
 
   // Count up until there's a plan, and then down until there isn't a smaller one.
   while search.combinations < effort {

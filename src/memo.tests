@@ -1,0 +1,37 @@
+import random
+
+// Each key needs a fixed number of selves, so that the facts about it agree.
+fn needed(key: [u64]) -> Int { Int((key[0] + (key[1] >> 60)) % 7) + 1 }
+
+// Records random facts, and compares what the memo recalls with a plain list of them.
+fn exercise(seed: Int, max_words: Size) -> Int {
+  var rng = random.new(seed), memo = Memo.new(2, max_words), forgotten = 0
+  var facts = Map<List<u64>, List<Selves>>()
+  for _ in 0..600 {
+    key: List<u64> = [u64(rng.below(12)), u64(rng.below(16)) << 60]
+    selves = Selves(u32(rng.between(1, 8)))
+    is_enough = selves >= needed(key)
+    edit tried = facts.get_or_insert(key, [])
+    follows =
+      tried.any(n => if is_enough { needed(key) <= n <= selves } else { selves <= n < needed(key) })
+
+    match memo.recall(key, selves) {
+      some(recalled) => expect follows and recalled == is_enough
+      none => if follows { forgotten += 1 }
+    }
+
+    memo.record(key, selves, is_enough)
+    tried.push(selves)
+    expect memo.recall(key, selves) == is_enough and memo.words.size <= max_words
+  }
+
+  forgotten
+}
+
+test "it recalls just what follows from what it was told" (seed: u32) {
+  expect exercise(seed, max_words: 1 << 20) == 0
+}
+
+test "a full table forgets, but is never wrong" (seed: u32) {
+  expect exercise(seed, max_words: 400) > 0
+}
