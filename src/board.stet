@@ -38,6 +38,8 @@ pub type Board {
   grid: Grid,
   // It has a row for each spot, and then one for the start.
   gaps: List<Ticks>,
+  // It has a row for each feature.
+  distances: List<Distance>,
 }
 
 pub fn Board.new(level: Level) -> Board {
@@ -83,7 +85,8 @@ pub fn Board.new(level: Level) -> Board {
   for spot in spots { gaps.append(measure_gaps(grid, is_safe, spot.cell, spots)) }
   gaps.append(measure_gaps(grid, is_safe, grid.start, spots))
 
-  Board { steps: level.steps, features, first_unsafe, first_door, spots, grid, gaps }
+  distances = features.flat_map(feature => measure_distances(grid, feature, features, spots))
+  Board { steps: level.steps, features, first_unsafe, first_door, spots, grid, gaps, distances }
 }
 
 fn indexes_where(tiles: [Tile], matches: fn(Tile) -> Bool) -> List<Size> {
@@ -119,6 +122,24 @@ fn measure_gaps(grid: Grid, is_safe: [Bool], from: Cell, spots: [Spot]) -> List<
     direct = if first_steps.has(spot.cell) { ticks.only(1) } else { 0 }
     direct | ~ticks.before(1 + Int(distances[spot.cell]))
   })
+}
+
+fn measure_distances(
+  grid: Grid,
+  from: Feature,
+  features: [Feature],
+  spots: [Spot],
+) -> List<Distance> {
+  distances = grid.distances(from.spots_in(spots).map(spot => spot.cell), _ => true)
+  features.map(to => to.spots_in(spots).map(spot => distances[spot.cell]).min() else too_far)
+}
+
+// Picks this feature's items out of a list that has one for each spot.
+pub inline fn Feature.spots_in<T>(self, items: [T]) -> [T] { items[@first_spot..@end_spot] }
+
+// For each feature, the fewest steps between it and this one, if every door were open.
+pub inline fn Board.distances_from(self, feature: Size) -> [Distance] {
+  @distances[feature * @features.size..(feature + 1) * @features.size]
 }
 
 // For each spot, bit n says whether a self can be there exactly n ticks after it was at `from`,

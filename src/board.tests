@@ -43,3 +43,8 @@ test "a run's moves touch unsafe features only when it says so" {
   expect board.moves_for([ticks.only(9), 0, 0, 0b10, 0b100]) == plan.parse_moves("DRRR")
   expect board.moves_for([0, 0, ticks.only(2), 0, 0]) is none
 }
+
+test "a distance is between the nearest spots, through any doors" {
+  expect board_of("steps 9\na@AA..a.*").distances_from(2) == [5, 2, 0]
+  expect board_of("steps 9\na#@A*").distances_from(2) == [1, too_far, 0]
+}

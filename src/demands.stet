@@ -1,7 +1,7 @@
 // The search chooses the last self first, and works back to the earliest. Demands are all that the
 // selves chosen so far ask of those that come before them.
 import ./board { Board }
-import ./ticks { Ticks }
+import ./ticks { Tick, Ticks }
 
 // Each list has a mask for each feature.
 pub data Demands {
@@ -39,6 +39,12 @@ pub fn Demands.set_after(edit self, on: Board, later: Demands, run: [Ticks]) {
     for switch in on.features[feature].opened_by { @wanted[switch] |= mask }
     for other in on.features[feature].clashes { @barred[other] |= mask }
   }
+}
+
+// Keeps only the wanted ticks that a self who is on this feature at this tick has already missed.
+pub fn Demands.keep_missed(edit self, on: Board, feature: Size, tick: Tick) {
+  distances = on.distances_from(feature)
+  for switch in 0..on.first_door { @wanted[switch] &= ticks.before(tick + distances[switch]) }
 }
 
 // Only a switch or the exit can be wanted, and only an unsafe feature can be barred. Without a

@@ -9,3 +9,10 @@ test "a run pays off some demands, and adds its own" {
   expect rest.wanted == [0, 0b0100_0100, 0b0010, 0, 0]
   expect rest.barred == [0, 0, 0b1000_0100, 0b0100, 0b0100_0010]
 }
+
+test "a demand is missed once it's too late to walk there" {
+  corridor = Board.new(level_file.parse("steps 7\na@A.*"))
+  var demands = Demands { wanted: [0b1000_0000, 0b0111_0010, 0], barred: [0, 0, 0] }
+  demands.keep_missed(corridor, 2, 3)
+  expect demands.wanted == [0, 0b0001_0010, 0]
+}

@@ -95,11 +95,14 @@ fn Search.find_run(
     if @combinations == @limit { fail OutOfEffort {} }
     @combinations += 1
 
+    layer.rest.set_after(on, demands, layer.lister.run)
     match found {
-      :partial(_) => layer.lister.follow(on, demands)
-      :complete => {
-        layer.rest.set_after(on, demands, layer.lister.run)
-        if @can_meet(on, layer.rest, edit earlier) { return true }
+      :complete => if @can_meet(on, layer.rest, edit earlier) { return true }
+      // However the run goes on, the earlier selves have to do what it has missed so far. If they
+      // can't, every run that starts this way is ruled out at once.
+      :partial(stop) => {
+        layer.rest.keep_missed(on, stop.feature, stop.tick)
+        if @can_meet(on, layer.rest, edit earlier) { layer.lister.follow(on, demands) }
       }
     }
   }
