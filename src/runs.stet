@@ -8,7 +8,7 @@
 // - It reaches a spot at a tick when it could have got there without its last few stops, none of
 //   which was a gain.
 // - It passes up a gain that was on its way.
-// - It gains nothing at all.
+// - It gains nothing at all, or goes on without gaining more when it could have ended.
 // A gain costs nothing, even on a switch that shuts a door, since somebody has to hold it anyway.
 import ./board { Board, Run }
 import ./demands { Demands }
@@ -34,26 +34,39 @@ type Fork {
   untried: Ticks = 0,
 }
 
-// It keeps its forks from one listing to the next, so that it soon stops allocating.
-pub type RunLister { pub readonly run: Run, forks: List<Fork>, depth: Size }
-
-pub fn RunLister.new(on: Board) -> RunLister {
-  RunLister { run: List.filled(on.features.size, u64(0)), forks: [new_fork(on)], depth: 0 }
+// What the demands allow on each spot, and working space for looking ahead.
+type Outlook {
+  wanted: List<Ticks>,
+  stops: List<Ticks>,
+  // The ticks from which a self can go on to a gain.
+  promising: List<Ticks>,
+  // The stops that make a gain or lead to one, and the spots where some have just been added.
+  useful: List<Ticks>,
+  changed: List<Size>,
 }
 
-fn new_fork(on: Board) -> Fork {
+// It keeps its forks from one listing to the next, so that it soon stops allocating.
+pub type RunLister { pub readonly run: Run, forks: List<Fork>, depth: Size, outlook: Outlook }
+
+pub fn RunLister.new(on: Board) -> RunLister {
   zeros = List.filled(on.spots.size, u64(0))
-  Fork { options: zeros, covered: zeros }
+  RunLister {
+    run: List.filled(on.features.size, u64(0)),
+    forks: [Fork { options: zeros, covered: zeros }],
+    depth: 0,
+    outlook: Outlook { wanted: zeros, stops: zeros, promising: zeros, useful: zeros, changed: [] },
+  }
 }
 
 pub fn RunLister.start(edit self, on: Board, demands: Demands) {
+  @outlook.set_demands(on, demands)
   @run.fill(0)
   @depth = 1
   edit fork = @forks[0]
   fork.options.copy_from(on.gaps_from_start())
   fork.covered.fill(0)
   fork.is_settled = true  // Staying at the start is as good as any run that gains nothing.
-  fork.open(on, demands, can_retire: true)
+  fork.open(on, edit @outlook, can_retire: true)
 }
 
 // Moves on to the next run. One that goes on from a stop comes before the one that ends there.
@@ -73,16 +86,16 @@ pub fn RunLister.next(edit self, on: Board) -> Found? {
   none
 }
 
-pub fn RunLister.follow(edit self, on: Board, demands: Demands) {
+pub fn RunLister.follow(edit self, on: Board) {
   require @depth > 0
 
-  if @depth == @forks.size { @forks.push(new_fork(on)) }
+  if @depth == @forks.size { @forks.push(@forks[0]) }
   depth = @depth
-  @forks[depth].continue_from(@forks[depth - 1], on, demands)
+  @forks[depth].continue_from(@forks[depth - 1], on, edit @outlook)
   @depth += 1
 }
 
-fn Fork.continue_from(edit self, parent: Fork, on: Board, demands: Demands) {
+fn Fork.continue_from(edit self, parent: Fork, on: Board, edit outlook: Outlook) {
   Stop { feature, tick } = parent.chosen
 
   // The self may be on any of the feature's spots that it could reach.
@@ -94,16 +107,16 @@ fn Fork.continue_from(edit self, parent: Fork, on: Board, demands: Demands) {
     can_retire = can_retire or on.can_retire(spot, tick)
   }
 
-  is_gain = ticks.has(demands.wanted[feature], tick)
+  is_gain = ticks.has(outlook.wanted[on.features[feature].first_spot], tick)
   if is_gain { @covered.fill(0) } else { @covered.copy_from(parent.covered) }
   @is_settled = parent.is_settled and not is_gain
-  @open(on, demands, can_retire)
+  @open(on, edit outlook, can_retire)
 }
 
 // Narrows the options from everywhere that the self can get to, down to the stops worth trying.
-fn Fork.open(edit self, on: Board, demands: Demands, can_retire: Bool) {
+fn Fork.open(edit self, on: Board, edit outlook: Outlook, can_retire: Bool) {
   for spot in 0..on.first_door_spot() {
-    ticks.for_each(@options[spot] & demands.wanted[on.spots[spot].feature], gain => {
+    ticks.for_each(@options[spot] & outlook.wanted[spot], gain => {
       add_arrivals(edit @covered, on.gaps_from(spot), gain)
       @is_settled = @is_settled or on.can_retire(spot, gain)
     })
@@ -112,18 +125,15 @@ fn Fork.open(edit self, on: Board, demands: Demands, can_retire: Bool) {
   @should_end = can_retire and not @is_settled
   @is_settled = @is_settled or can_retire
 
-  clock = ticks.before(on.steps + 1)
-  for spot, reached in on.spots {
-    feature = reached.feature
-    stops = if feature < on.first_unsafe {
-      demands.wanted[feature]
-    } else {
-      clock & ~demands.barred[feature]
-    }
-
+  for spot, stops in outlook.stops {
     arrivals = @options[spot]
     @options[spot] = arrivals & stops & ~@covered[spot]
     @covered[spot] |= arrivals
+  }
+
+  if @is_settled {
+    outlook.look_ahead(on, @covered)
+    for spot, wanted in outlook.wanted { @options[spot] &= wanted | outlook.promising[spot] }
   }
 
   @chosen = Stop { feature: 0, tick: 0 }
@@ -145,11 +155,43 @@ fn Fork.choose_next(edit self, on: Board) -> Bool {
 
 inline fn Fork.ticks_on(self, on: Board, feature: Size) -> Ticks {
   var union: Ticks = 0
-  for mask in @options[on.features[feature].first_spot..on.features[feature].end_spot] {
-    union |= mask
+  for mask in on.features[feature].spots_in(@options) { union |= mask }
+  union
+}
+
+fn Outlook.set_demands(edit self, on: Board, demands: Demands) {
+  clock = ticks.before(on.steps + 1)
+  for spot, place in on.spots {
+    wanted = demands.wanted[place.feature]
+    is_safe = place.feature < on.first_unsafe
+    @wanted[spot] = wanted
+    @stops[spot] = if is_safe { wanted } else { clock & ~demands.barred[place.feature] }
+  }
+}
+
+// Works back from the gains that aren't covered yet, through the stops that aren't either. This
+// keeps a self out of dead ends, and out of doors that it would reach too late.
+fn Outlook.look_ahead(edit self, on: Board, covered: [Ticks]) {
+  @promising.fill(0)
+  for spot, wanted in @wanted {
+    @useful[spot] = wanted & ~covered[spot]
+    if @useful[spot] != 0 { @changed.push(spot) }
   }
 
-  union
+  while @changed.pop() is some(target) {
+    arrivals = @useful[target]
+
+    // A gap is the same in both directions.
+    for spot, gap in on.gaps_from(target) {
+      if gap == 0 { continue }
+      @promising[spot] |= ticks.departures(arrivals, gap)
+      added = @promising[spot] & @stops[spot] & ~covered[spot] & ~@useful[spot]
+      if added != 0 {
+        @useful[spot] |= added
+        @changed.push(spot)
+      }
+    }
+  }
 }
 
 inline fn add_arrivals(edit arrivals: [Ticks], gaps: [Ticks], departure: Tick) {

@@ -10,7 +10,7 @@ fn complete_runs(on: Board, demands: Demands) -> List<Run> {
   lister.start(on, demands)
   while lister.next(on) is some(found) {
     match found {
-      :partial(_) => lister.follow(on, demands)
+      :partial(_) => lister.follow(on)
       :complete => runs.push(lister.run)
     }
   }
@@ -106,4 +106,12 @@ test "each listed run is a real walk, and each useful walk has a listed run as g
       expect runs.any(run => is_as_good(run, masks, demands))
     }
   }
+}
+
+test "a self doesn't start down a dead end, or a way that's too long" {
+  on = Board.new(level_file.parse("steps 5\na@.*\n.A.A\n#A#A\n#.AA"))
+  var lister = RunLister.new(on)
+  lister.start(on, Demands.escape(on))
+  expect lister.next(on) == :partial(Stop { feature: board.exit, tick: 5 })
+  expect lister.next(on) is none
 }

@@ -102,7 +102,7 @@ fn Search.find_run(
       // can't, every run that starts this way is ruled out at once.
       :partial(stop) => {
         layer.rest.keep_missed(on, stop.feature, stop.tick)
-        if @can_meet(on, layer.rest, edit earlier) { layer.lister.follow(on, demands) }
+        if @can_meet(on, layer.rest, edit earlier) { layer.lister.follow(on) }
       }
     }
   }

@@ -17,11 +17,11 @@ pub inline fn only(tick: Tick) -> Ticks {
   u64(1) << tick
 }
 
-// The end may be past the last tick, or before the first.
-pub inline fn before(end: Int) -> Ticks {
-  claim every t in 0..64 { includes(result, t) == (t < end) } by bits
+// The limit may be past the last tick, or before the first.
+pub inline fn before(limit: Int) -> Ticks {
+  claim every t in 0..64 { includes(result, t) == (t < limit) } by bits
 
-  if end <= 0 { 0 } else if end >= 64 { u64.max_value() } else { (u64(1) << end) - 1 }
+  if limit <= 0 { 0 } else if limit >= 64 { u64.max_value() } else { (u64(1) << limit) - 1 }
 }
 
 // Moves each tick later, and drops those that no longer fit.
@@ -37,6 +37,13 @@ pub inline fn first(set: Ticks) -> Tick {
   set.trailing_zeros()
 }
 
+// Returns the ticks at which a self can set out so as to arrive at one of `arrivals`. A gap is one
+// step, or any number of steps from some least one up, or both.
+pub inline fn departures(arrivals: Ticks, gap: Ticks) -> Ticks {
+  direct = if has(gap, 1) { arrivals >> 1 } else { 0 }
+  direct | before(arrivals.bit_width() - (gap & ~only(1)).trailing_zeros())
+}
+
 pub inline fn for_each(set: Ticks, visit: fn(Tick)) {
   var rest = set
   while rest != 0 {
@@ -49,4 +56,11 @@ test "for_each lists a set's ticks in order" (set: Ticks) {
   var listed = List<Int>()
   for_each(set, tick => listed.push(tick))
   expect listed == List.filled_by(64, tick => tick).filter(tick => has(set, tick))
+}
+
+test "departures undoes delayed" (arrivals: Ticks, is_adjacent: Bool, least: u8) {
+  gap = ~before(2 + least % 64) | if is_adjacent { only(1) } else { 0 }
+  for tick in 0..64 {
+    expect has(departures(arrivals, gap), tick) == (delayed(gap, tick) & arrivals != 0)
+  }
 }
