@@ -150,6 +150,9 @@ pub inline fn Board.gaps_from(self, from: Size) -> [Ticks] {
 
 pub inline fn Board.gaps_from_start(self) -> [Ticks] { @gaps_from(@spots.size) }
 
+// Returns an empty mask for each feature.
+pub fn Board.no_ticks(self) -> List<Ticks> { List.filled(@features.size, u64(0)) }
+
 pub inline fn Board.first_door_spot(self) -> Size { @features[@first_door - 1].end_spot }
 
 // Says whether a self that's on a spot at this tick can see out the loop with no more effects.

@@ -13,14 +13,21 @@ pub data Demands {
 }
 
 pub fn Demands.nothing(on: Board) -> Demands {
-  zeros = List.filled(on.features.size, u64(0))
-  Demands { wanted: zeros, barred: zeros }
+  Demands { wanted: on.no_ticks(), barred: on.no_ticks() }
 }
 
 // The level itself only asks that somebody ends on an exit.
 pub fn Demands.escape(on: Board) -> Demands {
   var demands = Demands.nothing(on)
   demands.wanted[board.exit] = ticks.only(on.steps)
+  demands
+}
+
+// What a self asks by being in a door at one tick.
+pub fn Demands.open_door(on: Board, door: Size, tick: Tick) -> Demands {
+  var run = on.no_ticks(), demands = Demands.nothing(on)
+  run[door] = ticks.only(tick)
+  demands.set_after(on, Demands.nothing(on), run)
   demands
 }
 

@@ -51,15 +51,16 @@ pub type RunLister { pub readonly run: Run, forks: List<Fork>, depth: Size, outl
 pub fn RunLister.new(on: Board) -> RunLister {
   zeros = List.filled(on.spots.size, u64(0))
   RunLister {
-    run: List.filled(on.features.size, u64(0)),
+    run: on.no_ticks(),
     forks: [Fork { options: zeros, covered: zeros }],
     depth: 0,
     outlook: Outlook { wanted: zeros, stops: zeros, promising: zeros, useful: zeros, changed: [] },
   }
 }
 
-pub fn RunLister.start(edit self, on: Board, demands: Demands) {
-  @outlook.set_demands(on, demands)
+// `closed` has, for each feature, ticks at which this self is known not to get in.
+pub fn RunLister.start(edit self, on: Board, demands: Demands, closed: [Ticks]) {
+  @outlook.set_demands(on, demands, closed)
   @run.fill(0)
   @depth = 1
   edit fork = @forks[0]
@@ -159,13 +160,14 @@ inline fn Fork.ticks_on(self, on: Board, feature: Size) -> Ticks {
   union
 }
 
-fn Outlook.set_demands(edit self, on: Board, demands: Demands) {
+fn Outlook.set_demands(edit self, on: Board, demands: Demands, closed: [Ticks]) {
   clock = ticks.before(on.steps + 1)
   for spot, place in on.spots {
     wanted = demands.wanted[place.feature]
+    blocked = demands.barred[place.feature] | closed[place.feature]
     is_safe = place.feature < on.first_unsafe
     @wanted[spot] = wanted
-    @stops[spot] = if is_safe { wanted } else { clock & ~demands.barred[place.feature] }
+    @stops[spot] = if is_safe { wanted } else { clock & ~blocked }
   }
 }
 

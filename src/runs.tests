@@ -7,7 +7,7 @@ import ./samples
 
 fn complete_runs(on: Board, demands: Demands) -> List<Run> {
   var lister = RunLister.new(on), runs = List<Run>()
-  lister.start(on, demands)
+  lister.start(on, demands, on.no_ticks())
   while lister.next(on) is some(found) {
     match found {
       :partial(_) => lister.follow(on)
@@ -111,7 +111,7 @@ test "each listed run is a real walk, and each useful walk has a listed run as g
 test "a self doesn't start down a dead end, or a way that's too long" {
   on = Board.new(level_file.parse("steps 5\na@.*\n.A.A\n#A#A\n#.AA"))
   var lister = RunLister.new(on)
-  lister.start(on, Demands.escape(on))
+  lister.start(on, Demands.escape(on), on.no_ticks())
   expect lister.next(on) == :partial(Stop { feature: board.exit, tick: 5 })
   expect lister.next(on) is none
 }

@@ -6,6 +6,7 @@ import ./board { Board, Run }
 import ./demands { Demands, key_size }
 import ./memo { Memo, Selves }
 import ./runs { RunLister }
+import ./ticks { Ticks }
 
 pub type Outcome =
   | found(List<Run>)  // The earliest self's run is first.
@@ -17,36 +18,84 @@ type OutOfEffort {}
 // 512 MB, and half as much again while the table is doubling.
 const max_memo_words = 1 << 26
 
-// The working space for one self.
-type Layer { lister: RunLister, rest: Demands, key: List<u64> }
+// A survey of the doors may use half of a try's effort, and one door at one tick far less.
+const survey_shares = 2
+const probe_shares = 50
 
-fn Layer.new(on: Board) -> Layer {
-  Layer {
-    lister: RunLister.new(on),
-    rest: Demands.nothing(on),
-    key: List.filled(key_size(on), u64(0)),
-  }
+// The working space for one self. Layer n is for a self that has at most n before it.
+type Layer {
+  // For each door, ticks at which those earlier selves can't have it open, whatever else they do.
+  closed: List<Ticks>,
+  lister: RunLister,
+  rest: Demands,
+  key: List<u64>,
 }
 
-// A combination is one run, or the start of one, tried together with the later selves' runs. What
-// a search learns carries over to its next try, so each try has to be on the same board.
-pub type Search { pub readonly combinations: Int = 0, limit: Int = 0, memo: Memo }
+// A combination is one run, or the start of one, tried together with the later selves' runs.
+type Combiner { combinations: Int = 0, limit: Int = 0, memo: Memo }
+
+// What a search learns carries over to its next try, so each try has to be on the same board.
+pub type Search { layers: List<Layer>, combiner: Combiner }
 
 pub fn Search.new(on: Board, memo_words: Size = max_memo_words) -> Search {
-  Search { memo: Memo.new(key_size(on), memo_words) }
+  Search { layers: [], combiner: Combiner { memo: Memo.new(key_size(on), memo_words) } }
 }
+
+pub fn Search.combinations(self) -> Int { @combiner.combinations }
 
 // It gives up rather than try more than `effort` combinations to decide.
 pub fn Search.try_selves(edit self, on: Board, selves: Size, effort: Size) -> Outcome {
-  var layers = List.filled(selves, Layer.new(on))
-  @limit = @combinations + effort
-  is_possible = @can_meet(on, Demands.escape(on), edit layers) catch _ { return :gave_up }
-  if is_possible { :found(@retrace(on, edit layers)) } else { :ruled_out }
+  start = @combinations()
+  while @layers.size < selves {
+    closed = @survey_doors(on, start + effort / survey_shares, effort / probe_shares)
+    key = List.filled(key_size(on), u64(0))
+    @layers.push(Layer { closed, lister: RunLister.new(on), rest: Demands.nothing(on), key })
+  }
+
+  match @combiner.decide(on, Demands.escape(on), edit @layers[..selves], start + effort) {
+    some(true) => :found(@combiner.retrace(on, edit @layers[..selves]))
+    some(false) => :ruled_out
+    none => :gave_up
+  }
+}
+
+// Finds the ticks at which all the layers so far can't open each door. Knowing that in advance
+// keeps the next self from trying every way to reach a door that it could never pass.
+fn Search.survey_doors(edit self, on: Board, limit: Int, probe_effort: Int) -> List<Ticks> {
+  var closed = on.no_ticks()
+  for door in on.first_door..on.features.size {
+    // What fewer selves can open, these can too.
+    doubtful = if @layers.last() is some(fewer) {
+      fewer.closed[door]
+    } else {
+      ticks.before(on.steps + 1)
+    }
+
+    ticks.for_each(doubtful, tick => {
+      probe_limit = min(limit, @combinations() + probe_effort)
+      can_open = @combiner.decide(on, Demands.open_door(on, door, tick), edit @layers, probe_limit)
+      if can_open == false { closed[door] |= ticks.only(tick) }
+    })
+  }
+
+  closed
+}
+
+// Returns none if the count of combinations reaches the limit first.
+fn Combiner.decide(
+  edit self,
+  on: Board,
+  demands: Demands,
+  edit layers: [Layer],
+  limit: Int,
+) -> Bool? {
+  @limit = limit
+  @can_meet(on, demands, edit layers) catch _ { return none }
 }
 
 // The memo keeps only yes or no, so this finds the runs again, one self at a time. It goes over old
 // ground, which isn't counted as effort.
-fn Search.retrace(edit self, on: Board, edit layers: [Layer]) -> List<Run> {
+fn Combiner.retrace(edit self, on: Board, edit layers: [Layer]) -> List<Run> {
   counted = @combinations
   @limit = Int.max_value()
 
@@ -67,7 +116,7 @@ fn Search.retrace(edit self, on: Board, edit layers: [Layer]) -> List<Run> {
 }
 
 // Says whether the demands can be met with one self for each layer, or with fewer.
-fn Search.can_meet(edit self, on: Board, demands: Demands, edit layers: [Layer]) -> Bool {
+fn Combiner.can_meet(edit self, on: Board, demands: Demands, edit layers: [Layer]) -> Bool {
   if demands.are_met() { return true }
   if layers.is_empty() { return false }
 
@@ -83,16 +132,16 @@ fn Search.can_meet(edit self, on: Board, demands: Demands, edit layers: [Layer])
 }
 
 // If some run leaves demands that the earlier selves can meet, it leaves both in the layer.
-fn Search.find_run(
+fn Combiner.find_run(
   edit self,
   on: Board,
   demands: Demands,
   edit layer: Layer,
   edit earlier: [Layer],
 ) -> Bool {
-  layer.lister.start(on, demands)
+  layer.lister.start(on, demands, layer.closed)
   while layer.lister.next(on) is some(found) {
-    if @combinations == @limit { fail OutOfEffort {} }
+    if @combinations >= @limit { fail OutOfEffort {} }
     @combinations += 1
 
     layer.rest.set_after(on, demands, layer.lister.run)

@@ -44,8 +44,8 @@ test "a plan whose last self has to shut a door on an earlier one is rejected" {
 test "it gives up when its effort runs out, and no later" {
   on = Board.new(level_file.parse("steps 9\nb.a@A.B*"))
   var search = Search.new(on)
-  expect search.try_selves(on, 2, effort: 3) == :gave_up and search.combinations == 3
-  expect search.try_selves(on, 2, effort: 0) == :gave_up and search.combinations == 3
+  expect search.try_selves(on, 2, effort: 3) == :gave_up and search.combinations() == 3
+  expect search.try_selves(on, 2, effort: 0) == :gave_up and search.combinations() == 3
   expect search.try_selves(on, 2, effort: 1000) is :found(_)
 }
 
@@ -53,4 +53,13 @@ test "it needs as many selves as the plain solver does" (seed: u32) {
   text = samples.level_needing_help(seed, max_cells: 10, max_steps: 9)
   map = level_file.parse(text)
   expect fewest(text, 3) == [1, 2, 3].first_where(selves => model.can_win(map, selves))
+}
+
+test "the survey finds when each self could first pass each door" {
+  // The features are the exit, a, b, A and B.
+  on = Board.new(level_file.parse("steps 9\na.@A.b\n##B\n##*"))
+  var search = Search.new(on)
+  expect search.try_selves(on, 3, effort: 10_000) is :found(_)
+  expect search.layers.map(layer => (layer.closed[3], layer.closed[4]))
+    == [(10, 10), (2, 10), (2, 4)].map(((a, b)) => (ticks.before(a), ticks.before(b)))
 }

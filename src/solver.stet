@@ -42,8 +42,8 @@ pub fn solve(level: Level, effort: Size) -> Answer {
   var search = Search.new(on), ruled_out: Size = 0, best: List<Run>? = none, selves: Size = 0
 
   // Count up until there's a plan, and then down until there isn't a smaller one.
-  while search.combinations < effort {
-    left = effort - search.combinations
+  while search.combinations() < effort {
+    left = effort - search.combinations()
     selves = if best is some(runs) { runs.size - 1 } else { selves + 1 }
     if selves <= ruled_out or selves > most { break }
 
@@ -54,7 +54,7 @@ pub fn solve(level: Level, effort: Size) -> Answer {
     }
   }
 
-  combinations = search.combinations
+  combinations = search.combinations()
   runs = best else return Answer {
     verdict: if ruled_out == most { :impossible } else { :undecided(ruled_out) },
     combinations,
