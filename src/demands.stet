@@ -1,7 +1,11 @@
 // The search chooses the last self first, and works back to the earliest. Demands are all that the
 // selves chosen so far ask of those that come before them.
 import ./board { Board }
+import ./level { letter_count }
 import ./ticks { Tick, Ticks }
+
+// The exit counts as one.
+const max_switches = letter_count + 1
 
 // Each list has a mask for each feature.
 pub data Demands {
@@ -17,9 +21,11 @@ pub fn Demands.nothing(on: Board) -> Demands {
 }
 
 // The level itself only asks that somebody ends on an exit.
-pub fn Demands.escape(on: Board) -> Demands {
+pub fn Demands.escape(on: Board) -> Demands { Demands.hold_switch(on, board.exit, on.steps) }
+
+pub fn Demands.hold_switch(on: Board, switch: Size, tick: Tick) -> Demands {
   var demands = Demands.nothing(on)
-  demands.wanted[board.exit] = ticks.only(on.steps)
+  demands.wanted[switch] = ticks.only(tick)
   demands
 }
 
@@ -32,6 +38,12 @@ pub fn Demands.open_door(on: Board, door: Size, tick: Tick) -> Demands {
 }
 
 pub fn Demands.are_met(self) -> Bool { @wanted.all(mask => mask == 0) }
+
+pub fn Demands.wants_any(self, holds: [Ticks]) -> Bool {
+  var shared: Ticks = 0
+  for switch, mask in holds { shared |= @wanted[switch] & mask }
+  shared != 0
+}
 
 // Becomes what's left of `later` once a self makes this run, together with the run's own needs.
 pub fn Demands.set_after(edit self, on: Board, later: Demands, run: [Ticks]) {
@@ -49,9 +61,53 @@ pub fn Demands.set_after(edit self, on: Board, later: Demands, run: [Ticks]) {
 }
 
 // Keeps only the wanted ticks that a self who is on this feature at this tick has already missed.
+// Bars after the last of those seldom matter, and dropping them makes more demands look alike.
 pub fn Demands.keep_missed(edit self, on: Board, feature: Size, tick: Tick) {
   distances = on.distances_from(feature)
-  for switch in 0..on.first_door { @wanted[switch] &= ticks.before(tick + distances[switch]) }
+  var missed: Ticks = 0
+  for switch in 0..on.first_door {
+    @wanted[switch] &= ticks.before(tick + distances[switch])
+    missed |= @wanted[switch]
+  }
+
+  for edit mask in @barred { mask &= ticks.before(missed.bit_width()) }
+}
+
+// Looks for more wanted holds than there are selves, so close in time that no self could walk from
+// one of them to another. It's greedy, so it may miss such a crowd, but it never imagines one.
+pub fn Demands.outnumber(self, on: Board, selves: Size) -> Bool {
+  if selves >= on.first_door { return false }
+
+  for switch, mask in @wanted[..on.first_door] {
+    var rest = mask
+    while rest != 0 {
+      if @crowd_around(on, switch, ticks.first(rest)) > selves { return true }
+      rest &= rest - 1
+    }
+  }
+
+  false
+}
+
+// Starts from one hold, and adds a hold of each other switch if it's out of reach of all so far.
+inline fn Demands.crowd_around(self, on: Board, first: Size, tick: Tick) -> Int {
+  var switches = [u8(0); max_switches], times = [u8(0); max_switches], size = 1
+  (switches[0], times[0]) = (u8(first), u8(tick))
+  for switch, mask in @wanted[..on.first_door] {
+    if mask == 0 or switch == first { continue }
+
+    distances = on.distances_from(switch)
+    var out_of_reach = mask
+    for member in 0..size {
+      out_of_reach &= ticks.near(times[member], distances[switches[member]])
+    }
+
+    if out_of_reach == 0 { continue }
+    (switches[size], times[size]) = (u8(switch), u8(ticks.first(out_of_reach)))
+    size += 1
+  }
+
+  size
 }
 
 // Only a switch or the exit can be wanted, and only an unsafe feature can be barred. Without a

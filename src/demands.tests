@@ -12,7 +12,15 @@ test "a run pays off some demands, and adds its own" {
 
 test "a demand is missed once it's too late to walk there" {
   corridor = Board.new(level_file.parse("steps 7\na@A.*"))
-  var demands = Demands { wanted: [0b1000_0000, 0b0111_0010, 0], barred: [0, 0, 0] }
+  var demands = Demands { wanted: [0b1000_0000, 0b0111_0010, 0], barred: [0, 0, 0b0011_0100] }
   demands.keep_missed(corridor, 2, 3)
-  expect demands.wanted == [0, 0b0001_0010, 0]
+  expect demands.wanted == [0, 0b0001_0010, 0] and demands.barred == [0, 0, 0b0001_0100]
+}
+
+test "two holds need two selves only if there's no time to walk between them" {
+  corridor = Board.new(level_file.parse("steps 20\na.@bAB*"))
+  tick = each(1..20)
+  demands = Demands { wanted: [0, 1 << 10, u64(1) << tick, 0, 0], barred: corridor.no_ticks() }
+  expect demands.outnumber(corridor, 1) == (7 < tick < 13)
+  expect not demands.outnumber(corridor, 2)
 }

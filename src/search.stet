@@ -18,18 +18,20 @@ type OutOfEffort {}
 // 512 MB, and half as much again while the table is doubling.
 const max_memo_words = 1 << 26
 
-// A survey of the doors may use half of a try's effort, and one door at one tick far less.
+// A survey may use half of a try's effort, and one feature at one tick far less.
 const survey_shares = 2
 const probe_shares = 50
 
-// The working space for one self. Layer n is for a self that has at most n before it.
-type Layer {
-  // For each door, ticks at which those earlier selves can't have it open, whatever else they do.
+// What some number of selves are known to be unable to do, even with nothing else to do.
+type Survey {
+  // For each switch, ticks at which none of them can hold it.
+  unheld: List<Ticks>,
+  // For each door, ticks at which they can't have it open.
   closed: List<Ticks>,
-  lister: RunLister,
-  rest: Demands,
-  key: List<u64>,
 }
+
+// The working space for one self. Layer n has a survey of the n selves that may come before it.
+type Layer { earlier: Survey, lister: RunLister, rest: Demands, key: List<u64> }
 
 // A combination is one run, or the start of one, tried together with the later selves' runs.
 type Combiner { combinations: Int = 0, limit: Int = 0, memo: Memo }
@@ -47,9 +49,9 @@ pub fn Search.combinations(self) -> Int { @combiner.combinations }
 pub fn Search.try_selves(edit self, on: Board, selves: Size, effort: Size) -> Outcome {
   start = @combinations()
   while @layers.size < selves {
-    closed = @survey_doors(on, start + effort / survey_shares, effort / probe_shares)
+    earlier = @survey(on, start + effort / survey_shares, effort / probe_shares)
     key = List.filled(key_size(on), u64(0))
-    @layers.push(Layer { closed, lister: RunLister.new(on), rest: Demands.nothing(on), key })
+    @layers.push(Layer { earlier, lister: RunLister.new(on), rest: Demands.nothing(on), key })
   }
 
   match @combiner.decide(on, Demands.escape(on), edit @layers[..selves], start + effort) {
@@ -59,26 +61,45 @@ pub fn Search.try_selves(edit self, on: Board, selves: Size, effort: Size) -> Ou
   }
 }
 
-// Finds the ticks at which all the layers so far can't open each door. Knowing that in advance
-// keeps the next self from trying every way to reach a door that it could never pass.
-fn Search.survey_doors(edit self, on: Board, limit: Int, probe_effort: Int) -> List<Ticks> {
-  var closed = on.no_ticks()
-  for door in on.first_door..on.features.size {
-    // What fewer selves can open, these can too.
-    doubtful = if @layers.last() is some(fewer) {
-      fewer.closed[door]
-    } else {
-      ticks.before(on.steps + 1)
-    }
+// Surveys the layers so far. That keeps the next self from trying every way to reach a door that it
+// could never pass. A probe that runs out of effort proves nothing, so its tick is left out.
+fn Search.survey(edit self, on: Board, limit: Int, probe_effort: Int) -> Survey {
+  // What fewer selves can do, these can too.
+  var survey = if @layers.last() is some(fewer) {
+    copy fewer.earlier
+  } else {
+    Survey.all_in_doubt(on)
+  }
 
-    ticks.for_each(doubtful, tick => {
-      probe_limit = min(limit, @combinations() + probe_effort)
-      can_open = @combiner.decide(on, Demands.open_door(on, door, tick), edit @layers, probe_limit)
-      if can_open == false { closed[door] |= ticks.only(tick) }
+  for switch in board.exit + 1..on.first_door {
+    ticks.for_each(replace(edit survey.unheld[switch], 0), tick => {
+      if @rules_out(on, Demands.hold_switch(on, switch, tick), limit, probe_effort) {
+        survey.unheld[switch] |= ticks.only(tick)
+      }
     })
   }
 
-  closed
+  for door in on.first_door..on.features.size {
+    ticks.for_each(replace(edit survey.closed[door], 0), tick => {
+      needs = Demands.open_door(on, door, tick)
+      if needs.wants_any(survey.unheld) or @rules_out(on, needs, limit, probe_effort) {
+        survey.closed[door] |= ticks.only(tick)
+      }
+    })
+  }
+
+  survey
+}
+
+fn Survey.all_in_doubt(on: Board) -> Survey {
+  var survey = Survey { unheld: on.no_ticks(), closed: on.no_ticks() }
+  survey.unheld[board.exit + 1..on.first_door].fill(ticks.before(on.steps + 1))
+  survey.closed[on.first_door..].fill(ticks.before(on.steps + 1))
+  survey
+}
+
+fn Search.rules_out(edit self, on: Board, demands: Demands, limit: Int, effort: Int) -> Bool {
+  @combiner.decide(on, demands, edit @layers, min(limit, @combinations() + effort)) == false
 }
 
 // Returns none if the count of combinations reaches the limit first.
@@ -118,7 +139,7 @@ fn Combiner.retrace(edit self, on: Board, edit layers: [Layer]) -> List<Run> {
 // Says whether the demands can be met with one self for each layer, or with fewer.
 fn Combiner.can_meet(edit self, on: Board, demands: Demands, edit layers: [Layer]) -> Bool {
   if demands.are_met() { return true }
-  if layers.is_empty() { return false }
+  if layers.is_empty() or demands.outnumber(on, layers.size) { return false }
 
   selves = Selves(u32(layers.size))
   last = layers.size - 1
@@ -139,20 +160,22 @@ fn Combiner.find_run(
   edit layer: Layer,
   edit earlier: [Layer],
 ) -> Bool {
-  layer.lister.start(on, demands, layer.closed)
+  layer.lister.start(on, demands, layer.earlier.closed)
   while layer.lister.next(on) is some(found) {
     if @combinations >= @limit { fail OutOfEffort {} }
     @combinations += 1
 
     layer.rest.set_after(on, demands, layer.lister.run)
+
+    // However a run goes on, the earlier selves have to do what it has missed so far. If they
+    // can't, every run that starts this way is ruled out at once.
+    if found is :partial(stop) { layer.rest.keep_missed(on, stop.feature, stop.tick) }
+    if layer.rest.wants_any(layer.earlier.unheld) { continue }
+    if not @can_meet(on, layer.rest, edit earlier) { continue }
+
     match found {
-      :complete => if @can_meet(on, layer.rest, edit earlier) { return true }
-      // However the run goes on, the earlier selves have to do what it has missed so far. If they
-      // can't, every run that starts this way is ruled out at once.
-      :partial(stop) => {
-        layer.rest.keep_missed(on, stop.feature, stop.tick)
-        if @can_meet(on, layer.rest, edit earlier) { layer.lister.follow(on) }
-      }
+      :partial(_) => layer.lister.follow(on)
+      :complete => return true
     }
   }
 

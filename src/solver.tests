@@ -39,3 +39,10 @@ test "however little effort it has, all that it says is true" (seed: u32, effort
   // The plain solver is too slow for more than three.
   for selves in 1..=min(ruled_out, 3) { expect not model.can_win(map, selves) }
 }
+
+test "a door with every switch takes 27 selves, and that's known without trying each order" {
+  switches = "abcdefghijklmnopqrstuvwxyz"
+  rule = switches.char_list().map(switch => "{switch}").join(" ")
+  text = "steps 30\ndoor A = {rule}\n{switches}@A*"
+  expect verdict_on(text, effort: 100_000) is :minimum(plan) and plan.size == 27
+}

@@ -24,6 +24,15 @@ pub inline fn before(limit: Int) -> Ticks {
   if limit <= 0 { 0 } else if limit >= 64 { u64.max_value() } else { (u64(1) << limit) - 1 }
 }
 
+// The ticks that are less than `distance` away from this one.
+pub inline fn near(tick: Tick, distance: u8) -> Ticks {
+  claim every t in 0..64 {
+    includes(result, t) == (tick - distance < t < tick + distance)
+  } by bits
+
+  before(tick + distance) & ~before(tick - distance + 1)
+}
+
 // Moves each tick later, and drops those that no longer fit.
 pub inline fn delayed(set: Ticks, delay: Tick) -> Ticks {
   claim every t in 0..64 { includes(result, t) == includes(set, t - delay) } by bits
