@@ -27,6 +27,10 @@ pub data Feature {
 
 pub data Spot { cell: Cell, feature: Size, can_step_to_safety: Bool }
 
+// Bit n of the gap says whether a self can be on this spot exactly n ticks after it was where the
+// link starts, with only safe cells in between.
+pub data Link { spot: Size, gap: Ticks }
+
 // The features are in order: the exit, the safe switches, the switches that shut a door, and then
 // the doors. A switch that no door within reach depends on is just floor.
 pub type Board {
@@ -36,8 +40,8 @@ pub type Board {
   pub readonly first_door: Size,
   pub readonly spots: List<Spot>,
   grid: Grid,
-  // It has a row for each spot, and then one for the start.
-  gaps: List<Ticks>,
+  // It has a list for each spot, and then one for the start.
+  links: List<List<Link>>,
   // It has a row for each feature.
   distances: List<Distance>,
 }
@@ -81,12 +85,10 @@ pub fn Board.new(level: Level) -> Board {
     })
   }
 
-  var gaps = List<Ticks>()
-  for spot in spots { gaps.append(measure_gaps(grid, is_safe, spot.cell, spots)) }
-  gaps.append(measure_gaps(grid, is_safe, grid.start, spots))
-
+  var links = spots.map(spot => measure_links(grid, is_safe, spot.cell, spots))
+  links.push(measure_links(grid, is_safe, grid.start, spots))
   distances = features.flat_map(feature => measure_distances(grid, feature, features, spots))
-  Board { steps: level.steps, features, first_unsafe, first_door, spots, grid, gaps, distances }
+  Board { steps: level.steps, features, first_unsafe, first_door, spots, grid, links, distances }
 }
 
 fn indexes_where(tiles: [Tile], matches: fn(Tile) -> Bool) -> List<Size> {
@@ -115,13 +117,18 @@ fn contradict(a: Door, b: Door) -> Bool {
 
 // A walk with a safe cell in it can wait there, and so can take any longer time. One that steps
 // straight from spot to spot can't.
-fn measure_gaps(grid: Grid, is_safe: [Bool], from: Cell, spots: [Spot]) -> List<Ticks> {
+fn measure_links(grid: Grid, is_safe: [Bool], from: Cell, spots: [Spot]) -> List<Link> {
   first_steps = grid.around(from)
   distances = grid.distances(first_steps.filter(cell => is_safe[cell]), cell => is_safe[cell])
-  spots.map(spot => {
-    direct = if first_steps.has(spot.cell) { ticks.only(1) } else { 0 }
-    direct | ~ticks.before(1 + Int(distances[spot.cell]))
-  })
+
+  var links = List<Link>()
+  for spot, to in spots {
+    direct = if first_steps.has(to.cell) { ticks.only(1) } else { 0 }
+    gap = direct | ~ticks.before(1 + Int(distances[to.cell]))
+    if gap != 0 { links.push(Link { spot, gap }) }
+  }
+
+  links
 }
 
 fn measure_distances(
@@ -142,13 +149,9 @@ pub inline fn Board.distances_from(self, feature: Size) -> [Distance] {
   @distances[feature * @features.size..(feature + 1) * @features.size]
 }
 
-// For each spot, bit n says whether a self can be there exactly n ticks after it was at `from`,
-// with only safe cells in between.
-pub inline fn Board.gaps_from(self, from: Size) -> [Ticks] {
-  @gaps[from * @spots.size..(from + 1) * @spots.size]
-}
+pub inline fn Board.links_from(self, spot: Size) -> [Link] { @links[spot] }
 
-pub inline fn Board.gaps_from_start(self) -> [Ticks] { @gaps_from(@spots.size) }
+pub inline fn Board.links_from_start(self) -> [Link] { @links[@spots.size] }
 
 // Returns an empty mask for each feature.
 pub fn Board.no_ticks(self) -> List<Ticks> { List.filled(@features.size, u64(0)) }

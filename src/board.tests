@@ -20,18 +20,25 @@ test "a door that's out of reach doesn't make its switch unsafe" {
 
 fn from(first: Int) -> Ticks { ~ticks.before(first) }
 
+// Lists the gap to every spot, with 0 for one that has no link.
+fn gaps(board: Board, links: [Link]) -> List<Ticks> {
+  var all = List.filled(board.spots.size, u64(0))
+  for link in links { all[link.spot] = link.gap }
+  all
+}
+
 test "a gap can be stretched only by waiting on a safe cell" {
   board = board_of(airlock)
-  expect board.gaps_from_start() == [from(4), from(2), from(3), from(1), from(2)]
+  expect gaps(board, board.links_from_start()) == [from(4), from(2), from(3), from(1), from(2)]
 
   // From C: the exit, a, b, B and C itself. The safe way to B is the long way round.
   step = ticks.only(1)
-  expect board.gaps_from(4) == [from(2), from(2), from(3), step | from(3), from(1)]
+  expect gaps(board, board.links_from(4)) == [from(2), from(2), from(3), step | from(3), from(1)]
 }
 
 test "a self between two doors has nowhere to wait" {
   board = board_of("steps 9\na@AAA*")
-  expect board.gaps_from(3) == [0, 0, 0b10, 0b10, 0b10]
+  expect gaps(board, board.links_from(3)) == [0, 0, 0b10, 0b10, 0b10]
   expect not board.can_retire(3, 8) and board.can_retire(3, 9) and board.can_retire(4, 8)
 }
 

@@ -10,7 +10,7 @@
 // - It passes up a gain that was on its way.
 // - It gains nothing at all, or goes on without gaining more when it could have ended.
 // A gain costs nothing, even on a switch that shuts a door, since somebody has to hold it anyway.
-import ./board { Board, Run }
+import ./board { Board, Link, Run }
 import ./demands { Demands }
 import ./ticks { Tick, Ticks }
 
@@ -42,7 +42,7 @@ type Outlook {
   promising: List<Ticks>,
   // The stops that make a gain or lead to one, and the spots where some have just been added.
   useful: List<Ticks>,
-  changed: List<Size>,
+  changed: Deque<Size>,
 }
 
 // It keeps its forks from one listing to the next, so that it soon stops allocating.
@@ -54,7 +54,13 @@ pub fn RunLister.new(on: Board) -> RunLister {
     run: on.no_ticks(),
     forks: [Fork { options: zeros, covered: zeros }],
     depth: 0,
-    outlook: Outlook { wanted: zeros, stops: zeros, promising: zeros, useful: zeros, changed: [] },
+    outlook: Outlook {
+      wanted: zeros,
+      stops: zeros,
+      promising: zeros,
+      useful: zeros,
+      changed: Deque(),
+    },
   }
 }
 
@@ -64,7 +70,8 @@ pub fn RunLister.start(edit self, on: Board, demands: Demands, closed: [Ticks]) 
   @run.fill(0)
   @depth = 1
   edit fork = @forks[0]
-  fork.options.copy_from(on.gaps_from_start())
+  fork.options.fill(0)
+  add_arrivals(edit fork.options, on.links_from_start(), 0)
   fork.covered.fill(0)
   fork.is_settled = true  // Staying at the start is as good as any run that gains nothing.
   fork.open(on, edit @outlook, can_retire: true)
@@ -104,7 +111,7 @@ fn Fork.continue_from(edit self, parent: Fork, on: Board, edit outlook: Outlook)
   @options.fill(0)
   for spot in on.features[feature].first_spot..on.features[feature].end_spot {
     if not ticks.has(parent.options[spot], tick) { continue }
-    add_arrivals(edit @options, on.gaps_from(spot), tick)
+    add_arrivals(edit @options, on.links_from(spot), tick)
     can_retire = can_retire or on.can_retire(spot, tick)
   }
 
@@ -118,7 +125,7 @@ fn Fork.continue_from(edit self, parent: Fork, on: Board, edit outlook: Outlook)
 fn Fork.open(edit self, on: Board, edit outlook: Outlook, can_retire: Bool) {
   for spot in 0..on.first_door_spot() {
     ticks.for_each(@options[spot] & outlook.wanted[spot], gain => {
-      add_arrivals(edit @covered, on.gaps_from(spot), gain)
+      add_arrivals(edit @covered, on.links_from(spot), gain)
       @is_settled = @is_settled or on.can_retire(spot, gain)
     })
   }
@@ -177,27 +184,25 @@ fn Outlook.look_ahead(edit self, on: Board, covered: [Ticks]) {
   @promising.fill(0)
   for spot, wanted in @wanted {
     @useful[spot] = wanted & ~covered[spot]
-    if @useful[spot] != 0 { @changed.push(spot) }
+    if @useful[spot] != 0 { @changed.push_back(spot) }
   }
 
-  while @changed.pop() is some(target) {
+  while @changed.pop_front() is some(target) {
     arrivals = @useful[target]
 
     // A gap is the same in both directions.
-    for spot, gap in on.gaps_from(target) {
-      if gap == 0 { continue }
+    for link in on.links_from(target) {
+      Link { spot, gap } = link
       @promising[spot] |= ticks.departures(arrivals, gap)
       added = @promising[spot] & @stops[spot] & ~covered[spot] & ~@useful[spot]
       if added != 0 {
         @useful[spot] |= added
-        @changed.push(spot)
+        @changed.push_back(spot)
       }
     }
   }
 }
 
-inline fn add_arrivals(edit arrivals: [Ticks], gaps: [Ticks], departure: Tick) {
-  require arrivals.size == gaps.size
-
-  for spot, gap in gaps { arrivals[spot] |= ticks.delayed(gap, departure) }
+inline fn add_arrivals(edit arrivals: [Ticks], links: [Link], departure: Tick) {
+  for link in links { arrivals[link.spot] |= ticks.delayed(link.gap, departure) }
 }
