@@ -18,7 +18,7 @@ type Command =
   | check(level: cli.FileOrDash, moves: Selves)  // replay a plan: a word of U D L R . for each self
 
 data Solve {
-  effort: Effort = 100_000_000,  // the most combinations of runs to try
+  effort: Effort = 50_000_000,  // the most combinations of runs to try
 }
 
 type Effort = Size where it >= 1

@@ -1,0 +1,46 @@
+#!/bin/sh
+# Solves the sample levels and some extreme ones with the built program, $PROGRAM, and replays each
+# plan that it prints. It runs in an empty folder.
+set -eu
+levels=$(dirname "$0")/../levels
+
+expect_minimum() {
+  "$PROGRAM" solve "$1" > out
+  grep -qx "Solved with $2, which is the minimum." out || { echo "$1: $(head -n 1 out)"; exit 1; }
+  "$PROGRAM" check "$1" $(sed -n '/^Moves$/,/^$/s/^  self [0-9]* *//p' out) > checked
+  grep -qx "The plan wins with $2." checked
+}
+
+repeat() { printf "%$2s" '' | tr ' ' "$1"; }
+
+expect_minimum "$levels/handover.txt" '2 selves'
+expect_minimum "$levels/tripwire.txt" '2 selves'
+expect_minimum "$levels/airlock.txt" '4 selves'
+expect_minimum "$levels/vault.txt" '5 selves'
+expect_minimum "$levels/labyrinth.txt" '7 selves'
+
+# With too little effort, it still finds a plan, and doesn't call it the minimum.
+"$PROGRAM" solve "$levels/labyrinth.txt" --effort 1000000 > out
+grep -q '^Solved with .* The effort ran out before .* could be ruled out\.$' out
+
+# The longest loop, with every tick but the last spent in a door.
+printf 'steps 63\na@%s*\n' "$(repeat A 62)" > corridor.txt
+expect_minimum corridor.txt '2 selves'
+
+# Every switch and every door, with each switch behind the door before it.
+printf 'steps 63\n@aAbBcCdDeEfFgGhHiIjJkKlLmMnNoOpPqQrRsStTuUvVwWxXyYzZ*\n' > chain.txt
+expect_minimum chain.txt '27 selves'
+
+# With the exit walled off, every number of selves has to be ruled out.
+sed 's/Z/Z#/' chain.txt > sealed.txt
+code=0
+"$PROGRAM" solve sealed.txt > out || code=$?
+[ "$code" = 1 ]
+grep -qx 'No number of selves can solve this level.' out
+
+# A million cells, nearly all of them out of reach.
+{
+  printf 'steps 63\n@%s*\n' "$(repeat . 62)"
+  yes "$(repeat . 1000)" | head -n 1000
+} > plain.txt
+expect_minimum plain.txt '1 self'
