@@ -41,6 +41,13 @@ test "a self that has held a shutting switch gets off it" {
   expect complete_runs(on, demands) == [[0, 0b0100, 0b1010]]
 }
 
+test "a self may pass up a gain that would trap it" {
+  // The features are the exit, b, c and B. A self on c at tick 2 has nowhere to be at tick 3.
+  on = Board.new(level_file.parse("steps 3\ndoor B = !b !c\nB*@bc"))
+  demands = Demands { wanted: [0, 0b0010, 0b0100, 0], barred: [0, 0b1000, 0b1000, 0] }
+  expect complete_runs(on, demands) == [[0, 0b0010, 0, 0]]
+}
+
 // The plain version: every walk, a move at a time.
 fn all_walks(map: Level) -> List<Moves> {
   var walks: List<Moves> = [[]]

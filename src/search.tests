@@ -4,10 +4,10 @@ import ./referee
 import ./samples
 
 // Returns the fewest selves that win, up to a limit, and has the referee check their plan.
-fn fewest(text: Str, limit: Size) -> Int? {
+fn fewest(text: Str, limit: Size, memo_words: Size = max_memo_words) -> Int? {
   map = level_file.parse(text)
   on = Board.new(map)
-  var search = Search.new(on)
+  var search = Search.new(on, memo_words)
   for selves in 1..=limit {
     match search.try_selves(on, selves, effort: 1 << 40) {
       :ruled_out => {}
@@ -62,4 +62,25 @@ test "the survey finds when each self could first pass each door" {
   expect search.try_selves(on, 3, effort: 10_000) is :found(_)
   expect search.layers.map(layer => (layer.earlier.closed[3], layer.earlier.closed[4]))
     == [(10, 10), (2, 10), (2, 4)].map(((a, b)) => (ticks.before(a), ticks.before(b)))
+}
+
+test "a memo that keeps forgetting changes no answer" (seed: u32) {
+  text = samples.level_needing_help(seed, max_cells: 15, max_steps: 14)
+  expect fewest(text, 4, memo_words: 0) == fewest(text, 4)
+}
+
+// Generated tests try few seeds, and the pruning has rare cases.
+test "it agrees with the plain solver on a fixed set of levels" {
+  set_time_limit(120s)
+  var tally = Map<Int, Int>()
+  for seed in 0..400 {
+    text = samples.level_needing_help(seed, max_cells: 10, max_steps: 10)
+    map = level_file.parse(text)
+    expected = [2, 3].first_where(selves => model.can_win(map, selves))
+    expect (seed, fewest(text, 3)) == (seed, expected)
+    tally.increment(expected else 0)
+  }
+
+  // The set has plenty of levels of each kind.
+  expect [0, 2, 3].all(kind => (tally.get(kind) else 0) >= 25)
 }
