@@ -20,3 +20,15 @@ SPEC.md is a short brief, so these were decided here.
    out of effort rules nothing out.
 5. Merging or skipping runs never loses a solution: what's ruled out really can't be done.
 6. A mistake in a level is reported, and never solved as if it were some other level.
+
+## Other rules that a user would notice
+- A door whose switch isn't on the map, or a rule for a door that isn't, is a mistake. A switch that
+  no door uses is just floor.
+- A rule can't name a switch twice, and a door can't have two rules.
+- Whatever isn't drawn is a wall, so a map needs no border and its rows may differ in length.
+- A blank line, `steps` or a rule ends the map, and any more rows after that are a mistake.
+- A self can walk over an exit. Only where the last self ends counts.
+- `check` reports the first thing that goes wrong, in the earliest loop where anything does.
+- The timeline shows the last loop, and stops at the last tick on which any self moves.
+- The same level and effort always give the same answer. Among plans with the fewest selves, the one
+  that's printed isn't always the quickest.
