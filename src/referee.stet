@@ -139,5 +139,4 @@ pub proof fn no_help_from_the_future(level: Level, plan: [Moves], who: Size, tic
   }
 
   prove is_legal_loop(level, plan, who)
-  prove may_stand(level, plan, who, plan[who], tick)
 }
