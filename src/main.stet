@@ -21,7 +21,7 @@ data Solve {
   effort: Effort = 50_000_000,  // the most combinations of runs to try
 }
 
-type Effort = Size where it >= 1
+type Effort = Int where 1 <= it <= 1 << 56
 type Selves = List<Text> where it.size > 0
 
 Options is cli.Cli { command as "COMMAND" }
