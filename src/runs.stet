@@ -38,10 +38,13 @@ type Fork {
 type Outlook {
   wanted: List<Ticks>,
   stops: List<Ticks>,
+  // The stops that a self can get to from the start.
+  reached: List<Ticks>,
   // The ticks from which a self can go on to a gain.
   promising: List<Ticks>,
-  // The stops that make a gain or lead to one, and the spots where some have just been added.
+  // The stops that make a gain or lead to one.
   useful: List<Ticks>,
+  // The spots whose new ticks haven't been passed on yet.
   changed: Deque<Size>,
 }
 
@@ -57,6 +60,7 @@ pub fn RunLister.new(on: Board) -> RunLister {
     outlook: Outlook {
       wanted: zeros,
       stops: zeros,
+      reached: zeros,
       promising: zeros,
       useful: zeros,
       changed: Deque(),
@@ -75,6 +79,16 @@ pub fn RunLister.start(edit self, on: Board, demands: Demands, closed: [Ticks]) 
   fork.covered.fill(0)
   fork.is_settled = true  // Staying at the start is as good as any run that gains nothing.
   fork.open(on, edit @outlook, can_retire: true)
+}
+
+// Says whether the self that was just started could make each wanted hold, if it had no others.
+pub fn RunLister.can_reach_each(edit self, on: Board, demands: Demands) -> Bool {
+  @outlook.explore(on)
+  for switch, wanted in demands.wanted[..on.first_door] {
+    if wanted & ~ticks_on(on, switch, @outlook.reached) != 0 { return false }
+  }
+
+  true
 }
 
 // Moves on to the next run. One that goes on from a stop comes before the one that ends there.
@@ -145,7 +159,7 @@ fn Fork.open(edit self, on: Board, edit outlook: Outlook, can_retire: Bool) {
   }
 
   @chosen = Stop { feature: 0, tick: 0 }
-  @untried = @ticks_on(on, 0)
+  @untried = ticks_on(on, 0, @options)
 }
 
 fn Fork.choose_next(edit self, on: Board) -> Bool {
@@ -153,7 +167,7 @@ fn Fork.choose_next(edit self, on: Board) -> Bool {
   while @untried == 0 {
     feature += 1
     if feature == on.features.size { return false }
-    @untried = @ticks_on(on, feature)
+    @untried = ticks_on(on, feature, @options)
   }
 
   @chosen = Stop { feature, tick: ticks.first(@untried) }
@@ -161,9 +175,10 @@ fn Fork.choose_next(edit self, on: Board) -> Bool {
   true
 }
 
-inline fn Fork.ticks_on(self, on: Board, feature: Size) -> Ticks {
+// Combines the masks of a feature's spots.
+inline fn ticks_on(on: Board, feature: Size, by_spot: [Ticks]) -> Ticks {
   var union: Ticks = 0
-  for mask in on.features[feature].spots_in(@options) { union |= mask }
+  for mask in on.features[feature].spots_in(by_spot) { union |= mask }
   union
 }
 
@@ -176,6 +191,44 @@ fn Outlook.set_demands(edit self, on: Board, demands: Demands, closed: [Ticks]) 
     @wanted[spot] = wanted
     @stops[spot] = if is_safe { wanted } else { clock & ~blocked }
   }
+
+  @drop_traps(on)
+}
+
+// A self with no safe cell beside it has to go on to another stop. If there's none for it, the stop
+// is a trap, and so is any that leads only there.
+fn Outlook.drop_traps(edit self, on: Board) {
+  var has_changed = true
+  while has_changed {
+    has_changed = false
+    for spot, place in on.spots {
+      if place.can_step_to_safety { continue }
+
+      var survivable = ticks.only(on.steps)
+      for link in on.links_from(spot) {
+        survivable |= ticks.departures(@stops[link.spot], link.gap)
+      }
+
+      has_changed = has_changed or @stops[spot] & ~survivable != 0
+      @stops[spot] &= survivable
+    }
+  }
+}
+
+fn Outlook.explore(edit self, on: Board) {
+  @reached.fill(0)
+  @spread(on.links_from_start(), ticks.only(0))
+  while @changed.pop_front() is some(spot) { @spread(on.links_from(spot), @reached[spot]) }
+}
+
+inline fn Outlook.spread(edit self, links: [Link], starts: Ticks) {
+  for link in links {
+    added = ticks.arrivals(starts, link.gap) & @stops[link.spot] & ~@reached[link.spot]
+    if added != 0 {
+      @reached[link.spot] |= added
+      @changed.push_back(link.spot)
+    }
+  }
 }
 
 // Works back from the gains that aren't covered yet, through the stops that aren't either. This
@@ -183,7 +236,7 @@ fn Outlook.set_demands(edit self, on: Board, demands: Demands, closed: [Ticks]) 
 fn Outlook.look_ahead(edit self, on: Board, covered: [Ticks]) {
   @promising.fill(0)
   for spot, wanted in @wanted {
-    @useful[spot] = wanted & ~covered[spot]
+    @useful[spot] = wanted & @stops[spot] & ~covered[spot]
     if @useful[spot] != 0 { @changed.push_back(spot) }
   }
 

@@ -161,6 +161,10 @@ fn Combiner.find_run(
   edit earlier: [Layer],
 ) -> Bool {
   layer.lister.start(on, demands, layer.earlier.closed)
+
+  // Earlier selves have fewer helpers and more bars, so what this one can't reach, they can't.
+  if not layer.lister.can_reach_each(on, demands) { return false }
+
   while layer.lister.next(on) is some(found) {
     if @combinations >= @limit { fail OutOfEffort {} }
     @combinations += 1

@@ -65,6 +65,7 @@ test "the survey finds when each self could first pass each door" {
 }
 
 test "a memo that keeps forgetting changes no answer" (seed: u32) {
+  set_time_limit(120s)  // A rare level, with almost no floor, takes millions of combinations.
   text = samples.level_needing_help(seed, max_cells: 15, max_steps: 14)
   expect fewest(text, 4, memo_words: 0) == fewest(text, 4)
 }

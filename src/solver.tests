@@ -46,3 +46,9 @@ test "a door with every switch takes 27 selves, and that's known without trying 
   text = "steps 30\ndoor A = {rule}\n{switches}@A*"
   expect verdict_on(text, effort: 100_000) is :minimum(plan) and plan.size == 27
 }
+
+test "a switch that traps its holder is seen at once, and not after every way to reach it" {
+  // Whoever holds b for door B can't then get off b and c, so door C is shut.
+  rules = "door A = !a b\ndoor B = a b\ndoor C = !b !c\ndoor D = !a"
+  expect verdict_on("steps 14\n{rules}\nbcaaBC.\nAaD@#A*", effort: 100_000) == :impossible
+}

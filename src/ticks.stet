@@ -46,11 +46,19 @@ pub inline fn first(set: Ticks) -> Tick {
   set.trailing_zeros()
 }
 
-// Returns the ticks at which a self can set out so as to arrive at one of `arrivals`. A gap is one
+// Returns the ticks at which a self can set out so as to arrive at one of `ends`. A gap is one
 // step, or any number of steps from some least one up, or both.
-pub inline fn departures(arrivals: Ticks, gap: Ticks) -> Ticks {
-  direct = if has(gap, 1) { arrivals >> 1 } else { 0 }
-  direct | before(arrivals.bit_width() - (gap & ~only(1)).trailing_zeros())
+pub inline fn departures(ends: Ticks, gap: Ticks) -> Ticks {
+  direct = if has(gap, 1) { ends >> 1 } else { 0 }
+  direct | before(ends.bit_width() - (gap & ~only(1)).trailing_zeros())
+}
+
+// The other way round: when a self can arrive, if it sets out at one of `starts`.
+pub inline fn arrivals(starts: Ticks, gap: Ticks) -> Ticks {
+  require starts != 0
+
+  direct = if has(gap, 1) { delayed(starts, 1) } else { 0 }
+  direct | delayed(gap, first(starts))
 }
 
 pub inline fn for_each(set: Ticks, visit: fn(Tick)) {
@@ -67,9 +75,13 @@ test "for_each lists a set's ticks in order" (set: Ticks) {
   expect listed == List.filled_by(64, tick => tick).filter(tick => has(set, tick))
 }
 
-test "departures undoes delayed" (arrivals: Ticks, is_adjacent: Bool, least: u8) {
+test "departures and arrivals agree with delayed" (set: Ticks, is_adjacent: Bool, least: u8) {
   gap = ~before(2 + least % 64) | if is_adjacent { only(1) } else { 0 }
   for tick in 0..64 {
-    expect has(departures(arrivals, gap), tick) == (delayed(gap, tick) & arrivals != 0)
+    expect has(departures(set, gap), tick) == (delayed(gap, tick) & set != 0)
   }
+
+  var reached: Ticks = 0
+  for_each(set, tick => reached |= delayed(gap, tick))
+  if set != 0 { expect arrivals(set, gap) == reached }
 }
