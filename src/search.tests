@@ -1,5 +1,8 @@
+import random
+import /bench/labyrinths
 import ./level_file
 import ./model
+import ./plain_search
 import ./referee
 import ./samples
 
@@ -84,4 +87,31 @@ test "it agrees with the plain solver on a fixed set of levels" {
 
   // The set has plenty of levels of each kind.
   expect [0, 2, 3].all(kind => (tally.get(kind) else 0) >= 25)
+}
+
+fn expect_plain_plan(text: Str, limit: Size) {
+  on = Board.new(level_file.parse(text))
+  var search = Search.new(on)
+  for selves in 1..=limit {
+    outcome = search.try_selves(on, selves, effort: 1 << 40)
+    if plain_search.first_plan(on, selves) is some(runs) {
+      expect (text, outcome) == (text, :found(runs))
+      return
+    }
+
+    expect (text, outcome) == (text, :ruled_out)
+  }
+}
+
+test "it finds the very plan that the plain search does, in small labyrinths" {
+  set_time_limit(120s)
+  for seed in 0..150 {
+    var rng = random.new(seed)
+    expect_plain_plan(labyrinths.labyrinth(edit rng, 3 + seed % 3, 13 + seed % 3 * 4), 6)
+  }
+}
+
+test "it finds the very plan that the plain search does, in crowded levels" (seed: u32) {
+  set_time_limit(120s)
+  expect_plain_plan(samples.level_needing_help(seed, max_cells: 12, max_steps: 8), 4)
 }
