@@ -39,7 +39,8 @@ pub type Board {
   pub readonly first_unsafe: Size,
   pub readonly first_door: Size,
   pub readonly spots: List<Spot>,
-  grid: Grid,
+  pub readonly grid: Grid,
+  pub readonly is_safe: List<Bool>,
   // It has a list for each spot, and then one for the start.
   links: List<List<Link>>,
   // It has a row for each feature.
@@ -88,7 +89,17 @@ pub fn Board.new(level: Level) -> Board {
   var links = spots.map(spot => measure_links(grid, is_safe, spot.cell, spots))
   links.push(measure_links(grid, is_safe, grid.start, spots))
   distances = features.flat_map(feature => measure_distances(grid, feature, features, spots))
-  Board { steps: level.steps, features, first_unsafe, first_door, spots, grid, links, distances }
+  Board {
+    steps: level.steps,
+    features,
+    first_unsafe,
+    first_door,
+    spots,
+    grid,
+    is_safe,
+    links,
+    distances,
+  }
 }
 
 fn indexes_where(tiles: [Tile], matches: fn(Tile) -> Bool) -> List<Size> {

@@ -38,6 +38,10 @@ pub fn Grid.new(level: Level) -> Grid {
 
 pub fn Grid.step(self, from: Cell, move: Move) -> Cell { from + move.rows * @width + move.columns }
 
+pub inline fn Grid.neighbors(self, cell: Cell) -> [Cell; 4] {
+  [cell - @width, cell + @width, cell - 1, cell + 1]
+}
+
 // Returns the cells that a self can be on one tick later, which include the cell itself.
 pub fn Grid.around(self, cell: Cell) -> List<Cell> {
   Move.all.map(move => @step(cell, move)).filter(next => @tiles[next] != :wall)
