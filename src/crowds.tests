@@ -1,0 +1,32 @@
+import random
+
+type Added { tick: Tick, crowd: List<Whereabouts>, cost: Size }
+
+fn covers(a: Added, b: Added) -> Bool {
+  a.tick == b.tick and [0, 1].all(who => {
+    rooms.room_of(a.crowd[who]) == rooms.room_of(b.crowd[who]) and b.crowd[who] & ~a.crowd[who] == 0
+  })
+}
+
+test "it hands out just the crowds that aren't covered, cheapest first" (seed: u32) {
+  var rng = random.new(seed), crowds = Crowds.new()
+  for count in [600, 20] {
+    crowds.reset(2)
+    var kept = List<Added>()
+    for _ in 0..count {
+      crowd = List.filled_by(2, _ => (u64(rng.between(2, 3)) << 56) | u64(rng.below(64)))
+      added = Added { tick: rng.below(3), crowd, cost: rng.below(9) }
+      crowds.add(added.tick, crowd, () => added.cost)
+      if kept.any(other => covers(other, added)) { continue }
+      kept.retain(other => not covers(added, other))
+      kept.insert(0, added)
+    }
+
+    var taken = [u64(0); 2]
+    for next in kept.sorted_by(added => added.cost) {
+      expect crowds.take_next(edit taken) == next.tick and taken.list() == next.crowd
+    }
+
+    expect crowds.take_next(edit taken) is none
+  }
+}
