@@ -4,14 +4,19 @@ import ./level { Level, Letter, Point }
 
 // Says whether exactly this many selves can win.
 pub fn can_win(map: Level, selves: Size) -> Bool {
+  can_play(map, selves, (tick, points) => tick < map.steps or map.tile(points[selves - 1]) == :exit)
+}
+
+// Says whether the selves can see out the loop, standing only in ways that are allowed.
+pub fn can_play(map: Level, selves: Size, is_allowed: fn(Int, [Point]) -> Bool) -> Bool {
   var arrangements = Set.of([List.filled(selves, map.start)])
-  for _ in 0..map.steps {
+  for tick in 1..=map.steps {
     // Moving one self at a time gives the same arrangements as moving them all, in less time.
     for who in 0..selves { arrangements = after_any_move(map, arrangements, who) }
-    arrangements.retain(points => is_legal(map, points))
+    arrangements.retain(points => is_legal(map, points) and is_allowed(tick, points))
   }
 
-  arrangements.any(points => map.tile(points[selves - 1]) == :exit)
+  not arrangements.is_empty()
 }
 
 fn after_any_move(map: Level, arrangements: Set<List<Point>>, who: Size) -> Set<List<Point>> {

@@ -110,6 +110,14 @@ pub inline fn Rooms.one_tick_before(self, place: Whereabouts, barred: Features) 
   before
 }
 
+// Says whether a self could have come from the start by this tick, on safe cells alone.
+pub inline fn Rooms.is_clear_to_start(self, place: Whereabouts, tick: Int) -> Bool {
+  if room_of(place) != start_room { return room_of(place) < start_room }
+
+  // The start's lane is the last.
+  ((place & lanes) >> @all[start_room].start.trailing_zeros()).trailing_zeros() <= tick
+}
+
 inline fn wind_back(place: Whereabouts, lasting: Whereabouts) -> Whereabouts {
   ((place >> 1) & ~lasting) | (place & lasting)
 }

@@ -1,0 +1,382 @@
+// Rules out whole families of runs at once, by winding the clock back from the last wanted hold.
+//
+// The search fixes every tick of one run before it turns to the next, so it can meet one obstacle
+// under millions of timings. A rewind takes all the selves back together, and asks only whether
+// they could all have come from the start. It ignores how a self gets away after its last hold, so
+// it may pass demands that can't be met, but it never rules out any that can.
+//
+// A self's *rank* is the number of selves that come before it.
+import ./board { Board }
+import ./crowds { Crowds }
+import ./demands { Demands }
+import ./rooms { Features, Rooms, Whereabouts, anywhere, gone, lanes, room_of, start_room }
+import ./runs { Stop }
+import ./ticks { Tick, Ticks }
+
+// With more selves than this, the search does without a rewind.
+pub const max_selves = 16
+
+// About 40 MB with 8 selves.
+const max_crowds = 1 << 19
+
+pub type Help =
+  | from_anyone   // Selves are alike, which is far quicker, but lets a later one help an earlier.
+  | from_earlier  // Each self keeps its rank.
+
+pub type Finding = ruled_out | plausible | gave_up
+
+// The effort is a count of combinations, each of which is one way to take a crowd back a tick.
+pub data Report { finding: Finding, effort: Int }
+
+type Count = Int where 0 <= it <= max_selves
+type Who = Int where 0 <= it < max_selves
+
+// A set of selves, or of ranks.
+type Selves = u32
+
+// What's been chosen so far for one tick.
+type Choices {
+  held: Features = 0,
+  barred: Features,
+  // The selves that are on a switch or in a door.
+  busy: Selves = 0,
+  // The selves that are beside a door, and could still be put in it.
+  at_doors: Selves,
+}
+
+pub type Rewinder {
+  map: Rooms,
+  tick_count: Size,
+  ranks_known: Count = 0,
+  // By tick and feature, the ranks of self that can be there.
+  feature_ranks: List<u16>,
+  // By tick and room, the least rank of self that can be there.
+  room_ranks: List<u8>,
+  // By rank, tick and room, the whereabouts from which there's time to get back to the start.
+  ways_home: List<Whereabouts> = [],
+  // For each room, the first tick at which the highest rank can be there.
+  depths: List<u8>,
+  crowds: Crowds = Crowds.new(),
+
+  // The question, with the demands arranged by tick.
+  help: Help = :from_anyone,
+  selves: Count = 0,
+  wanted: [Features; 64] = [0; 64],
+  barred: [Features; 64] = [0; 64],
+  first_demand: Tick = 0,
+  effort_left: Int = 0,
+  finding: Finding? = none,
+
+  // The crowd that's being taken back from this tick, and what it's becoming.
+  tick: Tick = 1,
+  now: [Whereabouts; max_selves] = [0; max_selves],
+  before: [Whereabouts; max_selves] = [0; max_selves],
+  // The ranks that each self could have, going by what it does at this tick.
+  ranks: [Selves; max_selves] = [0; max_selves],
+  // The selves that may be crossing an unsafe switch, and so depend on what the others bar.
+  exposed: Selves = 0,
+  // The selves that could be anywhere.
+  unplaced: Selves = 0,
+  holders: [u8; 64] = [0; 64],
+}
+
+// Returns none if the board doesn't fit into rooms.
+pub fn Rewinder.of(on: Board) -> Rewinder? {
+  map = try Rooms.of(on)
+  tick_count = on.steps + 1
+  room_count = map.all.size
+  Rewinder {
+    map,
+    tick_count,
+    feature_ranks: List.filled(tick_count * on.features.size, u16(0)),
+    room_ranks: List.filled(tick_count * room_count, u8(0)),
+    depths: List.filled(room_count, u8(0)),
+  }
+}
+
+// `reach` has, for each feature, the ticks at which a self of the next rank might be there.
+pub fn Rewinder.add_rank(edit self, reach: [Ticks]) {
+  rank = @ranks_known
+  if rank == max_selves { return }
+  @ranks_known += 1
+
+  for feature, mask in reach {
+    ticks.for_each(
+      mask,
+      tick => @feature_ranks[tick * reach.size + feature] |= u16.max_value() <<% rank,
+    )
+  }
+
+  first = @ways_home.size
+  @ways_home.grow_by(@room_ranks.size, lanes)
+  for index in start_room..@map.all.size {
+    room = @map.all[index]
+
+    // Whatever a self last stood on, it wasn't there before it could first reach it.
+    var arrivals = [u64(0); 65], rest = room.doors | room.unsafe_switches
+    arrivals[0] = room.start
+    while rest != 0 {
+      post = @map.first_post(room, rest)
+      arrivals[reach[post.feature].trailing_zeros()] |= post.here & lanes
+      rest &= rest - 1
+    }
+
+    var ways: Whereabouts = 0
+    for tick in 0..@tick_count {
+      at = tick * @map.all.size + index
+      ways |= ((ways & ~room.lasting) << 1) | arrivals[tick]
+      @ways_home[first + at] = ways
+      if ways == 0 and @room_ranks[at] == rank {
+        @room_ranks[at] += 1
+        @depths[index] = u8(tick + 1)
+      }
+    }
+  }
+}
+
+// Asks whether this many selves could meet the demands. If the last of them has begun its run,
+// `stop` is where it has got to, and the demands include what it has needed so far.
+pub simd fn Rewinder.rewind(
+  edit self,
+  demands: Demands,
+  selves: Count,
+  stop: Stop?,
+  help: Help,
+  effort: Int,
+) -> Report {
+  require 0 < selves <= @ranks_known
+
+  var moments: Ticks = if stop is some(last) { ticks.only(last.tick) } else { 0 }
+  for mask in demands.wanted { moments |= mask }
+  if moments == 0 { return Report { finding: :plausible, effort: 0 } }
+
+  by_tick(demands.wanted, edit @wanted)
+  by_tick(demands.barred, edit @barred)
+  (@help, @selves, @first_demand) = (help, selves, ticks.first(moments))
+  (@effort_left, @finding) = (effort, none)
+  @crowds.reset(selves)
+  @now.fill(anywhere)
+  @tick = moments.bit_width() - 1
+  loop {
+    if @tick == 0 {
+      // Everyone is on the start, and there's still a demand or a self that's away.
+    } else if stop is some(last) and last.tick == @tick {
+      @step_back_to(last.feature)
+    } else {
+      @step_back()
+    }
+
+    if @finding is some(finding) { return Report { finding, effort: effort - @effort_left } }
+    @tick = @crowds.take_next(edit @now[..selves])
+      else return Report { finding: :ruled_out, effort: effort - @effort_left }
+  }
+}
+
+inline fn by_tick(masks: [Ticks], edit sets: [Features; 64]) {
+  sets.fill(0)
+  for feature, mask in masks {
+    ticks.for_each(mask, tick => sets[tick] |= u64(1) << feature)
+  }
+}
+
+// The last self has to be on this feature now. From here back, its run is in the demands.
+fn Rewinder.step_back_to(edit self, feature: Size) {
+  for who in (if @help is :from_earlier { @selves - 1 } else { 0 })..@selves {
+    place = @now[who]
+    if @has_twin(who, 0) { continue }
+    if not @map.posts_of[feature].any(post => @map.posts[post].is_in(place)) { continue }
+    @now[who] = gone
+    @step_back()
+    @now[who] = place
+  }
+}
+
+// Adds each crowd that could have come a tick before this one.
+simd fn Rewinder.step_back(edit self) {
+  barred = @barred[@tick]
+  var at_doors: Selves = 0, exposed: Selves = 0, unplaced: Selves = 0
+  for who in 0..@selves {
+    place = @now[who]
+    room = @map.all[room_of(place)]
+    at_doors |= u32(place & room.doors != 0) << who
+    exposed |= u32(place & room.unsafe_switches != 0) << who
+    unplaced |= u32(place == anywhere) << who
+    @before[who] = @map.one_tick_before(place, barred)
+    @ranks[who] = @ranks_from(who, @before[who])
+  }
+
+  (@exposed, @unplaced) = (exposed, unplaced)
+  @hold(@wanted[@tick], @selves, Choices { barred, at_doors })
+}
+
+// Returns the ranks that a self could have, if this is where it was a tick ago.
+inline fn Rewinder.ranks_from(self, who: Who, before: Whereabouts) -> Selves {
+  at = (@tick - 1) * @map.all.size + room_of(before)
+  if @help is :from_earlier {
+    return u32(before & @ways_home[who * @room_ranks.size + at] != 0) << who
+  }
+
+  var rank = if before == gone { @selves - 1 } else { Int(@room_ranks[at]) }
+  while rank < @selves and before & @ways_home[rank * @room_ranks.size + at] == 0 { rank += 1 }
+  below(@selves) & ~below(rank)
+}
+
+inline fn Rewinder.ranks_on(self, feature: Size) -> Selves {
+  @feature_ranks[@tick * @map.posts_of.size + feature]
+}
+
+inline fn below(count: Count) -> Selves { (u32(1) << count) - 1 }
+
+// Says whether the self before this one is free and is just like it, and so stands for both.
+inline fn Rewinder.has_twin(self, who: Who, busy: Selves) -> Bool {
+  @help is :from_anyone and who > 0 and @now[who - 1] == @now[who] and (busy >> (who - 1)) & 1 == 0
+}
+
+// Tries each way to have these switches held by the first few selves, and goes on from there.
+inline fn Rewinder.hold(edit self, switches: Features, helpers: Count, choices: Choices) {
+  if switches == 0 { @enter_doors(choices) } else { @hold_first(switches, helpers, choices) }
+}
+
+simd fn Rewinder.hold_first(edit self, switches: Features, helpers: Count, choices: Choices) {
+  switch = switches.trailing_zeros()
+  others = switches & (switches - 1)
+  var is_dead_end = true
+  if (choices.held >> switch) & 1 == 1 {
+    if @holders[switch] < helpers { return @hold(others, helpers, choices) }
+  } else if (choices.barred >> switch) & 1 == 0 {
+    for index in 0..@map.posts_of[switch].size {
+      post = @map.posts_of[switch][index]
+      before = @map.posts[post].before
+      held = choices.held | (u64(1) << switch)
+      barred = choices.barred | @map.posts[post].clashes
+
+      var able: Selves = 0
+      for who in 0..helpers { able |= u32(@map.posts[post].is_in(@now[who])) << who }
+      able &= ~choices.busy
+      if @help is :from_anyone and able & ~@unplaced != 0 { able &= ~@unplaced }
+
+      while able != 0 and @finding is none {
+        who = able.bit_width() - 1
+        able ^= u32(1) << who
+        if @help is :from_anyone and @is_freer_than_any(who, able) { continue }
+        ranks = @ranks_from(who, before) & @ranks_on(switch)
+        if ranks == 0 { continue }
+
+        is_dead_end = false
+        @holders[switch] = u8(who)
+        idle = (replace(edit @before[who], before), replace(edit @ranks[who], ranks))
+        busy = choices.busy | (u32(1) << who)
+        @hold(others, helpers, Choices { ..choices, held, barred, busy })
+        (@before[who], @ranks[who]) = idle
+      }
+    }
+  }
+
+  if is_dead_end { _ = @spend() }
+}
+
+// Of two selves that could do a job, it's best to tie down the one that has fewer options. That one
+// comes first, since the crowd is sorted.
+inline fn Rewinder.is_freer_than_any(self, who: Who, others: Selves) -> Bool {
+  var rest = others
+  while rest != 0 {
+    if @now[rest.trailing_zeros()] & ~@now[who] == 0 { return true }
+    rest &= rest - 1
+  }
+
+  false
+}
+
+// Tries the tick as it is, and with each further set of selves in doors.
+simd fn Rewinder.enter_doors(edit self, choices: Choices) {
+  @finish_tick(choices)
+
+  var at_doors = choices.at_doors & ~choices.busy
+  while at_doors != 0 and @finding is none {
+    who = at_doors.trailing_zeros()
+    at_doors &= at_doors - 1
+    if @has_twin(who, choices.busy) { continue }
+
+    room = room_of(@now[who])
+    helpers = if @help is :from_earlier { who } else { @selves }
+    busy = choices.busy | (u32(1) << who)
+    idle = (@before[who], @ranks[who])
+    var doors = @now[who] & @map.all[room].doors
+    while doors != 0 {
+      post = @map.all[room].post_at[doors.trailing_zeros()]
+      doors &= doors - 1
+      door = @map.posts[post].feature
+      if (choices.barred >> door) & 1 == 1 { continue }
+
+      barred = choices.barred | @map.posts[post].clashes
+      for way in 0..@map.posts[post].ways_in.size {
+        @before[who] = @map.posts[post].ways_in[way]
+        @ranks[who] = @ranks_from(who, @before[who]) & @ranks_on(door)
+        if @ranks[who] == 0 { continue }
+        @hold(@map.posts[post].opened_by, helpers, Choices { ..choices, barred, busy, at_doors })
+      }
+    }
+
+    (@before[who], @ranks[who]) = idle
+  }
+}
+
+inline fn Rewinder.finish_tick(edit self, choices: Choices) {
+  if not @spend() { return }
+
+  // Each self takes the lowest rank that it could have and that's left.
+  var unused = below(@selves)
+  for ranks in @ranks[..@selves] {
+    options = ranks & unused
+    unused ^= options & (0 -% options)
+  }
+
+  if unused != 0 { return }
+
+  var crowd = copy @before, exposed = @exposed & ~choices.busy
+  while exposed != 0 {
+    who = exposed.trailing_zeros()
+    exposed &= exposed - 1
+    crowd[who] = @map.one_tick_before(@now[who], choices.barred)
+    if crowd[who] != @before[who] and @ranks_from(who, crowd[who]) == 0 { return }
+  }
+
+  if @tick <= @first_demand
+      and crowd[..@selves].all(place => @map.is_clear_to_start(place, @tick - 1)) {
+    @finding = :plausible
+    return
+  }
+
+  if @help is :from_anyone { sort(edit crowd[..@selves]) }
+
+  // A crowd that's near the start with plenty of time is the likeliest to get there.
+  @crowds.add(@tick - 1, crowd[..@selves], () => {
+    @tick_count - @tick + crowd[..@selves].sum(place => Int(@depths[room_of(place)]))
+  })
+}
+
+// An insertion sort, since a crowd is small and hardly changes from one tick to the next.
+inline fn sort(edit crowd: [Whereabouts]) {
+  for next in 1..crowd.size {
+    place = crowd[next]
+    var at = next
+    while at > 0 and crowd[at - 1] > place {
+      crowd[at] = crowd[at - 1]
+      at -= 1
+    }
+
+    crowd[at] = place
+  }
+}
+
+// Counts a combination, and says whether the rewind goes on.
+inline fn Rewinder.spend(edit self) -> Bool {
+  if @finding is not none { return false }
+  if @effort_left <= 0 or @crowds.size() == max_crowds {
+    @finding = :gave_up
+    return false
+  }
+
+  @effort_left -= 1
+  true
+}

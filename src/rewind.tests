@@ -1,0 +1,104 @@
+import random { Rng }
+import ./level { Level }
+import ./level_file
+import ./model
+import ./samples
+
+// It has no survey to go on, so every rank might be anywhere.
+fn finding(on: Board, demands: Demands, selves: Count, help: Help, stop: Stop? = none) -> Finding {
+  var rewinder = unsurveyed(on)
+  rewinder.rewind(demands, selves, stop, help, effort: 1 << 40).finding
+}
+
+fn unsurveyed(on: Board) -> Rewinder {
+  var rewinder = Rewinder.of(on) else panic("the level doesn't fit")
+  for _ in 0..4 {
+    rewinder.add_rank(List.filled(on.features.size, ticks.before(on.steps + 1)))
+  }
+
+  rewinder
+}
+
+fn escape(text: Str, selves: Count, help: Help, stop: Stop? = none) -> Finding {
+  on = Board.new(level_file.parse(text))
+  finding(on, Demands.escape(on), selves, help, stop)
+}
+
+test "it sees when one helper has no time to hold two switches" {
+  map = "  a\nb.@A.B*"
+  help = each(Help.all)
+  expect escape("steps 5\n{map}", 2, help) == :plausible
+  expect escape("steps 4\n{map}", 2, help) == :ruled_out
+  expect escape("steps 4\n{map}", 3, help) == :plausible
+}
+
+test "only ranks show that two selves can't each open the other's way" {
+  map = "steps 9\n*B@Ab\n  a"
+  expect escape(map, 2, :from_anyone) == :plausible
+  expect escape(map, 2, :from_earlier) == :ruled_out
+}
+
+test "a run that has begun too slowly is ruled out" {
+  // The features are the exit, a and A.
+  tick = each(1..9)
+  expect escape("steps 9\na@A..*", 2, each(Help.all), Stop { feature: 2, tick })
+    == if tick <= 6 { :plausible } else { :ruled_out }
+}
+
+test "it gives up when its effort runs out, and no later" {
+  on = Board.new(level_file.parse("steps 9\nb.a@A.B*"))
+  var rewinder = unsurveyed(on)
+  effort = each(0..4)
+  expect rewinder.rewind(Demands.escape(on), 2, none, each(Help.all), effort)
+    == Report { finding: :gave_up, effort }
+}
+
+fn random_demands(edit rng: Rng, on: Board) -> Demands {
+  var demands = Demands.nothing(on)
+  for _ in 0..rng.between(1, 3) {
+    demands.wanted[rng.below(on.first_door)] |= ticks.only(rng.between(on.steps / 2, on.steps))
+  }
+
+  for feature in on.first_unsafe..on.features.size {
+    demands.barred[feature] = rng.next() & rng.next() & ~demands.wanted[feature]
+  }
+
+  demands
+}
+
+fn can_meet(map: Level, on: Board, demands: Demands, selves: Size) -> Bool {
+  model.can_play(map, selves, (tick, points) => {
+    for index, feature in on.features {
+      is_there = points.any(point => map.tile(point) == feature.tile)
+      broken = if is_there { demands.barred[index] } else { demands.wanted[index] }
+      if ticks.has(broken, tick) { return false }
+    }
+
+    true
+  })
+}
+
+test "it agrees with the plain solver, unless a self could be trapped after its last hold" {
+  set_time_limit(120s)
+  var possible = 0, impossible = 0
+  for seed in 0..1500 {
+    var rng = random.new(seed)
+    map = level_file.parse(samples.random_level(edit rng, max_cells: 10, max_steps: 10))
+    on = Board.new(map)
+    demands = random_demands(edit rng, on)
+    selves = rng.between(2, 3)
+    if can_meet(map, on, demands, selves) {
+      for help in Help.all {
+        expect (seed, finding(on, demands, selves, help)) == (seed, :plausible)
+      }
+
+      possible += 1
+    } else if on.spots.all(spot => spot.can_step_to_safety) {
+      expect (seed, finding(on, demands, selves, :from_earlier)) == (seed, :ruled_out)
+      impossible += 1
+    }
+  }
+
+  // The set has plenty of each kind.
+  expect possible > 200 and impossible > 200
+}
