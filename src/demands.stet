@@ -21,11 +21,9 @@ pub fn Demands.nothing(on: Board) -> Demands {
 }
 
 // The level itself only asks that somebody ends on an exit.
-pub fn Demands.escape(on: Board) -> Demands { Demands.hold_switch(on, board.exit, on.steps) }
-
-pub fn Demands.hold_switch(on: Board, switch: Size, tick: Tick) -> Demands {
+pub fn Demands.escape(on: Board) -> Demands {
   var demands = Demands.nothing(on)
-  demands.wanted[switch] = ticks.only(tick)
+  demands.wanted[board.exit] = ticks.only(on.steps)
   demands
 }
 

@@ -25,7 +25,7 @@ pub type Help =
 
 pub type Finding = ruled_out | plausible | gave_up
 
-// The effort is a count of combinations, each of which is one way to take a crowd back a tick.
+// The effort is a count of steps, each of which is one way to take a crowd back a tick.
 pub data Report { finding: Finding, effort: Int }
 
 type Count = Int where 0 <= it <= max_selves

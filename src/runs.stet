@@ -91,22 +91,50 @@ pub fn RunLister.can_reach_each(edit self, on: Board, demands: Demands) -> Bool 
   true
 }
 
+// Returns, for each feature, the ticks at which a self with nothing else to do could be there.
+pub fn RunLister.reach(edit self, on: Board, closed: [Ticks]) -> List<Ticks> {
+  var anything = Demands.nothing(on)
+  anything.wanted.fill(ticks.before(on.steps + 1))
+  @outlook.set_demands(on, anything, closed)
+  @outlook.explore(on)
+  List.filled_by(on.features.size, feature => ticks_on(on, feature, @outlook.reached))
+}
+
 // Moves on to the next run. One that goes on from a stop comes before the one that ends there.
 pub fn RunLister.next(edit self, on: Board) -> Found? {
-  while @depth > 0 {
-    edit fork = @forks[@depth - 1]
-    @run[fork.chosen.feature] &= ~ticks.only(fork.chosen.tick)
-    if fork.choose_next(on) {
-      @run[fork.chosen.feature] |= ticks.only(fork.chosen.tick)
-      return :partial(fork.chosen)
-    }
+  if not @back_up(on) { return none }
 
+  edit fork = @forks[@depth - 1]
+  if fork.untried == 0 {
     @depth -= 1
-    if fork.should_end { return :complete }
+    return :complete
   }
 
-  none
+  fork.chosen.tick = ticks.first(fork.untried)
+  fork.untried &= fork.untried - 1
+  @run[fork.chosen.feature] |= ticks.only(fork.chosen.tick)
+  :partial(fork.chosen)
 }
+
+// Cuts the run back to the stops that it shares with the next one, or says that there's no next.
+pub fn RunLister.back_up(edit self, on: Board) -> Bool {
+  while @depth > 0 {
+    edit fork = @forks[@depth - 1]
+    @run[fork.chosen.feature] &= ~ticks.only(replace(edit fork.chosen.tick, 0))
+    if fork.find_untried(on) or fork.should_end { return true }
+    @depth -= 1
+  }
+
+  false
+}
+
+// After `back_up`, these describe the run so far.
+pub fn RunLister.stop_count(self) -> Size { @depth - 1 }
+
+pub fn RunLister.last_stop(self) -> Stop? { @forks.get(@depth - 2)?.chosen }
+
+// After `back_up`, skips every run that begins with the stops so far.
+pub fn RunLister.abandon(edit self) { @depth -= 1 }
 
 pub fn RunLister.follow(edit self, on: Board) {
   require @depth > 0
@@ -162,16 +190,13 @@ fn Fork.open(edit self, on: Board, edit outlook: Outlook, can_retire: Bool) {
   @untried = ticks_on(on, 0, @options)
 }
 
-fn Fork.choose_next(edit self, on: Board) -> Bool {
-  var feature = @chosen.feature
+inline fn Fork.find_untried(edit self, on: Board) -> Bool {
   while @untried == 0 {
-    feature += 1
-    if feature == on.features.size { return false }
-    @untried = ticks_on(on, feature, @options)
+    if @chosen.feature + 1 == on.features.size { return false }
+    @chosen.feature += 1
+    @untried = ticks_on(on, @chosen.feature, @options)
   }
 
-  @chosen = Stop { feature, tick: ticks.first(@untried) }
-  @untried &= @untried - 1
   true
 }
 

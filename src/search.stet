@@ -2,11 +2,14 @@
 //
 // It picks a run for the last self, and then asks whether one self fewer can meet what that run
 // demands. A run that would shut a door on another self is barred before it's ever combined.
+// Rewinds only cut off what would have failed, so they don't change which plan is found.
 import ./board { Board, Run }
 import ./demands { Demands, key_size }
 import ./memo { Memo, Selves }
+import ./pacing { Pacer, Watch }
+import ./rewind { Finding, Help, Rewinder }
 import ./runs { RunLister }
-import ./ticks { Ticks }
+import ./ticks { Tick, Ticks }
 
 pub type Outcome =
   | found(List<Run>)  // The earliest self's run is first.
@@ -18,29 +21,54 @@ type OutOfEffort {}
 // 512 MB, and half as much again while the table is doubling.
 const max_memo_words = 1 << 26
 
-// A survey may use half of a try's effort, and one feature at one tick far less.
+// A survey may use half of a try's effort, and one door at one tick far less.
 const survey_shares = 2
 const probe_shares = 50
 
-// What some number of selves are known to be unable to do, even with nothing else to do.
+// What the caller wants to know about some demands.
+type Goal =
+  | runs   // The runs that meet them.
+  | check  // Only whether they're hopeless. Passing some that are just costs time.
+
+// What one self is known to be unable to do, even if the earlier ones have nothing else to do.
 type Survey {
-  // For each switch, ticks at which none of them can hold it.
-  unheld: List<Ticks>,
-  // For each door, ticks at which they can't have it open.
+  // For each door, ticks at which the earlier selves can't have it open.
   closed: List<Ticks>,
+  // For each feature, ticks at which neither it nor an earlier self can be there.
+  unreached: List<Ticks>,
 }
 
-// The working space for one self. Layer n has a survey of the n selves that may come before it.
-type Layer { earlier: Survey, lister: RunLister, rest: Demands, key: List<u64> }
+// The working space for one self, with a watch for each stop of its run and one for the start.
+type Layer {
+  survey: Survey,
+  lister: RunLister,
+  rest: Demands,
+  key: List<u64>,
+  watches: List<Watch>,
+}
 
 // A combination is one run, or the start of one, tried together with the later selves' runs.
-type Combiner { combinations: Int = 0, limit: Int = 0, memo: Memo }
+type Combiner {
+  combinations: Int = 0,
+  limit: Int = 0,
+  memo: Memo,
+  rewinder: Rewinder?,
+  pacer: Pacer = Pacer.new(),
+  // A rewind can't see traps, so where there may be any, its "plausible" doesn't settle a check.
+  has_traps: Bool,
+}
 
 // What a search learns carries over to its next try, so each try has to be on the same board.
 pub type Search { layers: List<Layer>, combiner: Combiner }
 
 pub fn Search.new(on: Board, memo_words: Size = max_memo_words) -> Search {
-  Search { layers: [], combiner: Combiner { memo: Memo.new(key_size(on), memo_words) } }
+  combiner = Combiner {
+    memo: Memo.new(key_size(on), memo_words),
+    rewinder: Rewinder.of(on),
+    has_traps: on.spots.any(spot => not spot.can_step_to_safety),
+  }
+
+  Search { layers: [], combiner }
 }
 
 pub fn Search.combinations(self) -> Int { @combiner.combinations }
@@ -48,58 +76,78 @@ pub fn Search.combinations(self) -> Int { @combiner.combinations }
 // It gives up rather than try more than `effort` combinations to decide.
 pub fn Search.try_selves(edit self, on: Board, selves: Size, effort: Size) -> Outcome {
   start = @combinations()
+  @combiner.pacer.set_limit(start + effort)
   while @layers.size < selves {
-    earlier = @survey(on, start + effort / survey_shares, effort / probe_shares)
-    key = List.filled(key_size(on), u64(0))
-    @layers.push(Layer { earlier, lister: RunLister.new(on), rest: Demands.nothing(on), key })
+    @add_layer(on, start + effort / survey_shares, effort / probe_shares)
   }
 
-  match @combiner.decide(on, Demands.escape(on), edit @layers[..selves], start + effort) {
-    some(true) => :found(@combiner.retrace(on, edit @layers[..selves]))
+  match @combiner.decide(on, Demands.escape(on), edit @layers[..selves], :runs, start + effort) {
+    some(true) => :found(chosen_runs(@layers[..selves]))
     some(false) => :ruled_out
     none => :gave_up
   }
 }
 
-// Surveys the layers so far. That keeps the next self from trying every way to reach a door that it
-// could never pass. A probe that runs out of effort proves nothing, so its tick is left out.
-fn Search.survey(edit self, on: Board, limit: Int, probe_effort: Int) -> Survey {
-  // What fewer selves can do, these can too.
-  var survey = if @layers.last() is some(fewer) {
-    copy fewer.earlier
+fn chosen_runs(layers: [Layer]) -> List<Run> {
+  first = layers.find_last_where(layer => layer.rest.are_met()) else panic("a demand is left over")
+  layers[first..].map(layer => layer.lister.run)
+}
+
+// The survey keeps the new self from trying every way to reach a door that it could never pass.
+fn Search.add_layer(edit self, on: Board, limit: Int, probe_effort: Int) {
+  clock = ticks.before(on.steps + 1)
+  unreached = if @layers.last() is some(layer) {
+    copy layer.survey.unreached
   } else {
-    Survey.all_in_doubt(on)
+    List.filled(on.features.size, clock)
   }
 
-  for switch in board.exit + 1..on.first_door {
-    ticks.for_each(replace(edit survey.unheld[switch], 0), tick => {
-      if @rules_out(on, Demands.hold_switch(on, switch, tick), limit, probe_effort) {
-        survey.unheld[switch] |= ticks.only(tick)
-      }
-    })
-  }
-
+  var lister = RunLister.new(on), closed = on.no_ticks()
   for door in on.first_door..on.features.size {
-    ticks.for_each(replace(edit survey.closed[door], 0), tick => {
-      needs = Demands.open_door(on, door, tick)
-      if needs.wants_any(survey.unheld) or @rules_out(on, needs, limit, probe_effort) {
-        survey.closed[door] |= ticks.only(tick)
-      }
-    })
+    for switch in on.features[door].opened_by { closed[door] |= unreached[switch] }
   }
 
-  survey
+  var reach = lister.reach(on, closed)
+  for door in on.first_door..on.features.size {
+    // What fewer selves can do, these can too.
+    shut = @probe(on, door, reach[door] & unreached[door], limit, probe_effort)
+    if shut == 0 { continue }
+    closed[door] |= shut
+    reach = lister.reach(on, closed)
+  }
+
+  if edit @combiner.rewinder is some(rewinder) { rewinder.add_rank(reach) }
+  @layers.push(Layer {
+    survey: Survey { closed, unreached: reach.map(mask => clock & ~mask) },
+    lister,
+    rest: Demands.nothing(on),
+    key: List.filled(key_size(on), u64(0)),
+    watches: [],
+  })
 }
 
-fn Survey.all_in_doubt(on: Board) -> Survey {
-  var survey = Survey { unheld: on.no_ticks(), closed: on.no_ticks() }
-  survey.unheld[board.exit + 1..on.first_door].fill(ticks.before(on.steps + 1))
-  survey.closed[on.first_door..].fill(ticks.before(on.steps + 1))
-  survey
+// Returns those of the ticks at which the selves so far are found unable to have a door open. They
+// could all set out a tick later, so if one tick is too early, so is each before it.
+fn Search.probe(
+  edit self,
+  on: Board,
+  door: Size,
+  in_doubt: Ticks,
+  limit: Int,
+  effort: Int,
+) -> Ticks {
+  if in_doubt == 0 or not @is_shut(on, door, ticks.first(in_doubt), limit, effort) { return 0 }
+  if @is_shut(on, door, in_doubt.bit_width() - 1, limit, effort) { return in_doubt }
+
+  var rest = in_doubt & (in_doubt - 1)
+  while rest != 0 and @is_shut(on, door, ticks.first(rest), limit, effort) { rest &= rest - 1 }
+  in_doubt & ~rest
 }
 
-fn Search.rules_out(edit self, on: Board, demands: Demands, limit: Int, effort: Int) -> Bool {
-  @combiner.decide(on, demands, edit @layers, min(limit, @combinations() + effort)) == false
+// Running out of effort proves nothing, so the door isn't called shut then.
+fn Search.is_shut(edit self, on: Board, door: Size, tick: Tick, limit: Int, effort: Int) -> Bool {
+  needs = Demands.open_door(on, door, tick)
+  @combiner.decide(on, needs, edit @layers, :check, min(limit, @combinations() + effort)) == false
 }
 
 // Returns none if the count of combinations reaches the limit first.
@@ -108,46 +156,36 @@ fn Combiner.decide(
   on: Board,
   demands: Demands,
   edit layers: [Layer],
+  goal: Goal,
   limit: Int,
 ) -> Bool? {
   @limit = limit
-  @can_meet(on, demands, edit layers) catch _ { return none }
-}
-
-// The memo keeps only yes or no, so this finds the runs again, one self at a time. It goes over old
-// ground, which isn't counted as effort.
-fn Combiner.retrace(edit self, on: Board, edit layers: [Layer]) -> List<Run> {
-  counted = @combinations
-  @limit = Int.max_value()
-
-  var runs = List<Run>(), demands = Demands.escape(on), left = layers.size
-  while not demands.are_met() {
-    left -= 1
-    is_found = @find_run(on, demands, edit layers[left], edit layers[..left]) catch _ {
-      panic("there's no limit on the effort")
-    }
-
-    if not is_found { panic("the search can't repeat its success") }
-    runs.push(layers[left].lister.run)
-    demands = layers[left].rest
-  }
-
-  @combinations = counted
-  runs.reversed()
+  @can_meet(on, demands, edit layers, goal) catch _ { return none }
 }
 
 // Says whether the demands can be met with one self for each layer, or with fewer.
-fn Combiner.can_meet(edit self, on: Board, demands: Demands, edit layers: [Layer]) -> Bool {
+fn Combiner.can_meet(
+  edit self,
+  on: Board,
+  demands: Demands,
+  edit layers: [Layer],
+  goal: Goal,
+) -> Bool {
   if demands.are_met() { return true }
-  if layers.is_empty() or demands.outnumber(on, layers.size) { return false }
+  if layers.is_empty() { return false }
+
+  last = layers.size - 1
+  if demands.wants_any(layers[last].survey.unreached) or demands.outnumber(on, layers.size) {
+    return false
+  }
 
   selves = Selves(u32(layers.size))
-  last = layers.size - 1
   demands.write_key(on, edit layers[last].key)
-  if @memo.recall(layers[last].key, selves) is some(is_enough) { return is_enough }
+  recalled = @memo.recall(layers[last].key, selves)
+  if recalled is some(is_enough) and (not is_enough or goal is :check) { return is_enough }
 
   // Running out of effort fails here, and so records nothing.
-  is_found = @find_run(on, demands, edit layers[last], edit layers[..last])
+  is_found = @find_run(on, demands, edit layers[last], edit layers[..last], goal, recalled is none)
   @memo.record(layers[last].key, selves, is_found)
   is_found
 }
@@ -159,29 +197,73 @@ fn Combiner.find_run(
   demands: Demands,
   edit layer: Layer,
   edit earlier: [Layer],
+  goal: Goal,
+  is_new: Bool,
 ) -> Bool {
-  layer.lister.start(on, demands, layer.earlier.closed)
+  layer.lister.start(on, demands, layer.survey.closed)
 
   // Earlier selves have fewer helpers and more bars, so what this one can't reach, they can't.
   if not layer.lister.can_reach_each(on, demands) { return false }
 
-  while layer.lister.next(on) is some(found) {
+  layer.watches.clear()
+  layer.watches.push(if is_new { @pacer.eager_watch() } else { @pacer.watch() })
+  while layer.lister.back_up(on) {
+    kept = layer.lister.stop_count() + 1
+    if layer.watches.get(kept) is some(watch) { @pacer.record_failure(watch) }
+    layer.watches.truncate(kept)
+
+    match @rewind_if_due(on, demands, edit layer, earlier.size + 1) {
+      :ruled_out => {
+        layer.lister.abandon()
+        continue
+      }
+      :plausible => if goal is :check and not @has_traps { return true }
+      :gave_up => {}
+    }
+
+    found = layer.lister.next(on) else panic("back_up said that there's a next run")
     if @combinations >= @limit { fail OutOfEffort {} }
     @combinations += 1
+    @pacer.count_combination()
 
     layer.rest.set_after(on, demands, layer.lister.run)
-
-    // However a run goes on, the earlier selves have to do what it has missed so far. If they
-    // can't, every run that starts this way is ruled out at once.
-    if found is :partial(stop) { layer.rest.keep_missed(on, stop.feature, stop.tick) }
-    if layer.rest.wants_any(layer.earlier.unheld) { continue }
-    if not @can_meet(on, layer.rest, edit earlier) { continue }
-
     match found {
-      :partial(_) => layer.lister.follow(on)
-      :complete => return true
+      :complete => if @can_meet(on, layer.rest, edit earlier, goal) { return true }
+      :partial(stop) => {
+        // However a run goes on, the earlier selves have to do what it has missed so far. If they
+        // can't, every run that starts this way is ruled out at once.
+        layer.rest.keep_missed(on, stop.feature, stop.tick)
+        if not @can_meet(on, layer.rest, edit earlier, :check) { continue }
+        layer.lister.follow(on)
+        layer.watches.push(@pacer.watch())
+      }
     }
   }
 
+  @pacer.record_failure(layer.watches[0])
   false
+}
+
+// Judges every run that begins with the layer's stops so far.
+inline fn Combiner.rewind_if_due(
+  edit self,
+  on: Board,
+  demands: Demands,
+  edit layer: Layer,
+  selves: Size,
+) -> Finding {
+  edit rewinder = @rewinder else return :gave_up
+
+  // One self's runs are quicker to list.
+  if selves == 1 or selves > rewind.max_selves { return :gave_up }
+
+  for help in Help.all {
+    effort = @pacer.effort_due(layer.watches[layer.watches.size - 1], help) else continue
+    layer.rest.set_after(on, demands, layer.lister.run)
+    report = rewinder.rewind(layer.rest, selves, layer.lister.last_stop(), help, effort)
+    @pacer.record(edit layer.watches, help, report)
+    if report.finding is not :gave_up { return report.finding }
+  }
+
+  :gave_up
 }

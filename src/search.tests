@@ -63,7 +63,7 @@ test "the survey finds when each self could first pass each door" {
   on = Board.new(level_file.parse("steps 9\na.@A.b\n##B\n##*"))
   var search = Search.new(on)
   expect search.try_selves(on, 3, effort: 10_000) is :found(_)
-  expect search.layers.map(layer => (layer.earlier.closed[3], layer.earlier.closed[4]))
+  expect search.layers.map(layer => (layer.survey.closed[3], layer.survey.closed[4]))
     == [(10, 10), (2, 10), (2, 4)].map(((a, b)) => (ticks.before(a), ticks.before(b)))
 }
 

@@ -20,7 +20,16 @@ expect_minimum "$levels/vault.txt" '5 selves'
 expect_minimum "$levels/labyrinth.txt" '7 selves'
 
 # With too little effort, it still finds a plan, and doesn't call it the minimum.
-"$PROGRAM" solve "$levels/labyrinth.txt" --effort 1000000 > out
+cat > cramped.txt <<'END'
+steps 40
+door A = b e !f
+door B = c d b
+door C = f a !e
+door D = !c !b
+.cDf@dbB.#DDBC.
+aA..Ce....DDBC*
+END
+"$PROGRAM" solve cramped.txt --effort 1000000 > out
 grep -q '^Solved with .* The effort ran out before .* could be ruled out\.$' out
 
 # The longest loop, with every tick but the last spent in a door.

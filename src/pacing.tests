@@ -1,0 +1,35 @@
+// Has each due rewind use all of its effort and end this way, and returns their total.
+fn steps_spent(finding: rewind.Finding, combinations: Int, limit: Int) -> Int {
+  var pacer = Pacer.new(), total = 0
+  pacer.set_limit(limit)
+  for _ in 0..combinations {
+    pacer.count_combination()
+    var watches = [pacer.eager_watch()]
+    effort = pacer.effort_due(watches[0], :from_anyone) else continue
+    pacer.record(edit watches, :from_anyone, Report { finding, effort })
+    total += effort
+  }
+
+  total
+}
+
+test "rewinds that rule nothing out take about as long as the search, and no longer" {
+  fair = initial_credit + 100_000 * steps_per_combination
+  expect (steps_spent(each(:plausible, :gave_up), 100_000, 1 << 40) - fair).abs() <= least_effort
+}
+
+test "even rewinds that pay off stop at the limit" {
+  expect 0 < steps_spent(:ruled_out, 1000, limit: 30_000) <= initial_credit + 30_000
+}
+
+test "an exact rewind is due only once a quick one has misled the search" {
+  var pacer = Pacer.new()
+  pacer.set_limit(1 << 40)
+  var watches = [pacer.watch(), pacer.watch()]
+  pacer.record(edit watches, :from_anyone, Report { finding: :plausible, effort: 50_000 })
+  expect Help.all.all(help => pacer.effort_due(watches[0], help) is none)
+
+  pacer.record_failure(watches[1])
+  expect pacer.effort_due(watches[0], :from_anyone) is none
+  expect pacer.effort_due(watches[0], :from_earlier) is not none
+}
