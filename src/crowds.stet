@@ -3,17 +3,23 @@
 // A *crowd* is each self's whereabouts at one tick. One *covers* another if each of its selves
 // could be everywhere that the other's could, and then there's no need to go on from the other.
 import ./rooms { Whereabouts, lanes }
-import ./ticks { Tick }
+import ./ticks { Tick, Ticks }
 
 // Entries count from 1, so that 0 can end a chain.
 type Id = u32
 const end: Id = 0
-const initial_buckets = 64
+const initial_buckets = 256
 
-type Entry { next_alike: Id, next_in_queue: Id, tick: u8, is_covered: Bool = false }
+type Status =
+  | waiting
+  | taken
+  | covered
+  | hopeless  // An earlier rewind ruled it out.
+
+type Entry { next_alike: Id, next_in_queue: Id, cost: u16, tick: u8, status: Status }
 
 pub type Crowds {
-  selves: Size = 0,
+  selves: Size,
   entries: List<Entry> = [],
   // Each entry's selves, one entry after another.
   places: List<Whereabouts> = [],
@@ -22,20 +28,62 @@ pub type Crowds {
   // For each cost, the newest entry that's waiting.
   queues: List<Id> = [],
   least_cost: Size = 0,
+  last_taken: Id = end,
+  earlier_peak: Size = 0,
+  // No hopeless crowd has covered one at this tick or later.
+  hopeless_before: Size = 0,
 }
 
-pub fn Crowds.new() -> Crowds { Crowds {} }
+pub fn Crowds.new(selves: Size) -> Crowds { Crowds { selves } }
 
 pub fn Crowds.size(self) -> Size { @entries.size }
 
-pub fn Crowds.reset(edit self, selves: Size) {
-  @selves = selves
-  @entries.clear()
-  @places.clear()
-  @buckets.clear()
-  @buckets.grow_to(initial_buckets, end)
+pub fn Crowds.peak_size(self) -> Size { max(@earlier_peak, @entries.size) }
+
+// Gets ready for another rewind, whose demands differ from the last one's only at these ticks. The
+// crowds that led up to those ticks are the same again, and any that it ruled out before them are
+// still hopeless.
+pub simd fn Crowds.revise(edit self, changed: Ticks) {
+  @earlier_peak = @peak_size()
+  was_ruled_out = @last_taken == end
+  if not was_ruled_out {
+    @entries[replace(edit @last_taken, end) - 1].status = :waiting
+  }
+
+  first = changed.trailing_zeros()
+  last = max(changed.bit_width() - 1, replace(edit @hopeless_before, 0))
+  var kept = 0
+  for index in 0..@entries.size {
+    var entry = @entries[index]
+    if entry.status is :covered { continue }
+    if entry.tick >= last and entry.status is not :hopeless {
+      if entry.tick == last { entry.status = :waiting }
+    } else if entry.tick < first and (was_ruled_out or entry.status is :hopeless) {
+      entry.status = :hopeless
+    } else {
+      continue
+    }
+
+    @entries[kept] = entry
+    @places.copy_items(index * @selves, kept * @selves, @selves)
+    kept += 1
+  }
+
+  @entries.truncate(kept)
+  @places.truncate(kept * @selves)
   @queues.clear()
-  @least_cost = 0
+  for index in 0..kept {
+    if @entries[index].status is :waiting { @enqueue(u32(index + 1)) }
+  }
+
+  @rehash()
+}
+
+inline fn Crowds.enqueue(edit self, id: Id) {
+  cost = Int(@entries[id - 1].cost)
+  if cost >= @queues.size { @queues.grow_to(cost + 1, end) }
+  @least_cost = min(@least_cost, cost)
+  @entries[id - 1].next_in_queue = replace(edit @queues[cost], id)
 }
 
 // Does nothing if an earlier crowd covers this one.
@@ -52,9 +100,13 @@ pub inline fn Crowds.add(edit self, tick: Tick, crowd: [Whereabouts], cost: fn()
 
     next = @entries[id - 1].next_alike
     is_alike = ((only_new | only_old) & ~lanes == 0) & (@entries[id - 1].tick == tick)
-    if is_alike & (only_new == 0) { return }
+    if is_alike & (only_new == 0) {
+      if @entries[id - 1].status is :hopeless { @hopeless_before = max(@hopeless_before, tick + 1) }
+      return
+    }
+
     if is_alike & (only_old == 0) {
-      @entries[id - 1].is_covered = true
+      @entries[id - 1].status = :covered
       if previous == end {
         @buckets[bucket] = next
       } else {
@@ -67,20 +119,18 @@ pub inline fn Crowds.add(edit self, tick: Tick, crowd: [Whereabouts], cost: fn()
     id = next
   }
 
-  queue = cost()
-  if queue >= @queues.size { @queues.grow_to(queue + 1, end) }
-  @least_cost = min(@least_cost, queue)
-
   @places.extend(crowd)
+  next_alike = replace(edit @buckets[bucket], u32(@entries.size + 1))
   @entries.push(Entry {
-    next_alike: @buckets[bucket],
-    next_in_queue: @queues[queue],
+    next_alike,
+    next_in_queue: end,
+    cost: u16(cost()),
     tick: u8(tick),
+    status: :waiting,
   })
 
-  @buckets[bucket] = u32(@entries.size)
-  @queues[queue] = u32(@entries.size)
-  if @entries.size > @buckets.size { @grow() }
+  @enqueue(u32(@entries.size))
+  if @entries.size > @buckets.size { @rehash() }
 }
 
 // Copies out the cheapest crowd that's waiting, or the newest of those, and returns its tick.
@@ -94,11 +144,13 @@ pub inline fn Crowds.take_next(edit self, edit crowd: [Whereabouts]) -> Tick? {
 
     entry = @entries[id - 1]
     @queues[@least_cost] = entry.next_in_queue
-    if entry.is_covered { continue }
+    if entry.status is :covered { continue }
+    @last_taken = id
     crowd.copy_from(@crowd(id))
     return Tick(Int(entry.tick))
   }
 
+  @last_taken = end
   none
 }
 
@@ -113,11 +165,11 @@ inline fn Crowds.bucket_of(self, tick: Int, crowd: [Whereabouts]) -> Size {
   Int((key *% 0x9e37_79b9_7f4a_7c15).mul_high(u64(@buckets.size)))
 }
 
-fn Crowds.grow(edit self) {
-  @buckets.fill(end)
-  @buckets.grow_to(4 * @buckets.size, end)
+fn Crowds.rehash(edit self) {
+  @buckets.clear()
+  @buckets.grow_to(initial_buckets + 3 * @entries.size, end)
   for index in 0..@entries.size {
-    if @entries[index].is_covered { continue }
+    if @entries[index].status is :covered { continue }
     id = u32(index + 1)
     bucket = @bucket_of(@entries[index].tick, @crowd(id))
     @entries[index].next_alike = replace(edit @buckets[bucket], id)

@@ -9,9 +9,9 @@ fn covers(a: Added, b: Added) -> Bool {
 }
 
 test "it hands out just the crowds that aren't covered, cheapest first" (seed: u32) {
-  var rng = random.new(seed), crowds = Crowds.new()
+  var rng = random.new(seed), crowds = Crowds.new(2)
   for count in [600, 20] {
-    crowds.reset(2)
+    crowds.revise(changed: u64.max_value())
     var kept = List<Added>()
     for _ in 0..count {
       crowd = List.filled_by(2, _ => (u64(rng.between(2, 3)) << 56) | u64(rng.below(64)))

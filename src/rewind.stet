@@ -16,8 +16,9 @@ import ./ticks { Tick, Ticks }
 // With more selves than this, the search does without a rewind.
 pub const max_selves = 16
 
-// About 40 MB with 8 selves.
+// About 50 MB with 8 selves. A rewind gives up at this many, and earlier ones are forgotten.
 const max_crowds = 1 << 19
+const crowds_revised_per_step = 8
 
 pub type Help =
   | from_anyone   // Selves are alike, which is far quicker, but lets a later one help an earlier.
@@ -44,6 +45,16 @@ type Choices {
   at_doors: Selves,
 }
 
+// What's asked of the selves at one tick. The last self has to be on the feature in `stop`, if any.
+type Cue { wanted: Features = 0, barred: Features = 0, stop: Features = 0 }
+type Script = [Cue; 64]
+
+// What's kept of a rewind, since the next one with as many selves often differs at just a few
+// ticks.
+type Trail { script: List<Cue>, crowds: Crowds }
+
+fn Trail.new(selves: Size) -> Trail { Trail { script: [], crowds: Crowds.new(selves) } }
+
 pub type Rewinder {
   map: Rooms,
   tick_count: Size,
@@ -56,13 +67,14 @@ pub type Rewinder {
   ways_home: List<Whereabouts> = [],
   // For each room, the first tick at which the highest rank can be there.
   depths: List<u8>,
-  crowds: Crowds = Crowds.new(),
+  // The last rewind for each number of selves and kind of help.
+  trails: List<Trail> = [],
+  crowds: Crowds = Crowds.new(0),
 
   // The question, with the demands arranged by tick.
   help: Help = :from_anyone,
   selves: Count = 0,
-  wanted: [Features; 64] = [0; 64],
-  barred: [Features; 64] = [0; 64],
+  script: Script = [Cue {}; 64],
   first_demand: Tick = 0,
   effort_left: Int = 0,
   finding: Finding? = none,
@@ -99,6 +111,7 @@ pub fn Rewinder.add_rank(edit self, reach: [Ticks]) {
   rank = @ranks_known
   if rank == max_selves { return }
   @ranks_known += 1
+  for _ in Help.all { @trails.push(Trail.new(rank + 1)) }
 
   for feature, mask in reach {
     ticks.for_each(
@@ -150,33 +163,45 @@ pub simd fn Rewinder.rewind(
   for mask in demands.wanted { moments |= mask }
   if moments == 0 { return Report { finding: :plausible, effort: 0 } }
 
-  by_tick(demands.wanted, edit @wanted)
-  by_tick(demands.barred, edit @barred)
+  length = moments.bit_width()
+  @script.fill(Cue {})
+  for feature, wanted in demands.wanted {
+    bit = u64(1) << feature
+    ticks.for_each(wanted, tick => @script[tick].wanted |= bit)
+    ticks.for_each(
+      demands.barred[feature] & ticks.before(length),
+      tick => @script[tick].barred |= bit,
+    )
+  }
+
+  if stop is some(last) { @script[last.tick].stop = u64(1) << last.feature }
+
+  if @trails.sum(other => other.crowds.peak_size()) > max_crowds {
+    for index, edit other in @trails { other = Trail.new(index / Help.all.size + 1) }
+  }
+
+  slot = (selves - 1) * Help.all.size + Int(help)
+  edit trail = @trails[slot]
+  trail.script.grow_to(@tick_count, Cue {})
+  var changed: Ticks = 0
+  for tick, edit cue in trail.script {
+    if replace(edit cue, @script[tick]) != @script[tick] { changed |= ticks.only(tick) }
+  }
+
+  swap(edit @crowds, edit trail.crowds)
   (@help, @selves, @first_demand) = (help, selves, ticks.first(moments))
-  (@effort_left, @finding) = (effort, none)
-  @crowds.reset(selves)
-  @now.fill(anywhere)
-  @tick = moments.bit_width() - 1
-  loop {
-    if @tick == 0 {
-      // Everyone is on the start, and there's still a demand or a self that's away.
-    } else if stop is some(last) and last.tick == @tick {
-      @step_back_to(last.feature)
-    } else {
-      @step_back()
-    }
-
-    if @finding is some(finding) { return Report { finding, effort: effort - @effort_left } }
-    @tick = @crowds.take_next(edit @now[..selves])
-      else return Report { finding: :ruled_out, effort: effort - @effort_left }
+  (@effort_left, @finding) = (effort - @crowds.size() / crowds_revised_per_step, none)
+  @crowds.revise(changed)
+  @crowds.add(length - 1, [anywhere; max_selves][..selves], () => 0)
+  while @finding is none {
+    @tick = @crowds.take_next(edit @now[..selves]) else break
+    if @tick == 0 { continue }
+    last_stop = @script[@tick].stop
+    if last_stop == 0 { @step_back() } else { @step_back_to(last_stop.trailing_zeros()) }
   }
-}
 
-inline fn by_tick(masks: [Ticks], edit sets: [Features; 64]) {
-  sets.fill(0)
-  for feature, mask in masks {
-    ticks.for_each(mask, tick => sets[tick] |= u64(1) << feature)
-  }
+  swap(edit @crowds, edit @trails[slot].crowds)
+  Report { finding: @finding else :ruled_out, effort: effort - @effort_left }
 }
 
 // The last self has to be on this feature now. From here back, its run is in the demands.
@@ -193,7 +218,7 @@ fn Rewinder.step_back_to(edit self, feature: Size) {
 
 // Adds each crowd that could have come a tick before this one.
 simd fn Rewinder.step_back(edit self) {
-  barred = @barred[@tick]
+  barred = @script[@tick].barred
   var at_doors: Selves = 0, exposed: Selves = 0, unplaced: Selves = 0
   for who in 0..@selves {
     place = @now[who]
@@ -206,7 +231,7 @@ simd fn Rewinder.step_back(edit self) {
   }
 
   (@exposed, @unplaced) = (exposed, unplaced)
-  @hold(@wanted[@tick], @selves, Choices { barred, at_doors })
+  @hold(@script[@tick].wanted, @selves, Choices { barred, at_doors })
 }
 
 // Returns the ranks that a self could have, if this is where it was a tick ago.
@@ -372,7 +397,7 @@ inline fn sort(edit crowd: [Whereabouts]) {
 // Counts a combination, and says whether the rewind goes on.
 inline fn Rewinder.spend(edit self) -> Bool {
   if @finding is not none { return false }
-  if @effort_left <= 0 or @crowds.size() == max_crowds {
+  if @effort_left <= 0 or @crowds.size() >= max_crowds {
     @finding = :gave_up
     return false
   }

@@ -1,4 +1,5 @@
 import random { Rng }
+import /bench/labyrinths
 import ./level { Level }
 import ./level_file
 import ./model
@@ -101,4 +102,40 @@ test "it agrees with the plain solver, unless a self could be trapped after its 
 
   // The set has plenty of each kind.
   expect possible > 200 and impossible > 200
+}
+
+fn change_one_tick(edit rng: Rng, on: Board, edit demands: Demands) {
+  feature = rng.below(on.features.size)
+  tick = ticks.only(rng.between(1, on.steps))
+  if feature >= on.first_door {
+    demands.barred[feature] ^= tick
+  } else {
+    demands.wanted[feature] = if rng.chance(0.4) { tick } else { 0 }
+  }
+}
+
+test "what it keeps from one rewind to the next changes no finding" {
+  set_time_limit(120s)
+  var tally = [0; 3]
+  for seed in 0..60 {
+    var rng = random.new(seed)
+    on = Board.new(level_file.parse(labyrinths.labyrinth(edit rng, room_count: 4, steps: 24)))
+    var rewinder = unsurveyed(on), demands = Demands.nothing(on), stop: Stop? = none
+    selves = rng.between(3, 4)
+    help = Help.all[seed % 2]
+    for _ in 0..80 {
+      match rng.below(5) {
+        0 => stop = Stop { feature: rng.below(on.features.size), tick: rng.between(1, on.steps) }
+        1 => stop = none
+        else => change_one_tick(edit rng, on, edit demands)
+      }
+
+      effort = if rng.chance(0.3) { rng.below(50) } else { 1 << 40 }
+      found = rewinder.rewind(demands, selves, stop, help, effort).finding
+      expect found is :gave_up or found == finding(on, demands, selves, help, stop)
+      tally[Int(found)] += 1
+    }
+  }
+
+  expect tally.all(count => count > 200)
 }
