@@ -1,7 +1,8 @@
 // The crowds that a rewind has come across, and the order in which to go on from them.
 //
-// A *crowd* is each self's whereabouts at one tick. One *covers* another if each of its selves
-// could be everywhere that the other's could, and then there's no need to go on from the other.
+// One crowd *covers* another at the same tick if each of its selves could be everywhere that the
+// other's could, and then there's no need to go on from the other.
+import ./crowd { Count, Crowd, max_selves, nobody, row, those }
 import ./rooms { Whereabouts, lanes }
 import ./ticks { Tick, Ticks }
 
@@ -9,6 +10,7 @@ import ./ticks { Tick, Ticks }
 type Id = u32
 const end: Id = 0
 const initial_buckets = 256
+const places_per_growth = 256
 
 type Status =
   | waiting
@@ -19,9 +21,9 @@ type Status =
 type Entry { next_alike: Id, next_in_queue: Id, cost: u16, tick: u8, status: Status }
 
 pub type Crowds {
-  selves: Size,
+  selves: Count,
   entries: List<Entry> = [],
-  // Each entry's selves, one entry after another.
+  // Each entry's selves, one entry after another, and then at least a whole crowd's worth of slack.
   places: List<Whereabouts> = [],
   // A hash table of the entries that aren't covered, by their tick and their selves' rooms.
   buckets: List<Id> = [],
@@ -34,7 +36,7 @@ pub type Crowds {
   hopeless_before: Size = 0,
 }
 
-pub fn Crowds.new(selves: Size) -> Crowds { Crowds { selves } }
+pub fn Crowds.new(selves: Count) -> Crowds { Crowds { selves } }
 
 pub fn Crowds.size(self) -> Size { @entries.size }
 
@@ -70,7 +72,6 @@ pub simd fn Crowds.revise(edit self, changed: Ticks) {
   }
 
   @entries.truncate(kept)
-  @places.truncate(kept * @selves)
   @queues.clear()
   for index in 0..kept {
     if @entries[index].status is :waiting { @enqueue(u32(index + 1)) }
@@ -87,25 +88,20 @@ inline fn Crowds.enqueue(edit self, id: Id) {
 }
 
 // Does nothing if an earlier crowd covers this one.
-pub inline fn Crowds.add(edit self, tick: Tick, crowd: [Whereabouts], cost: fn() -> Size) {
-  bucket = @bucket_of(tick, crowd)
+pub inline fn Crowds.add(edit self, tick: Tick, added: Crowd, cost: fn() -> Size) {
+  bucket = @bucket_of(tick, added)
   var previous = end, id = @buckets[bucket]
   while id != end {
-    other = @crowd(id)[..crowd.size]
-    var only_new: u64 = 0, only_old: u64 = 0
-    for who, place in crowd {
-      only_new |= place & ~other[who]
-      only_old |= other[who] & ~place
-    }
-
+    other = @window(id)
     next = @entries[id - 1].next_alike
-    is_alike = ((only_new | only_old) & ~lanes == 0) & (@entries[id - 1].tick == tick)
-    if is_alike & (only_new == 0) {
+    unlike =
+      those(@selves, who => added[who] ^ other[who] > lanes) | u32(@entries[id - 1].tick != tick)
+    if unlike | those(@selves, who => added[who] & ~other[who] != 0) == 0 {
       if @entries[id - 1].status is :hopeless { @hopeless_before = max(@hopeless_before, tick + 1) }
       return
     }
 
-    if is_alike & (only_old == 0) {
+    if unlike | those(@selves, who => other[who] & ~added[who] != 0) == 0 {
       @entries[id - 1].status = :covered
       if previous == end {
         @buckets[bucket] = next
@@ -119,7 +115,9 @@ pub inline fn Crowds.add(edit self, tick: Tick, crowd: [Whereabouts], cost: fn()
     id = next
   }
 
-  @places.extend(crowd)
+  at = @entries.size * @selves
+  if at + max_selves > @places.size { @places.grow_by(places_per_growth, 0) }
+  @places[at..at + max_selves].copy_from(added)
   next_alike = replace(edit @buckets[bucket], u32(@entries.size + 1))
   @entries.push(Entry {
     next_alike,
@@ -134,7 +132,7 @@ pub inline fn Crowds.add(edit self, tick: Tick, crowd: [Whereabouts], cost: fn()
 }
 
 // Copies out the cheapest crowd that's waiting, or the newest of those, and returns its tick.
-pub inline fn Crowds.take_next(edit self, edit crowd: [Whereabouts]) -> Tick? {
+pub inline fn Crowds.take_next(edit self, edit taken: Crowd) -> Tick? {
   while @least_cost < @queues.size {
     id = @queues[@least_cost]
     if id == end {
@@ -146,7 +144,11 @@ pub inline fn Crowds.take_next(edit self, edit crowd: [Whereabouts]) -> Tick? {
     @queues[@least_cost] = entry.next_in_queue
     if entry.status is :covered { continue }
     @last_taken = id
-    crowd.copy_from(@crowd(id))
+    stored = @window(id)
+    for who in 0..max_selves {
+      taken[who] = if who < @selves { stored[who] } else { nobody }
+    }
+
     return Tick(Int(entry.tick))
   }
 
@@ -154,14 +156,18 @@ pub inline fn Crowds.take_next(edit self, edit crowd: [Whereabouts]) -> Tick? {
   none
 }
 
-inline fn Crowds.crowd(self, id: Id) -> [Whereabouts] {
-  @places[(Int(id) - 1) * @selves..Int(id) * @selves]
+// Returns an entry's selves, and whatever follows them.
+inline fn Crowds.window(self, id: Id) -> [Whereabouts] {
+  at = (Int(id) - 1) * @selves
+  @places[at..at + max_selves]
 }
 
 // The factor is 2^64 over the golden ratio, which carries every bit into the top ones.
-inline fn Crowds.bucket_of(self, tick: Int, crowd: [Whereabouts]) -> Size {
+inline fn Crowds.bucket_of(self, tick: Int, places: [Whereabouts]) -> Size {
+  require places.size == max_selves
+
   var key = u64(tick)
-  for place in crowd { key = key.rotate_left(5) ^ u64(rooms.room_of(place)) }
+  for who in 0..@selves { key = key.rotate_left(5) ^ u64(rooms.room_of(places[who])) }
   Int((key *% 0x9e37_79b9_7f4a_7c15).mul_high(u64(@buckets.size)))
 }
 
@@ -171,7 +177,7 @@ fn Crowds.rehash(edit self) {
   for index in 0..@entries.size {
     if @entries[index].status is :covered { continue }
     id = u32(index + 1)
-    bucket = @bucket_of(@entries[index].tick, @crowd(id))
+    bucket = @bucket_of(@entries[index].tick, @window(id))
     @entries[index].next_alike = replace(edit @buckets[bucket], id)
   }
 }

@@ -1,6 +1,6 @@
 import random
 
-type Added { tick: Tick, crowd: List<Whereabouts>, cost: Size }
+type Added { tick: Tick, crowd: Crowd, cost: Size }
 
 fn covers(a: Added, b: Added) -> Bool {
   a.tick == b.tick and [0, 1].all(who => {
@@ -14,17 +14,21 @@ test "it hands out just the crowds that aren't covered, cheapest first" (seed: u
     crowds.revise(changed: u64.max_value())
     var kept = List<Added>()
     for _ in 0..count {
-      crowd = List.filled_by(2, _ => (u64(rng.between(2, 3)) << 56) | u64(rng.below(64)))
-      added = Added { tick: rng.below(3), crowd, cost: rng.below(9) }
-      crowds.add(added.tick, crowd, () => added.cost)
+      var places: Crowd = [nobody; max_selves]
+      for who in 0..2 {
+        places[who] = (u64(rng.between(2, 3)) << 56) | u64(rng.below(64))
+      }
+
+      added = Added { tick: rng.below(3), crowd: places, cost: rng.below(9) }
+      crowds.add(added.tick, places, () => added.cost)
       if kept.any(other => covers(other, added)) { continue }
       kept.retain(other => not covers(added, other))
       kept.insert(0, added)
     }
 
-    var taken = [u64(0); 2]
+    var taken = [u64(0); max_selves]
     for next in kept.sorted_by(added => added.cost) {
-      expect crowds.take_next(edit taken) == next.tick and taken.list() == next.crowd
+      expect crowds.take_next(edit taken) == next.tick and taken == next.crowd
     }
 
     expect crowds.take_next(edit taken) is none

@@ -7,14 +7,12 @@
 //
 // A self's *rank* is the number of selves that come before it.
 import ./board { Board }
+import ./crowd { Count, Crowd, Selves, Who, below, max_selves, nobody, row, those }
 import ./crowds { Crowds }
 import ./demands { Demands }
 import ./rooms { Features, Rooms, Whereabouts, anywhere, gone, lanes, room_of, start_room }
 import ./runs { Stop }
 import ./ticks { Tick, Ticks }
-
-// With more selves than this, the search does without a rewind.
-pub const max_selves = 16
 
 // About 50 MB with 8 selves. A rewind gives up at this many, and earlier ones are forgotten.
 const max_crowds = 1 << 19
@@ -28,12 +26,6 @@ pub type Finding = ruled_out | plausible | gave_up
 
 // The effort is a count of steps, each of which is one way to take a crowd back a tick.
 pub data Report { finding: Finding, effort: Int }
-
-type Count = Int where 0 <= it <= max_selves
-type Who = Int where 0 <= it < max_selves
-
-// A set of selves, or of ranks.
-type Selves = u32
 
 // What's been chosen so far for one tick.
 type Choices {
@@ -53,18 +45,17 @@ type Script = [Cue; 64]
 // ticks.
 type Trail { script: List<Cue>, crowds: Crowds }
 
-fn Trail.new(selves: Size) -> Trail { Trail { script: [], crowds: Crowds.new(selves) } }
+fn Trail.new(selves: Count) -> Trail { Trail { script: [], crowds: Crowds.new(selves) } }
 
 pub type Rewinder {
   map: Rooms,
   tick_count: Size,
   ranks_known: Count = 0,
-  // By tick and feature, the ranks of self that can be there.
-  feature_ranks: List<u16>,
-  // By tick and room, the least rank of self that can be there.
-  room_ranks: List<u8>,
-  // By rank, tick and room, the whereabouts from which there's time to get back to the start.
-  ways_home: List<Whereabouts> = [],
+  // By tick and post, the ranks of self that can be there, having come from within its room.
+  post_ranks: List<u16>,
+  // For each rank, the whereabouts from which there's time to get back to the start. It's by tick
+  // and room for the first row of ranks, and then likewise for the next.
+  ways_home: List<[Whereabouts; row]> = [],
   // For each room, the first tick at which the highest rank can be there.
   depths: List<u8>,
   // The last rewind for each number of selves and kind of help.
@@ -81,8 +72,8 @@ pub type Rewinder {
 
   // The crowd that's being taken back from this tick, and what it's becoming.
   tick: Tick = 1,
-  now: [Whereabouts; max_selves] = [0; max_selves],
-  before: [Whereabouts; max_selves] = [0; max_selves],
+  now: Crowd = [nobody; max_selves],
+  before: Crowd = [nobody; max_selves],
   // The ranks that each self could have, going by what it does at this tick.
   ranks: [Selves; max_selves] = [0; max_selves],
   // The selves that may be crossing an unsafe switch, and so depend on what the others bar.
@@ -97,31 +88,21 @@ pub fn Rewinder.of(on: Board) -> Rewinder? {
   map = try Rooms.of(on)
   tick_count = on.steps + 1
   room_count = map.all.size
-  Rewinder {
-    map,
-    tick_count,
-    feature_ranks: List.filled(tick_count * on.features.size, u16(0)),
-    room_ranks: List.filled(tick_count * room_count, u8(0)),
-    depths: List.filled(room_count, u8(0)),
-  }
+  post_ranks = List.filled(tick_count * map.posts.size, u16(0))
+  Rewinder { map, tick_count, post_ranks, depths: List.filled(room_count, u8(0)) }
 }
 
 // `reach` has, for each feature, the ticks at which a self of the next rank might be there.
+// It has to include those of the rank before.
 pub fn Rewinder.add_rank(edit self, reach: [Ticks]) {
   rank = @ranks_known
   if rank == max_selves { return }
   @ranks_known += 1
   for _ in Help.all { @trails.push(Trail.new(rank + 1)) }
 
-  for feature, mask in reach {
-    ticks.for_each(
-      mask,
-      tick => @feature_ranks[tick * reach.size + feature] |= u16.max_value() <<% rank,
-    )
-  }
-
-  first = @ways_home.size
-  @ways_home.grow_by(@room_ranks.size, lanes)
+  table_size = @tick_count * @map.all.size
+  first = rank / row * table_size
+  @ways_home.grow_to(first + table_size, [lanes; row])
   for index in start_room..@map.all.size {
     room = @map.all[index]
 
@@ -136,14 +117,20 @@ pub fn Rewinder.add_rank(edit self, reach: [Ticks]) {
 
     var ways: Whereabouts = 0
     for tick in 0..@tick_count {
-      at = tick * @map.all.size + index
       ways |= ((ways & ~room.lasting) << 1) | arrivals[tick]
-      @ways_home[first + at] = ways
-      if ways == 0 and @room_ranks[at] == rank {
-        @room_ranks[at] += 1
-        @depths[index] = u8(tick + 1)
-      }
+      @ways_home[first + tick * @map.all.size + index][rank % row] = ways
+      if ways == 0 { @depths[index] = u8(tick + 1) }
     }
+  }
+
+  // Whatever one rank can do, the higher ones can too.
+  for index, post in @map.posts {
+    ticks.for_each(reach[post.feature] & ~ticks.only(0), tick => {
+      ways = @ways_home[first + (tick - 1) * @map.all.size + room_of(post.here)][rank % row]
+      if post.before & ways != 0 {
+        @post_ranks[tick * @map.posts.size + index] |= u16.max_value() <<% rank
+      }
+    })
   }
 }
 
@@ -191,10 +178,11 @@ pub simd fn Rewinder.rewind(
   swap(edit @crowds, edit trail.crowds)
   (@help, @selves, @first_demand) = (help, selves, ticks.first(moments))
   (@effort_left, @finding) = (effort - @crowds.size() / crowds_revised_per_step, none)
+  @before.fill(nobody)
   @crowds.revise(changed)
-  @crowds.add(length - 1, [anywhere; max_selves][..selves], () => 0)
+  @crowds.add(length - 1, [anywhere; max_selves], () => 0)
   while @finding is none {
-    @tick = @crowds.take_next(edit @now[..selves]) else break
+    @tick = @crowds.take_next(edit @now) else break
     if @tick == 0 { continue }
     last_stop = @script[@tick].stop
     if last_stop == 0 { @step_back() } else { @step_back_to(last_stop.trailing_zeros()) }
@@ -219,38 +207,37 @@ fn Rewinder.step_back_to(edit self, feature: Size) {
 // Adds each crowd that could have come a tick before this one.
 simd fn Rewinder.step_back(edit self) {
   barred = @script[@tick].barred
-  var at_doors: Selves = 0, exposed: Selves = 0, unplaced: Selves = 0
+  last = below(@selves) & ~(below(@selves) >> 1)
+  var at_doors: Selves = 0, exposed: Selves = 0
   for who in 0..@selves {
     place = @now[who]
     room = @map.all[room_of(place)]
     at_doors |= u32(place & room.doors != 0) << who
     exposed |= u32(place & room.unsafe_switches != 0) << who
-    unplaced |= u32(place == anywhere) << who
     @before[who] = @map.one_tick_before(place, barred)
-    @ranks[who] = @ranks_from(who, @before[who])
+    @ranks[who] = if place == gone { last } else { @ranks_from(@before[who]) & @ranks_for(who) }
   }
 
-  (@exposed, @unplaced) = (exposed, unplaced)
+  @exposed = exposed
+  @unplaced = those(@selves, who => @now[who] == anywhere)
   @hold(@script[@tick].wanted, @selves, Choices { barred, at_doors })
 }
 
 // Returns the ranks that a self could have, if this is where it was a tick ago.
-inline fn Rewinder.ranks_from(self, who: Who, before: Whereabouts) -> Selves {
+inline fn Rewinder.ranks_from(self, before: Whereabouts) -> Selves {
   at = (@tick - 1) * @map.all.size + room_of(before)
-  if @help is :from_earlier {
-    return u32(before & @ways_home[who * @room_ranks.size + at] != 0) << who
-  }
-
-  var rank = if before == gone { @selves - 1 } else { Int(@room_ranks[at]) }
-  while rank < @selves and before & @ways_home[rank * @room_ranks.size + at] == 0 { rank += 1 }
-  below(@selves) & ~below(rank)
+  low = @ways_home[at]
+  high = @ways_home[@ways_home.size - @tick_count * @map.all.size + at]
+  those(@selves, rank => before & (if rank < row { low[rank] } else { high[rank - row] }) != 0)
 }
 
-inline fn Rewinder.ranks_on(self, feature: Size) -> Selves {
-  @feature_ranks[@tick * @map.posts_of.size + feature]
+inline fn Rewinder.ranks_on(self, post: u16) -> Selves {
+  @post_ranks[@tick * @map.posts.size + post]
 }
 
-inline fn below(count: Count) -> Selves { (u32(1) << count) - 1 }
+inline fn Rewinder.ranks_for(self, who: Who) -> Selves {
+  if @help is :from_earlier { u32(1) << who } else { below(@selves) }
+}
 
 // Says whether the self before this one is free and is just like it, and so stands for both.
 inline fn Rewinder.has_twin(self, who: Who, busy: Selves) -> Bool {
@@ -275,16 +262,15 @@ simd fn Rewinder.hold_first(edit self, switches: Features, helpers: Count, choic
       held = choices.held | (u64(1) << switch)
       barred = choices.barred | @map.posts[post].clashes
 
-      var able: Selves = 0
-      for who in 0..helpers { able |= u32(@map.posts[post].is_in(@now[who])) << who }
-      able &= ~choices.busy
+      var able = those(helpers, who => @map.posts[post].is_in(@now[who])) & ~choices.busy
+      if @help is :from_earlier { able &= @ranks_on(post) }
       if @help is :from_anyone and able & ~@unplaced != 0 { able &= ~@unplaced }
 
       while able != 0 and @finding is none {
         who = able.bit_width() - 1
         able ^= u32(1) << who
         if @help is :from_anyone and @is_freer_than_any(who, able) { continue }
-        ranks = @ranks_from(who, before) & @ranks_on(switch)
+        ranks = @ranks_on(post) & @ranks_for(who)
         if ranks == 0 { continue }
 
         is_dead_end = false
@@ -335,9 +321,10 @@ simd fn Rewinder.enter_doors(edit self, choices: Choices) {
 
       barred = choices.barred | @map.posts[post].clashes
       for way in 0..@map.posts[post].ways_in.size {
-        @before[who] = @map.posts[post].ways_in[way]
-        @ranks[who] = @ranks_from(who, @before[who]) & @ranks_on(door)
+        way_in = @map.posts[post].ways_in[way]
+        @ranks[who] = @ranks_on(way_in) & @ranks_for(who)
         if @ranks[who] == 0 { continue }
+        @before[who] = @map.posts[way_in].before
         @hold(@map.posts[post].opened_by, helpers, Choices { ..choices, barred, busy, at_doors })
       }
     }
@@ -358,43 +345,30 @@ inline fn Rewinder.finish_tick(edit self, choices: Choices) {
 
   if unused != 0 { return }
 
-  var crowd = copy @before, exposed = @exposed & ~choices.busy
+  var places = copy @before, exposed = @exposed & ~choices.busy
+  if choices.barred == @script[@tick].barred { exposed = 0 }
   while exposed != 0 {
     who = exposed.trailing_zeros()
     exposed &= exposed - 1
-    crowd[who] = @map.one_tick_before(@now[who], choices.barred)
-    if crowd[who] != @before[who] and @ranks_from(who, crowd[who]) == 0 { return }
+    places[who] = @map.one_tick_before(@now[who], choices.barred)
+    if places[who] != @before[who] and @ranks_from(places[who]) & @ranks_for(who) == 0 { return }
   }
 
   if @tick <= @first_demand
-      and crowd[..@selves].all(place => @map.is_clear_to_start(place, @tick - 1)) {
+      and places[..@selves].all(place => @map.is_clear_to_start(place, @tick - 1)) {
     @finding = :plausible
     return
   }
 
-  if @help is :from_anyone { sort(edit crowd[..@selves]) }
+  if @help is :from_anyone { crowd.sort(edit places, @selves) }
 
   // A crowd that's near the start with plenty of time is the likeliest to get there.
-  @crowds.add(@tick - 1, crowd[..@selves], () => {
-    @tick_count - @tick + crowd[..@selves].sum(place => Int(@depths[room_of(place)]))
+  @crowds.add(@tick - 1, places, () => {
+    @tick_count - @tick + places[..@selves].sum(place => Int(@depths[room_of(place)]))
   })
 }
 
-// An insertion sort, since a crowd is small and hardly changes from one tick to the next.
-inline fn sort(edit crowd: [Whereabouts]) {
-  for next in 1..crowd.size {
-    place = crowd[next]
-    var at = next
-    while at > 0 and crowd[at - 1] > place {
-      crowd[at] = crowd[at - 1]
-      at -= 1
-    }
-
-    crowd[at] = place
-  }
-}
-
-// Counts a combination, and says whether the rewind goes on.
+// Counts a step, and says whether the rewind goes on.
 inline fn Rewinder.spend(edit self) -> Bool {
   if @finding is not none { return false }
   if @effort_left <= 0 or @crowds.size() >= max_crowds {

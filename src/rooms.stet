@@ -38,12 +38,12 @@ pub data Post {
   here: Whereabouts,
   // Where a self that's on the post could have been a tick before, within the room.
   before: Whereabouts,
-  // For a door, the same for each room that a self could usefully have come from.
-  ways_in: List<Whereabouts> = [],
+  // For a door, its post in each room that a self could usefully have come from.
+  ways_in: List<u16> = [],
 }
 
 pub inline fn Post.is_in(self, place: Whereabouts) -> Bool {
-  place & (~lanes | @here) == @here or place == anywhere
+  (place & (~lanes | @here) == @here) | (place == anywhere)
 }
 
 pub data Room {
@@ -80,8 +80,7 @@ pub fn Rooms.of(on: Board) -> Rooms? {
     if side.spot < on.first_door_spot() { continue }
     for other in rooms.posts_of[on.spots[side.spot].feature] {
       if by_post[other].spot == side.spot and (other != index or not side.is_one_safe_cell) {
-        way_in = rooms.posts[other].before
-        rooms.posts[index].ways_in.push(way_in)
+        rooms.posts[index].ways_in.push(other)
       }
     }
   }

@@ -42,8 +42,9 @@ test "a walk that's too long for its lane is taken to be quicker" {
 
 test "a self can duck into a door from an unsafe switch, but needn't from the floor" {
   rooms = rooms_of("steps 9\ndoor A = a !b\na@Ab*")
-  expect rooms.post(3, 0).ways_in.map(room_of) == [start_room + 1]
-  expect rooms.post(3, 1).ways_in.map(room_of) == [start_room, start_room + 1]
+  expect rooms.post(3, 0).ways_in.map(way => room_of(rooms.posts[way].here)) == [start_room + 1]
+  expect rooms.post(3, 1).ways_in.map(way => room_of(rooms.posts[way].here))
+    == [start_room, start_room + 1]
 }
 
 test "a board with too many posts or rooms isn't cut up" {

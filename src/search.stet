@@ -4,6 +4,7 @@
 // demands. A run that would shut a door on another self is barred before it's ever combined.
 // Rewinds only cut off what would have failed, so they don't change which plan is found.
 import ./board { Board, Run }
+import ./crowd
 import ./demands { Demands, key_size }
 import ./memo { Memo, Selves }
 import ./pacing { Pacer, Watch }
@@ -116,6 +117,7 @@ fn Search.add_layer(edit self, on: Board, limit: Int, probe_effort: Int) {
     reach = lister.reach(on, closed)
   }
 
+  for feature, edit mask in reach { mask |= clock & ~unreached[feature] }
   if edit @combiner.rewinder is some(rewinder) { rewinder.add_rank(reach) }
   @layers.push(Layer {
     survey: Survey { closed, unreached: reach.map(mask => clock & ~mask) },
@@ -255,7 +257,7 @@ inline fn Combiner.rewind_if_due(
   edit rewinder = @rewinder else return :gave_up
 
   // One self's runs are quicker to list.
-  if selves == 1 or selves > rewind.max_selves { return :gave_up }
+  if selves == 1 or selves > crowd.max_selves { return :gave_up }
 
   for help in Help.all {
     effort = @pacer.effort_due(layer.watches[layer.watches.size - 1], help) else continue
