@@ -3,7 +3,7 @@
 // One crowd *covers* another at the same tick if each of its selves could be everywhere that the
 // other's could, and then there's no need to go on from the other.
 import ./crowd { Count, Crowd, max_selves, nobody, row, those }
-import ./rooms { Whereabouts, lanes }
+import ./rooms { Doors, Whereabouts, lanes }
 import ./ticks { Tick, Ticks }
 
 // Entries count from 1, so that 0 can end a chain.
@@ -18,7 +18,7 @@ type Status =
   | covered
   | hopeless  // An earlier rewind ruled it out.
 
-type Entry { next_alike: Id, next_in_queue: Id, cost: u16, tick: u8, status: Status }
+type Entry { next_alike: Id, next_in_queue: Id, awake: Doors, cost: u16, tick: u8, status: Status }
 
 pub type Crowds {
   selves: Count,
@@ -88,7 +88,7 @@ inline fn Crowds.enqueue(edit self, id: Id) {
 }
 
 // Does nothing if an earlier crowd covers this one.
-pub inline fn Crowds.add(edit self, tick: Tick, added: Crowd, cost: fn() -> Size) {
+pub inline fn Crowds.add(edit self, tick: Tick, added: Crowd, awake: Doors, cost: fn() -> Size) {
   bucket = @bucket_of(tick, added)
   var previous = end, id = @buckets[bucket]
   while id != end {
@@ -122,6 +122,7 @@ pub inline fn Crowds.add(edit self, tick: Tick, added: Crowd, cost: fn() -> Size
   @entries.push(Entry {
     next_alike,
     next_in_queue: end,
+    awake,
     cost: u16(cost()),
     tick: u8(tick),
     status: :waiting,
@@ -131,8 +132,9 @@ pub inline fn Crowds.add(edit self, tick: Tick, added: Crowd, cost: fn() -> Size
   if @entries.size > @buckets.size { @rehash() }
 }
 
-// Copies out the cheapest crowd that's waiting, or the newest of those, and returns its tick.
-pub inline fn Crowds.take_next(edit self, edit taken: Crowd) -> Tick? {
+// Copies out the cheapest crowd that's waiting, or the newest of those, and returns its tick and
+// the doors that are awake.
+pub inline fn Crowds.take_next(edit self, edit taken: Crowd) -> (Tick, Doors)? {
   while @least_cost < @queues.size {
     id = @queues[@least_cost]
     if id == end {
@@ -149,7 +151,7 @@ pub inline fn Crowds.take_next(edit self, edit taken: Crowd) -> Tick? {
       taken[who] = if who < @selves { stored[who] } else { nobody }
     }
 
-    return Tick(Int(entry.tick))
+    return (Tick(Int(entry.tick)), entry.awake)
   }
 
   @last_taken = end

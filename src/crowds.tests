@@ -20,7 +20,7 @@ test "it hands out just the crowds that aren't covered, cheapest first" (seed: u
       }
 
       added = Added { tick: rng.below(3), crowd: places, cost: rng.below(9) }
-      crowds.add(added.tick, places, () => added.cost)
+      crowds.add(added.tick, places, u32(added.cost), () => added.cost)
       if kept.any(other => covers(other, added)) { continue }
       kept.retain(other => not covers(added, other))
       kept.insert(0, added)
@@ -28,7 +28,7 @@ test "it hands out just the crowds that aren't covered, cheapest first" (seed: u
 
     var taken = [u64(0); max_selves]
     for next in kept.sorted_by(added => added.cost) {
-      expect crowds.take_next(edit taken) == next.tick and taken == next.crowd
+      expect crowds.take_next(edit taken) == (next.tick, u32(next.cost)) and taken == next.crowd
     }
 
     expect crowds.take_next(edit taken) is none

@@ -5,12 +5,15 @@
 // they could all have come from the start. It ignores how a self gets away after its last hold, so
 // it may pass demands that can't be met, but it never rules out any that can.
 //
+// It's best to take a self back through a door as soon as it can be, so a door is tried only when
+// something has just woken it.
+//
 // A self's *rank* is the number of selves that come before it.
 import ./board { Board }
 import ./crowd { Count, Crowd, Selves, Who, below, max_selves, nobody, row, those }
 import ./crowds { Crowds }
 import ./demands { Demands }
-import ./rooms { Features, Rooms, Whereabouts, anywhere, gone, lanes, room_of, start_room }
+import ./rooms { Doors, Features, Rooms, Whereabouts, anywhere, gone, lanes, room_of, start_room }
 import ./runs { Stop }
 import ./ticks { Tick, Ticks }
 
@@ -31,6 +34,7 @@ pub data Report { finding: Finding, effort: Int }
 type Choices {
   held: Features = 0,
   barred: Features,
+  woken: Doors,
   // The selves that are on a switch or in a door.
   busy: Selves = 0,
   // The selves that are beside a door, and could still be put in it.
@@ -38,7 +42,7 @@ type Choices {
 }
 
 // What's asked of the selves at one tick. The last self has to be on the feature in `stop`, if any.
-type Cue { wanted: Features = 0, barred: Features = 0, stop: Features = 0 }
+type Cue { wanted: Features = 0, barred: Features = 0, stop: Features = 0, wakes: Doors = 0 }
 type Script = [Cue; 64]
 
 // What's kept of a rewind, since the next one with as many selves often differs at just a few
@@ -72,6 +76,7 @@ pub type Rewinder {
 
   // The crowd that's being taken back from this tick, and what it's becoming.
   tick: Tick = 1,
+  awake: Doors = 0,
   now: Crowd = [nobody; max_selves],
   before: Crowd = [nobody; max_selves],
   // The ranks that each self could have, going by what it does at this tick.
@@ -155,10 +160,10 @@ pub simd fn Rewinder.rewind(
   for feature, wanted in demands.wanted {
     bit = u64(1) << feature
     ticks.for_each(wanted, tick => @script[tick].wanted |= bit)
-    ticks.for_each(
-      demands.barred[feature] & ticks.before(length),
-      tick => @script[tick].barred |= bit,
-    )
+    ticks.for_each(demands.barred[feature] & ticks.before(length), tick => {
+      @script[tick].barred |= bit
+      @script[tick].wakes |= @map.served_by[feature]
+    })
   }
 
   if stop is some(last) { @script[last.tick].stop = u64(1) << last.feature }
@@ -180,9 +185,10 @@ pub simd fn Rewinder.rewind(
   (@effort_left, @finding) = (effort - @crowds.size() / crowds_revised_per_step, none)
   @before.fill(nobody)
   @crowds.revise(changed)
-  @crowds.add(length - 1, [anywhere; max_selves], () => 0)
+  @crowds.add(length - 1, [anywhere; max_selves], u32.max_value(), () => 0)
   while @finding is none {
-    @tick = @crowds.take_next(edit @now) else break
+    next = @crowds.take_next(edit @now) else break
+    (@tick, @awake) = next
     if @tick == 0 { continue }
     last_stop = @script[@tick].stop
     if last_stop == 0 { @step_back() } else { @step_back_to(last_stop.trailing_zeros()) }
@@ -209,18 +215,21 @@ simd fn Rewinder.step_back(edit self) {
   barred = @script[@tick].barred
   last = below(@selves) & ~(below(@selves) >> 1)
   var at_doors: Selves = 0, exposed: Selves = 0
+  var woken = @map.always_awake | @script[@tick].wakes
   for who in 0..@selves {
     place = @now[who]
     room = @map.all[room_of(place)]
     at_doors |= u32(place & room.doors != 0) << who
-    exposed |= u32(place & room.unsafe_switches != 0) << who
-    @before[who] = @map.one_tick_before(place, barred)
+    idle = @map.idle(place, barred)
+    exposed |= u32(idle.is_exposed) << who
+    woken |= idle.wakes
+    @before[who] = idle.before
     @ranks[who] = if place == gone { last } else { @ranks_from(@before[who]) & @ranks_for(who) }
   }
 
   @exposed = exposed
   @unplaced = those(@selves, who => @now[who] == anywhere)
-  @hold(@script[@tick].wanted, @selves, Choices { barred, at_doors })
+  @hold(@script[@tick].wanted, @selves, Choices { barred, woken, at_doors })
 }
 
 // Returns the ranks that a self could have, if this is where it was a tick ago.
@@ -259,6 +268,7 @@ simd fn Rewinder.hold_first(edit self, switches: Features, helpers: Count, choic
     for index in 0..@map.posts_of[switch].size {
       post = @map.posts_of[switch][index]
       before = @map.posts[post].before
+      woken = choices.woken | @map.posts[post].wakes
       held = choices.held | (u64(1) << switch)
       barred = choices.barred | @map.posts[post].clashes
 
@@ -277,7 +287,7 @@ simd fn Rewinder.hold_first(edit self, switches: Features, helpers: Count, choic
         @holders[switch] = u8(who)
         idle = (replace(edit @before[who], before), replace(edit @ranks[who], ranks))
         busy = choices.busy | (u32(1) << who)
-        @hold(others, helpers, Choices { ..choices, held, barred, busy })
+        @hold(others, helpers, Choices { ..choices, held, barred, woken, busy })
         (@before[who], @ranks[who]) = idle
       }
     }
@@ -317,7 +327,7 @@ simd fn Rewinder.enter_doors(edit self, choices: Choices) {
       post = @map.all[room].post_at[doors.trailing_zeros()]
       doors &= doors - 1
       door = @map.posts[post].feature
-      if (choices.barred >> door) & 1 == 1 { continue }
+      if @map.posts[post].serves & @awake == 0 or (choices.barred >> door) & 1 == 1 { continue }
 
       barred = choices.barred | @map.posts[post].clashes
       for way in 0..@map.posts[post].ways_in.size {
@@ -325,7 +335,14 @@ simd fn Rewinder.enter_doors(edit self, choices: Choices) {
         @ranks[who] = @ranks_on(way_in) & @ranks_for(who)
         if @ranks[who] == 0 { continue }
         @before[who] = @map.posts[way_in].before
-        @hold(@map.posts[post].opened_by, helpers, Choices { ..choices, barred, busy, at_doors })
+        woken = choices.woken | @map.posts[way_in].wakes
+        @hold(@map.posts[post].opened_by, helpers, Choices {
+          ..choices,
+          barred,
+          woken,
+          busy,
+          at_doors,
+        })
       }
     }
 
@@ -350,7 +367,7 @@ inline fn Rewinder.finish_tick(edit self, choices: Choices) {
   while exposed != 0 {
     who = exposed.trailing_zeros()
     exposed &= exposed - 1
-    places[who] = @map.one_tick_before(@now[who], choices.barred)
+    places[who] = @map.idle(@now[who], choices.barred).before
     if places[who] != @before[who] and @ranks_from(places[who]) & @ranks_for(who) == 0 { return }
   }
 
@@ -363,7 +380,7 @@ inline fn Rewinder.finish_tick(edit self, choices: Choices) {
   if @help is :from_anyone { crowd.sort(edit places, @selves) }
 
   // A crowd that's near the start with plenty of time is the likeliest to get there.
-  @crowds.add(@tick - 1, places, () => {
+  @crowds.add(@tick - 1, places, choices.woken, () => {
     @tick_count - @tick + places[..@selves].sum(place => Int(@depths[room_of(place)]))
   })
 }

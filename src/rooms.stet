@@ -30,10 +30,19 @@ pub inline fn room_of(place: Whereabouts) -> Size { Int(place >> lane_bits) }
 // A set of features, with a bit for each.
 pub type Features = u64
 
+// A set of doors, with a bit for each. A door is *woken* by anything that may let a self be in it
+// one tick earlier, though it couldn't be in it now.
+pub type Doors = u32
+
 pub data Post {
   feature: Size,
   opened_by: Features,
   clashes: Features,
+  // The doors that need a self on this feature, and those that it gets in the way of.
+  serves: Doors,
+  hinders: Doors,
+  // The doors that are woken by a self that's on the post.
+  wakes: Doors = 0,
   // The room, and the lowest bit of the post's lane.
   here: Whereabouts,
   // Where a self that's on the post could have been a tick before, within the room.
@@ -49,7 +58,9 @@ pub inline fn Post.is_in(self, place: Whereabouts) -> Bool {
 pub data Room {
   // The bits that stay set as the clock runs back.
   lasting: Whereabouts = u64.max_value(),
-  // The lowest bits of the lanes of its doors, of its unsafe switches and of the start.
+  // The lowest bits of the lanes of all its posts, of its doors, of its unsafe switches and of the
+  // start.
+  posts: Whereabouts = 0,
   doors: Whereabouts = 0,
   unsafe_switches: Whereabouts = 0,
   start: Whereabouts = 0,
@@ -62,6 +73,10 @@ pub type Rooms {
   pub readonly posts: List<Post>,
   // For each feature, the indexes of its posts.
   pub readonly posts_of: List<List<u16>>,
+  // For each feature, the doors that need a self on it.
+  pub readonly served_by: List<Doors>,
+  // The doors that a self can't wait beside, so that sooner isn't always better.
+  pub readonly always_awake: Doors = 0,
 }
 
 // Returns none if there are too many rooms, or too many posts in one, to fit in a word.
@@ -71,6 +86,7 @@ pub fn Rooms.of(on: Board) -> Rooms? {
     all: List.filled(start_room, Room {}),
     posts: [],
     posts_of: List.filled(on.features.size, List<u16>()),
+    served_by: List.filled_by(on.features.size, feature => doors_served_by(on, feature)),
   }
 
   for members in sides { rooms.add_room(on, members) }
@@ -85,7 +101,60 @@ pub fn Rooms.of(on: Board) -> Rooms? {
     }
   }
 
+  for index, side in by_post {
+    rooms.find_wakes(index, side.spot >= on.first_door_spot() and not is_plain(sides, side.spot))
+  }
+
   rooms
+}
+
+// A plain door touches one safe cell on each side, and is the only way between any two of its
+// rooms. Going through it and straight back is no better than waiting.
+fn is_plain(sides: [List<Side>], door: Size) -> Bool {
+  var others = List<Size>()
+  for members in sides {
+    if not members.any(side => side.spot == door) { continue }
+    for side in members {
+      if side.spot == door and not side.is_one_safe_cell { return false }
+      if side.spot != door and others.has(side.spot) { return false }
+      others.push(side.spot)
+    }
+  }
+
+  true
+}
+
+fn doors_served_by(on: Board, feature: Size) -> Doors {
+  var doors: Doors = 0
+  for door in on.first_door..on.features.size {
+    if door == feature or on.features[door].opened_by.has(feature) {
+      doors |= u32(1) << (door - on.first_door)
+    }
+  }
+
+  doors
+}
+
+fn Rooms.find_wakes(edit self, index: Size, wakes_itself: Bool) {
+  Post { here, before, serves, hinders, .. } = @posts[index]
+  room = @all[room_of(here)]
+  if here & room.doors != 0 and before & ~wind_back(before, room.lasting) != 0 {
+    @always_awake |= serves
+  }
+
+  nearby = if wakes_itself { before } else { before & ~here }
+  wakes = hinders | @doors_served(room, nearby)
+  @posts[index].wakes = wakes
+}
+
+inline fn Rooms.doors_served(self, room: Room, place: Whereabouts) -> Doors {
+  var doors: Doors = 0, rest = place & room.posts
+  while rest != 0 {
+    doors |= @first_post(room, rest).serves
+    rest &= rest - 1
+  }
+
+  doors
 }
 
 // Returns the post whose lane begins at the lowest of these bits.
@@ -95,18 +164,26 @@ pub inline fn Rooms.first_post(self, room: Room, bits: Whereabouts) -> read Post
   @posts[room.post_at[bits.trailing_zeros()]]
 }
 
+// A self is exposed if it gains by crossing an unsafe switch, which the other selves may yet bar.
+pub data Idle { before: Whereabouts, wakes: Doors, is_exposed: Bool }
+
 // Winds the clock back one tick for a self that has nothing to do. It may be crossing any unsafe
 // switch that isn't barred, but it isn't in a door.
-pub inline fn Rooms.one_tick_before(self, place: Whereabouts, barred: Features) -> Whereabouts {
+pub inline fn Rooms.idle(self, place: Whereabouts, barred: Features) -> Idle {
   room = @all[room_of(place)]
-  var before = wind_back(place, room.lasting), underfoot = place & room.unsafe_switches
+  safely = wind_back(place, room.lasting)
+  var before = safely, wakes: Doors = 0
+  var underfoot = place & room.unsafe_switches
   while underfoot != 0 {
     post = @first_post(room, underfoot)
-    before |= post.before * ((~barred >> post.feature) & 1)
+    gain = (post.before & ~safely) * ((~barred >> post.feature) & 1)
+    before |= gain
+    wakes |= post.hinders * u32(gain != 0)
     underfoot &= underfoot - 1
   }
 
-  before
+  wakes |= @doors_served(room, before & ~place)
+  Idle { before, wakes, is_exposed: before != safely }
 }
 
 // Says whether a self could have come from the start by this tick, on safe cells alone.
@@ -195,6 +272,7 @@ fn Rooms.add_room(edit self, on: Board, members: [Side]) {
 
     feature = on.spots[side.spot].feature
     bit = u64(1) << (lane * width)
+    room.posts |= bit
     if feature >= on.first_door {
       room.doors |= bit
     } else if feature >= on.first_unsafe {
@@ -203,8 +281,12 @@ fn Rooms.add_room(edit self, on: Board, members: [Side]) {
 
     room.post_at[lane * width] = u16(@posts.size)
     @posts_of[feature].push(u16(@posts.size))
+    var hinders: Doors = 0
+    for other in on.features[feature].clashes { hinders |= @served_by[other] }
     @posts.push(Post {
       feature,
+      serves: @served_by[feature],
+      hinders,
       opened_by: set_of(on.features[feature].opened_by),
       clashes: set_of(on.features[feature].clashes),
       here: tag | bit,

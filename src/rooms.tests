@@ -11,7 +11,7 @@ fn Rooms.ticks_between(self, from: Post, to: Post, barred: Features = 0) -> Int?
   var place = from.before
   for count in 1..64 {
     if to.is_in(place) { return count }
-    place = @one_tick_before(place, barred)
+    place = @idle(place, barred).before
   }
 
   none
@@ -51,4 +51,21 @@ test "a board with too many posts or rooms isn't cut up" {
   doors = "{"A".repeat(15)}\n".repeat(15)
   text = each("steps 63\n{"a".repeat(30)}@A*", "steps 63\na@*\n{doors}")
   expect Rooms.of(Board.new(level_file.parse(text))) is none
+}
+
+test "an idle self wakes a door just as it could first be in it, or on its switch" {
+  // The features are the exit, a and A.
+  rooms = rooms_of("steps 9\n.A.a@*")
+  var place = rooms.post(0).before, woken = List<Doors>()
+  for _ in 0..5 {
+    idle = rooms.idle(place, barred: 0)
+    place = idle.before
+    woken.push(idle.wakes)
+  }
+
+  expect woken == [1, 0, 1, 0, 0] and rooms.always_awake == 0
+}
+
+test "a door that a self can't wait beside is always awake" {
+  expect rooms_of("steps 9\ndoor A = a !b\na@Ab*").always_awake == 1
 }
