@@ -50,7 +50,8 @@ pub type Board {
 pub fn Board.new(level: Level) -> Board {
   grid = Grid.new(level)
   letters = List.filled_by(letter_count, letter => Letter(letter))
-  doors = letters.filter(letter => grid.tiles.has(:door(letter)))
+  marked = indexes_where(grid.tiles, tile => tile is not :wall | :floor)
+  doors = letters.filter(letter => marked.any(cell => grid.tiles[cell] == :door(letter)))
   shutting = letters.filter(switch => doors.any(door => level.doors[door].shut_by.has(switch)))
   opening = letters.filter(switch => doors.any(door => level.doors[door].opened_by.has(switch)))
 
@@ -64,12 +65,16 @@ pub fn Board.new(level: Level) -> Board {
   first_door = tiles.size
   for door in doors { tiles.push(:door(door)) }
 
-  is_safe = grid.tiles.map(tile => tile != :wall and not tiles[first_unsafe..].has(tile))
+  var is_safe = grid.tiles.map(tile => tile is not :wall)
+  for cell in marked {
+    is_safe[cell] = not tiles[first_unsafe..].has(grid.tiles[cell])
+  }
+
   var features = List<Feature>(), spots = List<Spot>()
   for feature, tile in tiles {
     first_spot = spots.size
-    for cell, drawn in grid.tiles {
-      if drawn != tile { continue }
+    for cell in marked {
+      if grid.tiles[cell] != tile { continue }
       can_step_to_safety = grid.around(cell).any(next => is_safe[next])
       spots.push(Spot { cell, feature, can_step_to_safety })
     }
@@ -179,9 +184,9 @@ pub fn Board.moves_for(self, run: [Ticks]) -> Moves? {
   var elsewhere = u64.max_value()
   for mask in run { elsewhere &= ~mask }
 
-  @grid.walk(@steps, tile => match @features.find_where(feature => feature.tile == tile) {
-    some(feature) if feature >= @first_unsafe => run[feature]
-    some(feature) => run[feature] | elsewhere
-    none => elsewhere
+  @grid.walk(@steps, tile => {
+    if tile is :floor { return elsewhere }
+    feature = @features.find_where(other => other.tile == tile) else return elsewhere
+    if feature >= @first_unsafe { run[feature] } else { run[feature] | elsewhere }
   })
 }

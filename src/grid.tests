@@ -1,4 +1,6 @@
+import random
 import ./level_file
+import ./samples
 
 fn grid_of(text: Str) -> Grid { Grid.new(level_file.parse(text)) }
 
@@ -42,4 +44,44 @@ test "a walk goes as far as it can before it waits" {
 
 test "there's no walk if the door opens too early or too late" {
   expect walk_through(9, 1) is none and walk_through(9, 8) is none
+}
+
+// The plain version, a cell at a time.
+fn Grid.plain_walk(self, steps: Steps, allowed: fn(Tile) -> Ticks) -> Moves? {
+  // costs[tick][cell] is the fewest steps that get a self from there to the end of the loop.
+  var costs = List.filled(steps + 1, List.filled(@tiles.size, too_far))
+  for tick in reverse 0..=steps {
+    for cell, tile in @tiles {
+      if tile == :wall or not ticks.has(allowed(tile), tick) { continue }
+      costs[tick][cell] = if tick == steps { 0 } else { @best_move(cell, costs[tick + 1]).1 }
+    }
+  }
+
+  if costs[0][@start] == too_far { return none }
+
+  var moves = List<Move>(), cell = @start
+  for tick in 1..=steps {
+    (move, _) = @best_move(cell, costs[tick])
+    moves.push(move)
+    cell = @step(cell, move)
+  }
+
+  while moves.last() == :wait { _ = moves.pop() }
+  moves
+}
+
+test "a walk is the one that the plain version finds" (seed: u32) {
+  var rng = random.new(seed)
+  map = level_file.parse(samples.random_level(edit rng, max_cells: 60, max_steps: 63))
+  grid = Grid.new(map)
+  masks = Map.of(grid.tiles, tile => (tile, rng.next() | rng.next() | rng.next()))
+  expect grid.walk(map.steps, tile => masks[tile])
+    == grid.plain_walk(map.steps, tile => masks[tile])
+}
+
+test "a distance that's longer than any loop is too far" {
+  grid = grid_of("steps 63\n*{".".repeat(39)}@{".".repeat(40)}")
+  exit = grid.start - 40
+  expect grid.distances([exit, exit], _ => true)[exit..exit + 81].list()
+    == List.filled_by(81, steps => u8(min(steps, 64)))
 }
