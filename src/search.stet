@@ -79,6 +79,7 @@ pub fn Search.try_selves(edit self, on: Board, selves: Size, effort: Size) -> Ou
   start = @combinations()
   @combiner.pacer.set_limit(start + effort)
   while @layers.size < selves {
+    if @is_sealed(on) { return :ruled_out }
     @add_layer(on, start + effort / survey_shares, effort / probe_shares)
   }
 
@@ -87,6 +88,26 @@ pub fn Search.try_selves(edit self, on: Board, selves: Size, effort: Size) -> Ou
     some(false) => :ruled_out
     none => :gave_up
   }
+}
+
+// Says whether the exit is out of reach however many selves there are. A self can pass a door only
+// when earlier ones could reach its switches. If that rule alone got the last self no further than
+// the one before, it will get no later self any further either.
+fn Search.is_sealed(self, on: Board) -> Bool {
+  [.., fewer, last] = @layers else return false
+  ticks.has(last.survey.unreached[board.exit], on.steps)
+    and last.survey.unreached == fewer.survey.unreached
+    and last.survey.closed == unopened(on, fewer.survey.unreached)
+}
+
+// Returns, for each door, the ticks at which some switch that opens it is out of reach.
+fn unopened(on: Board, unreached: [Ticks]) -> List<Ticks> {
+  var closed = on.no_ticks()
+  for door in on.first_door..on.features.size {
+    for switch in on.features[door].opened_by { closed[door] |= unreached[switch] }
+  }
+
+  closed
 }
 
 fn chosen_runs(layers: [Layer]) -> List<Run> {
@@ -103,11 +124,7 @@ fn Search.add_layer(edit self, on: Board, limit: Int, probe_effort: Int) {
     List.filled(on.features.size, clock)
   }
 
-  var lister = RunLister.new(on), closed = on.no_ticks()
-  for door in on.first_door..on.features.size {
-    for switch in on.features[door].opened_by { closed[door] |= unreached[switch] }
-  }
-
+  var lister = RunLister.new(on), closed = unopened(on, unreached)
   var reach = lister.reach(on, closed)
   for door in on.first_door..on.features.size {
     // What fewer selves can do, these can too.

@@ -67,6 +67,12 @@ test "the survey finds when each self could first pass each door" {
     == [(10, 10), (2, 10), (2, 4)].map(((a, b)) => (ticks.before(a), ticks.before(b)))
 }
 
+test "once more selves get no further, any number is ruled out at once" {
+  on = Board.new(level_file.parse("steps 30\n@aAbB.Cc*"))
+  var search = Search.new(on)
+  expect search.try_selves(on, 90, effort: 1000) == :ruled_out and search.layers.size == 4
+}
+
 test "a memo that keeps forgetting changes no answer" (seed: u32) {
   set_time_limit(120s)  // A rare level, with almost no floor, takes millions of combinations.
   text = samples.level_needing_help(seed, max_cells: 15, max_steps: 14)
