@@ -5,7 +5,7 @@ fn needed(key: [u64]) -> Int { Int((key[0] + (key[1] >> 60)) % 7) + 1 }
 
 // Records random facts, and compares what the memo recalls with a plain list of them.
 fn exercise(seed: Int, max_words: Size) -> Int {
-  var rng = random.new(seed), memo = Memo.new(2, max_words), forgotten = 0
+  var rng = random.new(seed), memo = Memo.new(max_words), forgotten = 0
   var facts = Map<List<u64>, List<Selves>>()
   for _ in 0..600 {
     key: List<u64> = [u64(rng.below(12)), u64(rng.below(16)) << 60]
@@ -22,7 +22,7 @@ fn exercise(seed: Int, max_words: Size) -> Int {
 
     memo.record(key, selves, is_enough)
     tried.push(selves)
-    expect memo.recall(key, selves) == is_enough and memo.words.size <= max_words
+    expect memo.recall(key, selves) == is_enough and memo.slots.size + memo.words.size <= max_words
   }
 
   forgotten
@@ -34,4 +34,12 @@ test "it recalls just what follows from what it was told" (seed: u32) {
 
 test "a full table forgets, but is never wrong" (seed: u32) {
   expect exercise(seed, max_words: 400) > 0
+}
+
+test "keys whose only difference is where their zeros are don't match" {
+  keys = List.filled_by(80, at => List.filled_by(80, index => u64(index == at)))
+  var memo = Memo.new(1 << 20)
+  recorded = each(0, 63, 64, 79)
+  memo.record(keys[recorded], 1, true)
+  for at, key in keys { expect memo.is_entry_for(1, key) == (at == recorded) }
 }

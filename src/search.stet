@@ -19,7 +19,7 @@ pub type Outcome =
 
 type OutOfEffort {}
 
-// 512 MB, and half as much again while the table is doubling.
+// 512 MB.
 const max_memo_words = 1 << 26
 
 // A survey may use half of a try's effort, and one door at one tick far less.
@@ -64,7 +64,7 @@ pub type Search { layers: List<Layer>, combiner: Combiner }
 
 pub fn Search.new(on: Board, memo_words: Size = max_memo_words) -> Search {
   combiner = Combiner {
-    memo: Memo.new(key_size(on), memo_words),
+    memo: Memo.new(memo_words),
     rewinder: Rewinder.of(on),
     has_traps: on.spots.any(spot => not spot.can_step_to_safety),
   }
