@@ -16,10 +16,10 @@ const initial_credit = 400_000
 // How much fruitless rewinding each step of a successful one pays for.
 const reward = 4
 
-const least_effort = 8000
+const least_effort = 1000
 
 // The work after which a rewind is first due, by its kind of help.
-const patience = [8000, 2000]
+const patience = [3000, 1000]
 
 // A rewind's effort as a multiple of the work so far, by its kind of help.
 const generosity = [6, 2]

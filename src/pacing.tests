@@ -1,25 +1,26 @@
-// Has each due rewind use all of its effort and end this way, and returns their total.
-fn steps_spent(finding: rewind.Finding, combinations: Int, limit: Int) -> Int {
-  var pacer = Pacer.new(), total = 0
+// Has each due rewind use all of its effort and end this way, and returns their efforts.
+fn rewinds(finding: rewind.Finding, combinations: Int, limit: Int) -> List<Int> {
+  var pacer = Pacer.new(), efforts = List<Int>()
   pacer.set_limit(limit)
   for _ in 0..combinations {
     pacer.count_combination()
     var watches = [pacer.eager_watch()]
     effort = pacer.effort_due(watches[0], :from_anyone) else continue
     pacer.record(edit watches, :from_anyone, Report { finding, effort })
-    total += effort
+    efforts.push(effort)
   }
 
-  total
+  efforts
 }
 
 test "rewinds that rule nothing out take about as long as the search, and no longer" {
   fair = initial_credit + 100_000 * steps_per_combination
-  expect (steps_spent(each(:plausible, :gave_up), 100_000, 1 << 40) - fair).abs() <= least_effort
+  efforts = rewinds(each(:plausible, :gave_up), 100_000, 1 << 40)
+  expect (efforts.sum(effort => effort + steps_per_rewind) - fair).abs() <= least_effort
 }
 
 test "even rewinds that pay off stop at the limit" {
-  expect 0 < steps_spent(:ruled_out, 1000, limit: 30_000) <= initial_credit + 30_000
+  expect 0 < rewinds(:ruled_out, 1000, limit: 30_000).sum() <= initial_credit + 30_000
 }
 
 test "an exact rewind is due only once a quick one has misled the search" {

@@ -381,7 +381,7 @@ inline fn Rewinder.finish_tick(edit self, choices: Choices) {
 
   // A crowd that's near the start with plenty of time is the likeliest to get there.
   @crowds.add(@tick - 1, places, choices.woken, () => {
-    @tick_count - @tick + places[..@selves].sum(place => Int(@depths[room_of(place)]))
+    @tick_count - @tick + 2 * places[..@selves].sum(place => Int(@depths[room_of(place)]))
   })
 }
 
