@@ -279,7 +279,10 @@ inline fn Combiner.rewind_if_due(
   for help in Help.all {
     effort = @pacer.effort_due(layer.watches[layer.watches.size - 1], help) else continue
     layer.rest.set_after(on, demands, layer.lister.run)
-    report = rewinder.rewind(layer.rest, selves, layer.lister.last_stop(), help, effort)
+
+    // A few selves have so few orders that it costs no more to be exact.
+    kind: Help = if selves <= 3 { :from_earlier } else { help }
+    report = rewinder.rewind(layer.rest, selves, layer.lister.last_stop(), kind, effort)
     @pacer.record(edit layer.watches, help, report)
     if report.finding is not :gave_up { return report.finding }
   }
