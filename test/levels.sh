@@ -19,6 +19,15 @@ expect_minimum "$levels/airlock.txt" '4 selves'
 expect_minimum "$levels/vault.txt" '5 selves'
 expect_minimum "$levels/labyrinth.txt" '7 selves'
 
+# These answers came from the search before it had rewinds, which mustn't change them. In order.txt,
+# one self fewer would do if a later one could help an earlier.
+for level in "$(dirname "$0")"/hard/*.txt; do
+  "$PROGRAM" solve "$level" | sed '/^Tried /d; /^Timeline$/,$d' | sed '$d' | diff - "${level%.txt}.answer"
+done
+
+# Without rewinds, the default effort got this one only down to 10 selves.
+expect_minimum "$(dirname "$0")/hardest.txt" '8 selves'
+
 # With too little effort, it still finds a plan, and doesn't call it the minimum.
 cat > cramped.txt <<'END'
 steps 40
