@@ -21,7 +21,7 @@ That level is:
 And the answer is:
 
     Solved with 2 selves, which is the minimum.
-    Tried 36 combinations of runs.
+    Tried 13 combinations of runs.
 
     Moves
       self 1  R.RRR
@@ -84,10 +84,19 @@ search picks the last self's run, and asks whether the earlier selves can meet i
 are masks too (src/search.stet, src/demands.stet). It remembers the answers, so runs that leave the
 same demands are searched once.
 
-On one core it tries two to four million combinations a second, so the default effort takes up to
-about 25 seconds, and its table of answers takes up to 800 MB. levels/labyrinth.txt needs 3.5 million
-and about a second. It's meant for small maps: with thousands of switch and door cells within reach,
-each combination takes a millisecond or more, so lower the effort.
+Most combinations fail for the same reason as millions of others, with only their timing changed. So
+before it lists runs, and again wherever it struggles, the search tries a *rewind*: it winds the
+clock back from the demands with all the selves together, and if they can't all have come from the
+start, it skips every run that begins that way (src/rewind.stet, src/pacing.stet). That doesn't
+change which plan it finds. A rewind's steps aren't counted as combinations, but the effort limits
+them too.
+
+It uses one core. levels/labyrinth.txt takes about 2 ms and 1 MB. `bench/pack.sh` solves 100 levels
+like it in about 0.1 s and 2 MB, and the hardest of 2,000 such levels took 0.15 s and 6 MB. Rewinds
+help less where there's almost no plain floor. If such a level uses all of the default effort, that
+takes about half a minute, and up to about 600 MB. It's meant for small maps: with thousands of
+switch and door cells within reach, each combination can take a millisecond or more, so lower the
+effort.
 
 ## What's proved, and what isn't
 Proved, for every level and plan:
@@ -105,6 +114,8 @@ Only tested:
 - That the search is right when it rules a number out. It's compared on random small levels with a
   plain solver that moves up to three selves at once, and its runs are compared with every possible
   walk.
-- That a level is impossible. That also rests on an argument, in src/solver.stet, for the most
-  selves that a level could need.
+- That a rewind rules out only what can't be done. It's compared with that plain solver, and the
+  plans that the search finds are compared with those of a search that has no rewinds.
+- That a level is impossible. That also rests on two arguments: one in src/solver.stet for the most
+  selves that a level could need, and one in src/search.stet for when more selves get no further.
 - Reading levels and moves, printing plans, and the reason that `check` gives for a rejection.
