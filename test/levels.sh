@@ -22,7 +22,8 @@ expect_minimum "$levels/labyrinth.txt" '7 selves'
 # These answers came from the search before it had rewinds, which mustn't change them. In order.txt,
 # one self fewer would do if a later one could help an earlier.
 for level in "$(dirname "$0")"/hard/*.txt; do
-  "$PROGRAM" solve "$level" | sed '/^Tried /d; /^Timeline$/,$d' | sed '$d' | diff - "${level%.txt}.answer"
+  "$PROGRAM" solve "$level" > out
+  sed '/^Tried /d; /^Timeline$/,$d' out | sed '$d' | diff - "${level%.txt}.answer"
 done
 
 # Without rewinds, the default effort got this one only down to 10 selves.
