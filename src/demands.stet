@@ -21,9 +21,11 @@ pub fn Demands.nothing(on: Board) -> Demands {
 }
 
 // The level itself only asks that somebody ends on an exit.
-pub fn Demands.escape(on: Board) -> Demands {
+pub fn Demands.escape(on: Board) -> Demands { Demands.hold_switch(on, board.exit, on.steps) }
+
+pub fn Demands.hold_switch(on: Board, switch: Size, tick: Tick) -> Demands {
   var demands = Demands.nothing(on)
-  demands.wanted[board.exit] = ticks.only(on.steps)
+  demands.wanted[switch] = ticks.only(tick)
   demands
 }
 

@@ -98,7 +98,6 @@ pub fn Rewinder.of(on: Board) -> Rewinder? {
 }
 
 // `reach` has, for each feature, the ticks at which a self of the next rank might be there.
-// It has to include those of the rank before.
 pub fn Rewinder.add_rank(edit self, reach: [Ticks]) {
   rank = @ranks_known
   if rank == max_selves { return }
@@ -123,7 +122,14 @@ pub fn Rewinder.add_rank(edit self, reach: [Ticks]) {
     var ways: Whereabouts = 0
     for tick in 0..@tick_count {
       ways |= ((ways & ~room.lasting) << 1) | arrivals[tick]
-      @ways_home[first + tick * @map.all.size + index][rank % row] = ways
+
+      // Handing out ranks lowest first is only right if a higher one can do all that a lower can.
+      at = tick * @map.all.size + index
+      if rank > 0 {
+        ways |= @ways_home[(rank - 1) / row * table_size + at][(rank - 1) % row]
+      }
+
+      @ways_home[first + at][rank % row] = ways
       if ways == 0 { @depths[index] = u8(tick + 1) }
     }
   }

@@ -22,7 +22,7 @@ type OutOfEffort {}
 // 512 MB.
 const max_memo_words = 1 << 26
 
-// A survey may use half of a try's effort, and one door at one tick far less.
+// A survey may use half of a try's effort, and one feature at one tick far less.
 const survey_shares = 2
 const probe_shares = 50
 
@@ -118,6 +118,7 @@ fn chosen_runs(layers: [Layer]) -> List<Run> {
 // The survey keeps the new self from trying every way to reach a door that it could never pass.
 fn Search.add_layer(edit self, on: Board, limit: Int, probe_effort: Int) {
   clock = ticks.before(on.steps + 1)
+  if @layers.size > 1 { @survey_switches(on, limit, probe_effort) }
   unreached = if @layers.last() is some(layer) {
     copy layer.survey.unreached
   } else {
@@ -134,7 +135,6 @@ fn Search.add_layer(edit self, on: Board, limit: Int, probe_effort: Int) {
     reach = lister.reach(on, closed)
   }
 
-  for feature, edit mask in reach { mask |= clock & ~unreached[feature] }
   if edit @combiner.rewinder is some(rewinder) { rewinder.add_rank(reach) }
   @layers.push(Layer {
     survey: Survey { closed, unreached: reach.map(mask => clock & ~mask) },
@@ -145,27 +145,49 @@ fn Search.add_layer(edit self, on: Board, limit: Int, probe_effort: Int) {
   })
 }
 
-// Returns those of the ticks at which the selves so far are found unable to have a door open. They
-// could all set out a tick later, so if one tick is too early, so is each before it.
+// Each door on the way to a switch may open in time, though they can't all open for the one walk.
+fn Search.survey_switches(edit self, on: Board, limit: Int, effort: Int) {
+  last = @layers.size - 1
+  for switch in board.exit + 1..on.first_door {
+    in_doubt = @layers[last - 1].survey.unreached[switch] & ~@layers[last].survey.unreached[switch]
+    unheld = @probe(on, switch, in_doubt, limit, effort)
+    @layers[last].survey.unreached[switch] |= unheld
+  }
+}
+
+// Returns those of the ticks at which the selves so far are found unable to open a door or hold a
+// switch. They could all set out a tick later, so if one tick is too early, so is each before it.
 fn Search.probe(
   edit self,
   on: Board,
-  door: Size,
+  feature: Size,
   in_doubt: Ticks,
   limit: Int,
   effort: Int,
 ) -> Ticks {
-  if in_doubt == 0 or not @is_shut(on, door, ticks.first(in_doubt), limit, effort) { return 0 }
-  if @is_shut(on, door, in_doubt.bit_width() - 1, limit, effort) { return in_doubt }
+  if in_doubt == 0 or not @rules_out(on, feature, ticks.first(in_doubt), limit, effort) { return 0 }
+  if @rules_out(on, feature, in_doubt.bit_width() - 1, limit, effort) { return in_doubt }
 
   var rest = in_doubt & (in_doubt - 1)
-  while rest != 0 and @is_shut(on, door, ticks.first(rest), limit, effort) { rest &= rest - 1 }
+  while rest != 0 and @rules_out(on, feature, ticks.first(rest), limit, effort) { rest &= rest - 1 }
   in_doubt & ~rest
 }
 
-// Running out of effort proves nothing, so the door isn't called shut then.
-fn Search.is_shut(edit self, on: Board, door: Size, tick: Tick, limit: Int, effort: Int) -> Bool {
-  needs = Demands.open_door(on, door, tick)
+// Running out of effort proves nothing, so it rules nothing out.
+fn Search.rules_out(
+  edit self,
+  on: Board,
+  feature: Size,
+  tick: Tick,
+  limit: Int,
+  effort: Int,
+) -> Bool {
+  needs = if feature < on.first_door {
+    Demands.hold_switch(on, feature, tick)
+  } else {
+    Demands.open_door(on, feature, tick)
+  }
+
   @combiner.decide(on, needs, edit @layers, :check, min(limit, @combinations() + effort)) == false
 }
 
