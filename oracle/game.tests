@@ -1,15 +1,15 @@
 import random
+import /bench/cramped
 import /src/level_file
 import /src/model
 import /src/referee
-import /src/samples
 
 test "it agrees with the plain solver, and the referee accepts its plans" {
   set_time_limit(120s)
   var tally = [0, 0]
   for seed in 0..300 {
     var rng = random.new(seed)
-    map = level_file.parse(samples.random_level(edit rng, max_cells: 10, max_steps: 10))
+    map = level_file.parse(cramped.random_level(edit rng, max_cells: 10, max_steps: 10))
     selves = rng.between(1, 3)
     found = opinion(map, selves, max_conflicts: 100_000)
     if model.can_win(map, selves) {

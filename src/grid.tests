@@ -1,6 +1,6 @@
 import random
+import /bench/cramped
 import ./level_file
-import ./samples
 
 fn grid_of(text: Str) -> Grid { Grid.new(level_file.parse(text)) }
 
@@ -72,7 +72,7 @@ fn Grid.plain_walk(self, steps: Steps, allowed: fn(Tile) -> Ticks) -> Moves? {
 
 test "a walk is the one that the plain version finds" (seed: u32) {
   var rng = random.new(seed)
-  map = level_file.parse(samples.random_level(edit rng, max_cells: 60, max_steps: 63))
+  map = level_file.parse(cramped.random_level(edit rng, max_cells: 60, max_steps: 63))
   grid = Grid.new(map)
   masks = Map.of(grid.tiles, tile => (tile, rng.next() | rng.next() | rng.next()))
   expect grid.walk(map.steps, tile => masks[tile])

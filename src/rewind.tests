@@ -1,9 +1,9 @@
 import random { Rng }
+import /bench/cramped
 import /bench/labyrinths
 import ./level { Level }
 import ./level_file
 import ./model
-import ./samples
 
 // It has no survey to go on, so every rank might be anywhere.
 fn finding(on: Board, demands: Demands, selves: Count, help: Help, stop: Stop? = none) -> Finding {
@@ -84,7 +84,7 @@ test "it agrees with the plain solver, unless a self could be trapped after its 
   var possible = 0, impossible = 0
   for seed in 0..1500 {
     var rng = random.new(seed)
-    map = level_file.parse(samples.random_level(edit rng, max_cells: 10, max_steps: 10))
+    map = level_file.parse(cramped.random_level(edit rng, max_cells: 10, max_steps: 10))
     on = Board.new(map)
     demands = random_demands(edit rng, on)
     selves = rng.between(2, 3)

@@ -1,9 +1,9 @@
 import random
+import /bench/cramped
 import ./level { Level }
 import ./level_file
 import ./plan { Move, Moves }
 import ./referee
-import ./samples
 
 fn complete_runs(on: Board, demands: Demands) -> List<Run> {
   var lister = RunLister.new(on), runs = List<Run>()
@@ -88,7 +88,7 @@ fn overlap(a: [Ticks], b: [Ticks]) -> Bool {
 
 test "each listed run is a real walk, and each useful walk has a listed run as good" (seed: u32) {
   var rng = random.new(seed)
-  map = level_file.parse(samples.random_level(edit rng, max_cells: 9, max_steps: 5))
+  map = level_file.parse(cramped.random_level(edit rng, max_cells: 9, max_steps: 5))
   on = Board.new(map)
   var demands = Demands.nothing(on)
   for feature in 0..on.features.size {

@@ -1,61 +1,14 @@
 // Makes small levels for tests.
-import random { Rng }
+import random
+import /bench/cramped
 import ./level_file
 import ./model
-
-// A crowded level, with up to four switches and four doors. A letter may be drawn more than once,
-// and a door may have any mix of switches that open it and shut it.
-pub fn random_level(edit rng: Rng, max_cells: Int, max_steps: Int) -> Text {
-  height = rng.between(1, 3)
-  width = max_cells / height
-  switches = "abcd"[..rng.between(1, min(4, height * width / 2 - 1))]
-  doors = "ABCD"[..rng.between(1, min(4, height * width / 2 - 1))]
-
-  var cells = concat(["@*", switches, doors])
-  filler = concat([".".repeat(rng.between(1, 12)), "##", switches, doors])
-  while cells.size < height * width { cells.push(filler[rng.below(filler.size)]) }
-
-  // The map is filled a column at a time, so that doors tend to stand between the start and the
-  // exit.
-  placed = cells.map(symbol => (random_depth(edit rng, symbol), symbol)).sorted()
-  var text = "steps {rng.between(max_steps / 2, max_steps)}\n"
-  for door in doors.chars { text.add("door {door} ={random_rule(edit rng, switches)}\n") }
-  for row in 0..height {
-    for column in 0..width { text.push_char(Char(placed[column * height + row].1)) }
-    text.add("\n")
-  }
-
-  text
-}
-
-fn random_depth(edit rng: Rng, symbol: u8) -> Int {
-  match symbol {
-    '@' => rng.between(20, 50)
-    '*' => 100
-    'a'..='z' => rng.between(0, 60)
-    'A'..='Z' => rng.between(15, 99)
-    else => rng.between(0, 99)
-  }
-}
-
-fn random_rule(edit rng: Rng, switches: Str) -> Text {
-  var rule = ""
-  while rule.is_empty() {
-    for switch in switches.chars {
-      if rng.chance(0.4) {
-        rule.add(if rng.chance(0.7) { " {switch}" } else { " !{switch}" })
-      }
-    }
-  }
-
-  rule
-}
 
 // Most random levels need no helpers, so this skips those.
 pub fn level_needing_help(seed: Int, max_cells: Int, max_steps: Int) -> Text {
   var rng = random.new(seed)
   loop {
-    text = random_level(edit rng, max_cells, max_steps)
+    text = cramped.random_level(edit rng, max_cells, max_steps)
     if not model.can_win(level_file.parse(text), 1) { return text }
   }
 }
