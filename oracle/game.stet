@@ -46,7 +46,12 @@ pub fn Game.require_on(edit self, tile: Tile, tick: Size, first: Size, end: Size
   @formula.add_clause(@ways_to_be_on(tile, tick, first, end))
 }
 
-// None of those selves may be on such a tile.
+// Some self has to make at least one of these visits, each of which is a tile and a tick.
+pub fn Game.require_any(edit self, visits: [(Tile, Size)]) {
+  @formula.add_clause(visits.flat_map(((tile, tick)) => @ways_to_be_on(tile, tick, 0, @is_at.size)))
+}
+
+// None of the selves from `first` up to `end` may be on such a tile.
 pub fn Game.forbid_on(edit self, tile: Tile, tick: Size, first: Size, end: Size) {
   for literal in @ways_to_be_on(tile, tick, first, end) { @formula.add_clause([opposite(literal)]) }
 }

@@ -18,7 +18,7 @@ import ./runs { Stop }
 import ./ticks { Tick, Ticks }
 
 // About 50 MB with 8 selves. A rewind gives up at this many, and earlier ones are forgotten.
-const max_crowds = 1 << 19
+pub const max_crowds = 1 << 19
 const crowds_revised_per_step = 8
 
 pub type Help =
@@ -54,6 +54,7 @@ fn Trail.new(selves: Count) -> Trail { Trail { script: [], crowds: Crowds.new(se
 pub type Rewinder {
   map: Rooms,
   tick_count: Size,
+  crowd_limit: Size,
   ranks_known: Count = 0,
   // By tick and post, the ranks of self that can be there, having come from within its room.
   post_ranks: List<u16>,
@@ -89,12 +90,12 @@ pub type Rewinder {
 }
 
 // Returns none if the board doesn't fit into rooms.
-pub fn Rewinder.of(on: Board) -> Rewinder? {
+pub fn Rewinder.of(on: Board, crowd_limit: Size = max_crowds) -> Rewinder? {
   map = try Rooms.of(on)
   tick_count = on.steps + 1
   room_count = map.all.size
   post_ranks = List.filled(tick_count * map.posts.size, u16(0))
-  Rewinder { map, tick_count, post_ranks, depths: List.filled(room_count, u8(0)) }
+  Rewinder { map, tick_count, crowd_limit, post_ranks, depths: List.filled(room_count, u8(0)) }
 }
 
 // `reach` has, for each feature, the ticks at which a self of the next rank might be there.
@@ -174,7 +175,7 @@ pub simd fn Rewinder.rewind(
 
   if stop is some(last) { @script[last.tick].stop = u64(1) << last.feature }
 
-  if @trails.sum(other => other.crowds.peak_size()) > max_crowds {
+  if @trails.sum(other => other.crowds.peak_size()) > @crowd_limit {
     for index, edit other in @trails { other = Trail.new(index / Help.all.size + 1) }
   }
 
@@ -394,7 +395,7 @@ inline fn Rewinder.finish_tick(edit self, choices: Choices) {
 // Counts a step, and says whether the rewind goes on.
 inline fn Rewinder.spend(edit self) -> Bool {
   if @finding is not none { return false }
-  if @effort_left <= 0 or @crowds.size() >= max_crowds {
+  if @effort_left <= 0 or @crowds.size() >= @crowd_limit {
     @finding = :gave_up
     return false
   }

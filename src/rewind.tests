@@ -1,6 +1,7 @@
 import random { Rng }
 import /bench/cramped
 import /bench/labyrinths
+import /oracle/game
 import ./level { Level }
 import ./level_file
 import ./model
@@ -11,9 +12,9 @@ fn finding(on: Board, demands: Demands, selves: Count, help: Help, stop: Stop? =
   rewinder.rewind(demands, selves, stop, help, effort: 1 << 40).finding
 }
 
-fn unsurveyed(on: Board) -> Rewinder {
+fn unsurveyed(on: Board, ranks: Count = 4) -> Rewinder {
   var rewinder = Rewinder.of(on) else panic("the level doesn't fit")
-  for _ in 0..4 {
+  for _ in 0..ranks {
     rewinder.add_rank(List.filled(on.features.size, ticks.before(on.steps + 1)))
   }
 
@@ -139,3 +140,25 @@ test "what it keeps from one rewind to the next changes no finding" {
 
   expect tally.all(count => count > 200)
 }
+
+test "it gives up at the real limit on crowds, and then makes room for the next question" {
+  set_time_limit(120s)
+  var rng = random.new(0)
+  map = level_file.parse(labyrinths.labyrinth(edit rng, room_count: 9, steps: 60))
+  expect game.opinion(map, 7, max_conflicts: 20_000) is :plan(_)
+
+  // With no survey, twelve selves that keep their ranks have far too many ways to win.
+  on = Board.new(map)
+  var rewinder = unsurveyed(on, ranks: 12)
+  expect rewinder.rewind(Demands.escape(on), 12, none, :from_earlier, 1 << 40).finding == :gave_up
+  expect rewinder.crowds_kept() == max_crowds
+
+  for selves in [1, 2] {
+    expect rewinder.rewind(Demands.escape(on), selves, none, :from_earlier, 1 << 40).finding
+      == :ruled_out
+  }
+
+  expect rewinder.crowds_kept() < 1000
+}
+
+fn Rewinder.crowds_kept(self) -> Int { @trails.sum(trail => trail.crowds.size()) }

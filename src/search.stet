@@ -8,7 +8,7 @@ import ./crowd
 import ./demands { Demands, key_size }
 import ./memo { Memo, Selves }
 import ./pacing { Pacer, Watch }
-import ./rewind { Finding, Help, Rewinder }
+import ./rewind { Finding, Help, Rewinder, max_crowds }
 import ./runs { RunLister }
 import ./ticks { Tick, Ticks }
 
@@ -62,10 +62,14 @@ type Combiner {
 // What a search learns carries over to its next try, so each try has to be on the same board.
 pub type Search { layers: List<Layer>, combiner: Combiner }
 
-pub fn Search.new(on: Board, memo_words: Size = max_memo_words) -> Search {
+pub fn Search.new(
+  on: Board,
+  memo_words: Size = max_memo_words,
+  crowd_limit: Size = max_crowds,
+) -> Search {
   combiner = Combiner {
     memo: Memo.new(memo_words),
-    rewinder: Rewinder.of(on),
+    rewinder: Rewinder.of(on, crowd_limit),
     has_traps: on.spots.any(spot => not spot.can_step_to_safety),
   }
 

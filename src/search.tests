@@ -1,5 +1,10 @@
 import random
 import /bench/labyrinths
+import /bench/warrens
+import /oracle/audit { Family }
+import /oracle/game { Game }
+import /oracle/rewinds { Tally }
+import ./level { Tile }
 import ./level_file
 import ./model
 import ./plain_search
@@ -120,4 +125,111 @@ test "it finds the very plan that the plain search does, in small labyrinths" {
 test "it finds the very plan that the plain search does, in crowded levels" (seed: u32) {
   set_time_limit(120s)
   expect_plain_plan(samples.level_needing_help(seed, max_cells: 12, max_steps: 8), 4)
+}
+
+// Surveys a board for this many selves, as a search does on its way to trying them.
+fn surveyed(on: Board, selves: Size, crowd_limit: Size = max_crowds) -> Search {
+  var search = Search.new(on, crowd_limit: crowd_limit)
+  search.combiner.pacer.set_limit(1 << 40)
+  for _ in 0..selves { search.add_layer(on, limit: 1 << 40, probe_effort: 200) }
+  search
+}
+
+fn audit_rewinds(
+  edit tally: Tally,
+  text: Str,
+  selves: Size,
+  seed: Int,
+  crowd_limit: Size = max_crowds,
+) {
+  var rng = random.new(seed)
+  map = level_file.parse(text)
+  on = Board.new(map)
+  var search = surveyed(on, selves, crowd_limit)
+  edit rewinder = search.combiner.rewinder else return
+  tally.audit(edit rng, map, on, edit rewinder, selves, questions: 60)
+}
+
+test "the second solver agrees with what surveyed rewinds rule out, for up to 8 selves" {
+  set_time_limit(120s)
+  var tally = Tally {}
+  for seed in 0..42 {
+    family = [Family.labyrinth, :cramped, :small_warren][seed % 3]
+    audit_rewinds(edit tally, audit.sample(family, seed), 2 + seed % 7, seed)
+  }
+
+  expect tally.plausible > 1000 and tally.ruled_out > 300
+}
+
+test "the second solver agrees with what surveyed rewinds rule out, for 9 to 16 selves" {
+  set_time_limit(120s)
+  var tally = Tally {}
+  for seed in 0..16 {
+    var rng = random.new(seed)
+    selves = 9 + seed % 8
+    audit_rewinds(edit tally, warrens.warren(edit rng, selves - 1, 3 * selves), selves, seed)
+  }
+
+  expect tally.plausible > 400 and tally.ruled_out > 80
+}
+
+test "the second solver agrees with surveyed rewinds on new levels" (seed: u32) {
+  set_time_limit(120s)
+  var rng = random.new(seed), tally = Tally {}
+  selves = rng.between(2, 6)
+  audit_rewinds(edit tally, audit.sample(each(:cramped, :small_warren), seed), selves, seed)
+}
+
+test "the second solver agrees with rewinds that keep running out of room for crowds" {
+  set_time_limit(120s)
+  var tally = Tally {}
+  for seed in 0..16 {
+    audit_rewinds(edit tally, audit.sample(:small_warren, seed), 3 + seed % 4, seed, 20 + 4 * seed)
+  }
+
+  expect tally.gave_up > 100 and tally.ruled_out > 50
+}
+
+test "the second solver agrees with what a survey says is out of reach" {
+  set_time_limit(120s)
+  var confirmed = 0
+  for seed in 0..30 {
+    map = level_file.parse(
+      audit.sample([Family.labyrinth, :cramped, :small_warren][seed % 3], seed)
+    )
+    on = Board.new(map)
+    for rank, layer in surveyed(on, 5).layers {
+      // One of the selves is somewhere at a tick that the survey rules out.
+      var play = Game.new(map, rank + 1), visits = List<(Tile, Size)>()
+      for index, feature in on.features {
+        mask = layer.survey.unreached[index] | layer.survey.closed[index]
+        ticks.for_each(mask, tick => visits.push((feature.tile, tick)))
+      }
+
+      play.require_any(visits)
+      expect (seed, rank, play.play(max_conflicts: 20_000)) == (seed, rank, :no_plan)
+      confirmed += visits.size
+    }
+  }
+
+  expect confirmed > 10_000
+}
+
+test "rewinds that have little room for crowds change no plan" {
+  set_time_limit(120s)
+  for seed in 0..40 {
+    on = Board.new(level_file.parse(audit.sample(:small_warren, seed)))
+    var roomy = Search.new(on), cramped = Search.new(on, crowd_limit: 2 * seed)
+    for selves in 1..=5 {
+      outcome = roomy.try_selves(on, selves, effort: 1 << 40)
+      expect (seed, cramped.try_selves(on, selves, effort: 1 << 40)) == (seed, outcome)
+      if outcome is :found(_) { break }
+    }
+  }
+}
+
+test "a board that's too large for rewinds is still searched" {
+  map = "{"a".repeat(30)}\n  b\n..@A.B*\n"
+  expect Rewinder.of(Board.new(level_file.parse("steps 40\n{map}"))) is none
+  expect fewest("steps 40\n{map}", 3) == 2
 }
