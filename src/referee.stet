@@ -15,20 +15,20 @@ pub type Fault =
   | no_escape
 
 // The tile that a self's first moves have brought it to.
-spec fn tile_at(level: Level, moves: Moves, tick: Size) -> Tile {
+pub spec fn tile_at(level: Level, moves: Moves, tick: Size) -> Tile {
   row = level.start.row + made(moves, tick, :down) - made(moves, tick, :up)
   column = level.start.column + made(moves, tick, :right) - made(moves, tick, :left)
   is_drawn = 0 <= row < level.rows.size and 0 <= column < level.rows[row].size
   if is_drawn { level.rows[row][column] } else { :wall }
 }
 
-spec fn is_held(level: Level, plan: [Moves], newest: Int, tick: Size, switch: Letter) -> Bool {
+pub spec fn is_held(level: Level, plan: [Moves], newest: Int, tick: Size, switch: Letter) -> Bool {
   any who in 0..plan.size {
     who <= newest and tile_at(level, plan[who], tick) == :switch(switch)
   }
 }
 
-spec fn is_open(level: Level, plan: [Moves], newest: Int, tick: Size, door: Letter) -> Bool {
+pub spec fn is_open(level: Level, plan: [Moves], newest: Int, tick: Size, door: Letter) -> Bool {
   (every switch in level.doors[door].opened_by { is_held(level, plan, newest, tick, switch) })
     and (every switch in level.doors[door].shut_by {
       not is_held(level, plan, newest, tick, switch)
@@ -36,7 +36,7 @@ spec fn is_open(level: Level, plan: [Moves], newest: Int, tick: Size, door: Lett
 }
 
 // In this loop, no self is ever in a wall or in a door that isn't open.
-spec fn is_legal_loop(level: Level, plan: [Moves], newest: Int) -> Bool {
+pub spec fn is_legal_loop(level: Level, plan: [Moves], newest: Int) -> Bool {
   every who in 0..plan.size {
     every tick in 0..level.steps + 1 {
       if who <= newest { may_stand(level, plan, newest, plan[who], tick) }
@@ -44,7 +44,7 @@ spec fn is_legal_loop(level: Level, plan: [Moves], newest: Int) -> Bool {
   }
 }
 
-spec fn may_stand(level: Level, plan: [Moves], newest: Int, moves: Moves, tick: Size) -> Bool {
+pub spec fn may_stand(level: Level, plan: [Moves], newest: Int, moves: Moves, tick: Size) -> Bool {
   match tile_at(level, moves, tick) {
     :wall => false
     :door(door) => is_open(level, plan, newest, tick, door)
@@ -57,6 +57,15 @@ pub spec fn wins(level: Level, plan: [Moves]) -> Bool {
     and (every moves in plan { moves.size <= level.steps })
     and (every newest in 0..plan.size { is_legal_loop(level, plan, newest) })
     and tile_at(level, plan[plan.size - 1], level.steps) == :exit
+}
+
+// No plan with this many selves wins, and nor does one with fewer.
+pub spec fn are_too_few(level: Level, selves: Int) -> Bool {
+  every plan: List<Moves> { plan.size > selves or not wins(level, plan) }
+}
+
+pub spec fn is_impossible(level: Level) -> Bool {
+  every plan: List<Moves> { not wins(level, plan) }
 }
 
 // Plays the loops in order, and returns the first thing that goes wrong.

@@ -10,6 +10,7 @@ import ./model
 import ./plain_search
 import ./referee
 import ./samples
+import ./seal
 
 // Returns the fewest selves that win, up to a limit, and has the referee check their plan.
 fn fewest(text: Str, limit: Size, memo_words: Size = max_memo_words) -> Int? {
@@ -19,6 +20,7 @@ fn fewest(text: Str, limit: Size, memo_words: Size = max_memo_words) -> Int? {
   for selves in 1..=limit {
     match search.try_selves(on, selves, effort: 1 << 40) {
       :ruled_out => {}
+      :sealed => expect seal.is_sealed(map)
       :gave_up => panic("there was effort to spare")
       :found(runs) => {
         moves = runs.map(run => on.moves_for(run) else panic("no walk makes {run}"))
@@ -75,7 +77,7 @@ test "the survey finds when each self could first pass each door" {
 test "once more selves get no further, any number is ruled out at once" {
   on = Board.new(level_file.parse("steps 30\n@aAbB.Cc*"))
   var search = Search.new(on)
-  expect search.try_selves(on, 90, effort: 1000) == :ruled_out and search.layers.size == 4
+  expect search.try_selves(on, 90, effort: 1000) == :sealed and search.layers.size == 4
 }
 
 test "a memo that keeps forgetting changes no answer" (seed: u32) {
@@ -101,7 +103,8 @@ test "it agrees with the plain solver on a fixed set of levels" {
 }
 
 fn expect_plain_plan(text: Str, limit: Size) {
-  on = Board.new(level_file.parse(text))
+  map = level_file.parse(text)
+  on = Board.new(map)
   var search = Search.new(on)
   for selves in 1..=limit {
     outcome = search.try_selves(on, selves, effort: 1 << 40)
@@ -110,7 +113,11 @@ fn expect_plain_plan(text: Str, limit: Size) {
       return
     }
 
-    expect (text, outcome) == (text, :ruled_out)
+    if outcome is :sealed {
+      expect seal.is_sealed(map)
+    } else {
+      expect (text, outcome) == (text, :ruled_out)
+    }
   }
 }
 

@@ -1,8 +1,10 @@
 // Finds the plan with the fewest selves that the effort allows, and says how sure that is.
 import ./board { Board, Run }
+import ./bound { most_selves }
 import ./level { Level }
 import ./plan { Moves }
-import ./referee { wins }
+import ./referee { is_impossible, wins }
+import ./seal
 import ./search { Search }
 
 // ruled_out is the number of selves up to which there's no plan.
@@ -32,13 +34,11 @@ pub fn solve(level: Level, effort: Size) -> Answer {
   }
 
   claim if result.verdict is :impossible {
-    any Search.try_selves(_, searched, count, _) returned :ruled_out {
-      count == most_selves(searched)
-    }
+    is_impossible(level) or Search.try_selves(selves: most_selves(level)) returned :ruled_out
   }
 
   on = Board.new(level)
-  most = most_selves(on)
+  most = most_selves(level)
   var search = Search.new(on), ruled_out: Size = 0, best: List<Run>? = none, selves: Size = 0
 
   // Count up until there's a plan, and then down until there isn't a smaller one.
@@ -50,6 +50,10 @@ pub fn solve(level: Level, effort: Size) -> Answer {
     match search.try_selves(on, selves, if best is none { left.ceil_div(shares) } else { left }) {
       :found(runs) => best = runs
       :ruled_out => ruled_out = selves
+      :sealed => {
+        if not seal.is_sealed(level) { panic("the search took an open level for a sealed one") }
+        return Answer { verdict: :impossible, combinations: search.combinations() }
+      }
       :gave_up => {}
     }
   }
@@ -77,7 +81,3 @@ pub fn solve(level: Level, effort: Size) -> Answer {
 
   Answer { verdict, combinations }
 }
-
-// If there's any plan, there's one with no more selves than this. A helper can be dropped unless
-// it's the first to hold some switch at some tick, and nobody holds one at tick 0.
-fn most_selves(on: Board) -> Size { (on.first_door - 1) * on.steps + 1 }
