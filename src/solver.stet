@@ -3,7 +3,7 @@ import ./board { Board, Run }
 import ./bound { most_selves }
 import ./level { Level }
 import ./plan { Moves }
-import ./referee { is_impossible, wins }
+import ./referee { are_too_few, is_impossible, wins }
 import ./seal
 import ./search { Search }
 
@@ -20,7 +20,32 @@ pub data Answer { verdict: Verdict, combinations: Int }
 // each gets only a part of what's left.
 const shares = 4
 
+// What a verdict tells its reader.
+pub spec fn is_true(level: Level, verdict: Verdict) -> Bool {
+  match verdict {
+    :minimum(plan) => wins(level, plan) and are_too_few(level, plan.size - 1)
+    :best_found(plan, ruled_out) =>
+      wins(level, plan) and are_too_few(level, ruled_out) and ruled_out + 1 < plan.size
+    :impossible => is_impossible(level)
+    :undecided(ruled_out) => are_too_few(level, ruled_out)
+  }
+}
+
+// This is the one thing about a verdict that isn't proved. test/second_opinion.stet tests it.
+pub spec fn search_was_right(level: Level) -> Bool {
+  every Search.try_selves(_, _, selves, _) returned outcome {
+    if outcome is :ruled_out { are_too_few(level, selves) }
+  }
+}
+
 pub fn solve(level: Level, effort: Size) -> Answer {
+  claim if search_was_right(level) { is_true(level, result.verdict) }
+
+  // There's one search, and all that it learns is about this level.
+  claim Search.new.calls.size == 1
+  claim before Search.new(searched, _, _) { searched == Board.new(level) }
+  claim before Search.try_selves(_, searched, _, _) { searched == Board.new(level) }
+
   claim if result.verdict is :minimum(plan) { wins(level, plan) }
   claim if result.verdict is :best_found(plan, _) { wins(level, plan) }
 
