@@ -27,6 +27,9 @@ pub type Help =
 
 pub type Finding = ruled_out | plausible | gave_up
 
+// What a rewind can find while it still has crowds to go on from.
+type EarlyFinding = Finding where it != :ruled_out
+
 // The effort is a count of steps, each of which is one way to take a crowd back a tick.
 pub data Report { finding: Finding, effort: Int }
 
@@ -73,7 +76,7 @@ pub type Rewinder {
   script: Script = [Cue {}; 64],
   first_demand: Tick = 0,
   effort_left: Int = 0,
-  finding: Finding? = none,
+  finding: EarlyFinding? = none,
 
   // The crowd that's being taken back from this tick, and what it's becoming.
   tick: Tick = 1,
@@ -146,6 +149,8 @@ pub fn Rewinder.add_rank(edit self, reach: [Ticks]) {
   }
 }
 
+spec fn was_cut_short() -> Bool { Rewinder.spend returned false }
+
 // Asks whether this many selves could meet the demands. If the last of them has begun its run,
 // `stop` is where it has got to, and the demands include what it has needed so far.
 pub simd fn Rewinder.rewind(
@@ -157,6 +162,12 @@ pub simd fn Rewinder.rewind(
   effort: Int,
 ) -> Report {
   require 0 < selves <= @ranks_known
+
+  // It rules demands out only when no crowd is left, and no step was refused for want of effort or
+  // room.
+  claim if result.finding is :ruled_out {
+    last Crowds.take_next returned none and not was_cut_short()
+  }
 
   var moments: Ticks = if stop is some(last) { ticks.only(last.tick) } else { 0 }
   for mask in demands.wanted { moments |= mask }
@@ -207,6 +218,8 @@ pub simd fn Rewinder.rewind(
 
 // The last self has to be on this feature now. From here back, its run is in the demands.
 fn Rewinder.step_back_to(edit self, feature: Size) {
+  claim if old @finding is not none or was_cut_short() { @finding is not none }
+
   for who in (if @help is :from_earlier { @selves - 1 } else { 0 })..@selves {
     place = @now[who]
     if @has_twin(who, 0) { continue }
@@ -219,6 +232,8 @@ fn Rewinder.step_back_to(edit self, feature: Size) {
 
 // Adds each crowd that could have come a tick before this one.
 simd fn Rewinder.step_back(edit self) {
+  claim if old @finding is not none or was_cut_short() { @finding is not none }
+
   barred = @script[@tick].barred
   last = below(@selves) & ~(below(@selves) >> 1)
   var at_doors: Selves = 0, exposed: Selves = 0
@@ -266,6 +281,8 @@ inline fn Rewinder.hold(edit self, switches: Features, helpers: Count, choices: 
 }
 
 simd fn Rewinder.hold_first(edit self, switches: Features, helpers: Count, choices: Choices) {
+  claim if old @finding is not none or was_cut_short() { @finding is not none }
+
   switch = switches.trailing_zeros()
   others = switches & (switches - 1)
   var is_dead_end = true
@@ -317,6 +334,8 @@ inline fn Rewinder.is_freer_than_any(self, who: Who, others: Selves) -> Bool {
 
 // Tries the tick as it is, and with each further set of selves in doors.
 simd fn Rewinder.enter_doors(edit self, choices: Choices) {
+  claim if old @finding is not none or was_cut_short() { @finding is not none }
+
   @finish_tick(choices)
 
   var at_doors = choices.at_doors & ~choices.busy

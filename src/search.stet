@@ -81,6 +81,12 @@ pub fn Search.combinations(self) -> Int { @combiner.combinations }
 
 // It gives up rather than try more than `effort` combinations to decide.
 pub fn Search.try_selves(edit self, on: Board, selves: Size, effort: Size) -> Outcome {
+  claim if result is :ruled_out {
+    last Combiner.decide(_, _, asked, layers, _, _) returned some(false)
+      and asked == Demands.escape(on)
+      and layers.size == selves
+  }
+
   start = @combinations()
   @combiner.pacer.set_limit(start + effort)
   while @layers.size < selves {
@@ -187,6 +193,8 @@ fn Search.rules_out(
   limit: Int,
   effort: Int,
 ) -> Bool {
+  claim if result { Combiner.decide returned some(false) }
+
   needs = if feature < on.first_door {
     Demands.hold_switch(on, feature, tick)
   } else {
@@ -205,6 +213,8 @@ fn Combiner.decide(
   goal: Goal,
   limit: Int,
 ) -> Bool? {
+  claim if result is not none { Combiner.find_run never failed }
+
   @limit = limit
   @can_meet(on, demands, edit layers, goal) catch _ { return none }
 }
@@ -217,6 +227,10 @@ fn Combiner.can_meet(
   edit layers: [Layer],
   goal: Goal,
 ) -> Bool {
+  // Once the effort has run out, at any depth, there's no answer and nothing more is remembered.
+  claim if succeeds { Combiner.find_run never failed }
+  claim before Memo.record(_, _, _, _) { Combiner.find_run never failed }
+
   if demands.are_met() { return true }
   if layers.is_empty() { return false }
 
@@ -230,7 +244,6 @@ fn Combiner.can_meet(
   recalled = @memo.recall(layers[last].key, selves)
   if recalled is some(is_enough) and (not is_enough or goal is :check) { return is_enough }
 
-  // Running out of effort fails here, and so records nothing.
   is_found = @find_run(on, demands, edit layers[last], edit layers[..last], goal, recalled is none)
   @memo.record(layers[last].key, selves, is_found)
   is_found
@@ -246,6 +259,11 @@ fn Combiner.find_run(
   goal: Goal,
   is_new: Bool,
 ) -> Bool {
+  claim if succeeds { Combiner.find_run never failed }
+  claim before RunLister.abandon(_) {
+    last Rewinder.rewind returned report and report.finding is :ruled_out
+  }
+
   layer.lister.start(on, demands, layer.survey.closed)
 
   // Earlier selves have fewer helpers and more bars, so what this one can't reach, they can't.
