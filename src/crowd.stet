@@ -21,6 +21,9 @@ pub inline fn below(count: Count) -> Selves { (u32(1) << count) - 1 }
 
 // Returns those of the first few selves that pass a test. It may run the test on others too.
 pub inline fn those(count: Count, passes: fn(Who) -> Bool) -> Selves {
+  claim every who in 0..max_selves { ((result >> who) & 1 == 1) == (who < count and passes(who)) }
+  claim (result == 0) == every who in 0..count { not passes(who) }
+
   var low: u8 = 0, high: u8 = 0
   for who in 0..row {
     low |= if passes(who) { u8(1) << who } else { 0 }
@@ -74,7 +77,7 @@ inline fn exchange(edit places: [Whereabouts; row], partners: [Int; row]) {
 
 // A network that sorts every list of zeros and ones sorts every list.
 test "sort orders any crowd" {
-  for count in 0..=row + 3 {
+  for count in 0..=max_selves {
     for bits in 0..1 << count {
       var crowd: Crowd = [nobody; max_selves]
       for who in 0..count { crowd[who] = u64((bits >> who) & 1) }

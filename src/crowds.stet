@@ -87,13 +87,64 @@ inline fn Crowds.enqueue(edit self, id: Id) {
   @entries[id - 1].next_in_queue = replace(edit @queues[cost], id)
 }
 
+// A self with the first whereabouts could be everywhere that one with the second could.
+spec fn is_as_free(wide: Whereabouts, narrow: Whereabouts) -> Bool {
+  wide >> 56 == narrow >> 56 and narrow & wide == narrow
+}
+
+// This is how `add` tests it.
+proof fn is_as_free_in_bits(a: Whereabouts, b: Whereabouts) {
+  claim is_as_free(a, b) == (a ^ b <= lanes and b & ~a == 0) by bits
+  claim is_as_free(b, a) == (a ^ b <= lanes and a & ~b == 0) by bits
+}
+
+spec fn Crowds.place(self, index: Int, who: Int) -> Whereabouts {
+  @places.get(index * @selves + who) else nobody
+}
+
+spec fn Crowds.entry_covers(self, index: Int, tick: Int, crowd: Crowd) -> Bool {
+  0 <= index < @entries.size
+    and @entries[index].tick == tick
+    and every who in 0..@selves { is_as_free(@place(index, who), crowd[who]) }
+}
+
+spec fn Crowds.entry_is_covered_by(self, index: Int, tick: Int, crowd: Crowd) -> Bool {
+  0 <= index < @entries.size
+    and @entries[index].tick == tick
+    and every who in 0..@selves { is_as_free(crowd[who], @place(index, who)) }
+}
+
 // Does nothing if an earlier crowd covers this one.
 pub inline fn Crowds.add(edit self, tick: Tick, added: Crowd, awake: Doors, cost: fn() -> Size) {
+  // A crowd is turned away, or struck off, only for one that covers it.
+  claim @entries.size > old @entries.size
+    or any index in 0..@entries.size { @entry_covers(index, tick, added) }
+  claim every index in 0..old @entries.size {
+    @entries[index].status == (old @entries)[index].status
+      or (old self).entry_is_covered_by(index, tick, added)
+  }
+
   bucket = @bucket_of(tick, added)
   var previous = end, id = @buckets[bucket]
   while id != end {
+    invariant @entries.size == old @entries.size and @places == old @places
+    invariant every index in 0..@entries.size {
+      @entries[index].tick == (old @entries)[index].tick
+        and (@entries[index].status == (old @entries)[index].status
+          or (old self).entry_is_covered_by(index, tick, added))
+    }
+
     other = @window(id)
     next = @entries[id - 1].next_alike
+    prove every who in 0..@selves {
+      is_as_free(added[who], @place(id - 1, who))
+          == (added[who] ^ other[who] <= lanes and other[who] & ~added[who] == 0)
+        and is_as_free(@place(id - 1, who), added[who])
+          == (added[who] ^ other[who] <= lanes and added[who] & ~other[who] == 0)
+    } by {
+      is_as_free_in_bits(added[who], other[who])
+    }
+
     unlike =
       those(@selves, who => added[who] ^ other[who] > lanes) | u32(@entries[id - 1].tick != tick)
     if unlike | those(@selves, who => added[who] & ~other[who] != 0) == 0 {
@@ -174,6 +225,9 @@ inline fn Crowds.bucket_of(self, tick: Int, places: [Whereabouts]) -> Size {
 }
 
 fn Crowds.rehash(edit self) {
+  claim @entries.size == old @entries.size
+  claim every index in 0..@entries.size { @entries[index].status == (old @entries)[index].status }
+
   @buckets.clear()
   @buckets.grow_to(initial_buckets + 3 * @entries.size, end)
   for index in 0..@entries.size {
