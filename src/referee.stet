@@ -68,9 +68,44 @@ pub spec fn is_impossible(level: Level) -> Bool {
   every plan: List<Moves> { not wins(level, plan) }
 }
 
+// The fault really happens, and every earlier loop is legal.
+pub spec fn is_at_fault(level: Level, plan: [Moves], fault: Fault) -> Bool {
+  match fault {
+    :too_many_moves(who) => who < plan.size and plan[who].size > level.steps
+    :hits_wall(who, tick) =>
+      goes_wrong_first(level, plan, who, who, tick) and tile_at(level, plan[who], tick) == :wall
+    :locked_out(who, tick, door) => goes_wrong_first(level, plan, who, who, tick)
+      and tile_at(level, plan[who], tick) == :door(door)
+    :paradox(who, tick, door, culprit) => who < culprit
+      and goes_wrong_first(level, plan, culprit, who, tick)
+      and tile_at(level, plan[who], tick) == :door(door)
+      and tile_at(level, plan[culprit], tick) is :switch(switch)
+      and level.doors[door].shut_by.has(switch)
+    :no_escape => are_legal_before(level, plan, plan.size)
+      and (plan.size == 0 or tile_at(level, plan[plan.size - 1], level.steps) != :exit)
+  }
+}
+
+spec fn are_legal_before(level: Level, plan: [Moves], newest: Int) -> Bool {
+  every earlier in 0..newest { is_legal_loop(level, plan, earlier) }
+}
+
+// This self is where it can't be, and nothing has gone wrong in an earlier loop or at an earlier
+// tick of this one.
+spec fn goes_wrong_first(level: Level, plan: [Moves], newest: Int, who: Int, tick: Size) -> Bool {
+  0 <= who <= newest < plan.size
+    and tick <= level.steps
+    and not may_stand(level, plan, newest, plan[who], tick)
+    and are_legal_before(level, plan, newest)
+    and every earlier in 0..tick {
+      every other in 0..newest + 1 { may_stand(level, plan, newest, plan[other], earlier) }
+    }
+}
+
 // Plays the loops in order, and returns the first thing that goes wrong.
 pub fn first_fault(level: Level, plan: [Moves]) -> Fault? {
   claim (result is none) == wins(level, plan)
+  claim if result is some(fault) { is_at_fault(level, plan, fault) }
 
   if plan.find_where(moves => moves.size > level.steps) is some(who) { return :too_many_moves(who) }
 
@@ -85,9 +120,23 @@ pub fn first_fault(level: Level, plan: [Moves]) -> Fault? {
 fn fault_in_loop(level: Level, plan: [Moves], newest: Size) -> Fault? {
   require newest < plan.size
   claim (result is none) == is_legal_loop(level, plan, newest)
+  claim if result is some(fault) and are_legal_before(level, plan, newest) {
+    is_at_fault(level, plan, fault)
+  }
 
   for tick in 0..level.steps + 1 {
+    invariant every earlier in 0..tick {
+      every other in 0..newest + 1 { may_stand(level, plan, newest, plan[other], earlier) }
+    }
+
     for who in 0..newest + 1 {
+      invariant every other in 0..who { may_stand(level, plan, newest, plan[other], tick) }
+
+      prove if who < newest and are_legal_before(level, plan, newest) {
+        is_legal_loop(level, plan, newest - 1)
+          and may_stand(level, plan, newest - 1, plan[who], tick)
+      }
+
       match tile_under(level, plan[who], tick) {
         :wall => return :hits_wall(who, tick)
         :door(door) if not door_is_open(level, plan, newest, tick, door) => {
