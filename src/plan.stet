@@ -31,7 +31,22 @@ pub fn Move.from(self, at: Point) -> Point {
   Point { row: at.row + @rows, column: at.column + @columns }
 }
 
+pub spec fn letter_for(move: Move) -> u8 {
+  match move {
+    :up => 'U'
+    :down => 'D'
+    :left => 'L'
+    :right => 'R'
+    :wait => '.'
+  }
+}
+
+pub spec fn spelling(moves: [Move]) -> [u8] { moves.map(move => letter_for(move)) }
+
 pub fn parse_moves(text: Str) -> Moves? {
+  claim if result is some(moves) { spelling(moves) == text.bytes }
+  claim (result is not none) == every symbol in text.bytes { symbol is 'U' | 'D' | 'L' | 'R' | '.' }
+
   var moves = List<Move>()
   for symbol in text.bytes {
     moves.push(try Move.all.first_where(move => move.symbol == symbol))
@@ -42,11 +57,19 @@ pub fn parse_moves(text: Str) -> Moves? {
 
 // A self that never moves is written as one wait, so that it's still a word.
 pub fn moves_text(moves: [Move]) -> Text {
-  if moves.is_empty() { return moves_text([:wait]) }
+  claim result == if moves.is_empty() { "." } else { spelling(moves) }
+
+  if moves.is_empty() { return "." }
 
   var text = ""
   for move in moves { text.push_char(Char(move.symbol)) }
   text
+}
+
+// So `check` is given the very moves that `solve` printed.
+pub proof fn printed_moves_read_back(moves: [Move]) {
+  claim parse_moves(moves_text(moves)) is some(parsed)
+    and parsed == if moves.is_empty() { [:wait] } else { moves }
 }
 
 expect moves_text([:up, :down, :left, :right, :wait]) == "UDLR." and moves_text([]) == "."

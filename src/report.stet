@@ -1,62 +1,117 @@
 // Puts results into words. People count selves and loops from 1.
-import ./level { Level, Tile, door_name, letter_count, switch_name }
+import ./level { Letter, Level, Tile, door_name, letter_count, switch_name }
 import ./plan { Moves, moves_text }
+import ./printout
 import ./referee { Fault }
-import ./solver { Answer }
+import ./solver { Answer, Verdict }
 
 pub fn answer_text(level: Level, answer: Answer) -> Text {
-  headline: Text = match answer.verdict {
+  claim result == printout.answer(level, answer)
+
+  noun = if answer.combinations == 1 { "combination" } else { "combinations" }
+  summary =
+    "{headline(answer.verdict)}\nTried {answer.combinations.with_commas()} {noun} of runs.\n"
+  match answer.verdict {
+    :minimum(plan) | :best_found(plan, _) => "{summary}\n{listing(plan)}\n{timeline(level, plan)}"
+    :impossible | :undecided(_) => summary
+  }
+}
+
+fn headline(verdict: Verdict) -> Text {
+  claim result == printout.headline(verdict)
+
+  match verdict {
     :minimum(plan) => "Solved with {selves_text(plan.size)}, which is the minimum."
     :best_found(plan, ruled_out) => "Solved with {selves_text(plan.size)}. The effort ran out before {selves_text(ruled_out + 1)} could be ruled out."
     :impossible => "No number of selves can solve this level."
     :undecided(ruled_out) => "No plan was found. The effort ran out before {selves_text(ruled_out + 1)} could be ruled out."
   }
-
-  noun = if answer.combinations == 1 { "combination" } else { "combinations" }
-  summary = "{headline}\nTried {answer.combinations.with_commas()} {noun} of runs.\n"
-  match answer.verdict {
-    :minimum(plan) | :best_found(plan, _) => "{summary}\n{plan_text(level, plan)}"
-    :impossible | :undecided(_) => summary
-  }
 }
 
-// Lists the moves, and then draws the last loop, with a column for each tick until all is still.
-pub fn plan_text(level: Level, plan: [Moves]) -> Text {
+fn listing(plan: [Moves]) -> Text {
+  claim result == printout.listing(plan)
+
+  var rows = ""
+  for who, moves in plan { rows.add(row(plan, "self {who + 1}", moves_text(moves))) }
+  "Moves\n{rows}"
+}
+
+// Draws the last loop, with a column for each tick until all is still.
+fn timeline(level: Level, plan: [Moves]) -> Text {
+  claim result == printout.timeline(level, plan)
+
   last_tick = plan.map(moves => moves.size).max() else panic("a plan has a self")
-  width = "self {plan.size}  ".size
+  scale = row(plan, "tick", ruler(last_tick))
+  "Timeline\n{scale}{self_rows(level, plan, last_tick)}{door_rows(level, plan, last_tick)}"
+}
 
-  var text = "Moves\n"
+fn ruler(last_tick: Size) -> Text {
+  claim result == printout.ruler(last_tick)
+
+  var text = ""
+  for mark in 0..last_tick / 5 { text.add("{5 * mark}".pad_end(5)) }
+  "{text}{last_tick / 5 * 5}"
+}
+
+fn self_rows(level: Level, plan: [Moves], last_tick: Size) -> Text {
+  claim result == printout.self_rows(level, plan, last_tick)
+
+  var rows = ""
   for who, moves in plan {
-    text.add("  {"self {who + 1}".pad_end(width)}{moves_text(moves)}\n")
+    rows.add(row(plan, "self {who + 1}", track(level, moves, last_tick)))
   }
 
-  var ruler = ""
-  for tick in 0..=last_tick by 5 { ruler = "{ruler.pad_end(tick)}{tick}" }
-  text.add("\nTimeline\n  {"tick".pad_end(width)}{ruler}\n")
+  rows
+}
 
-  for who, moves in plan {
-    text.add(timeline_row("self {who + 1}".pad_end(width), last_tick, tick => {
-      tile_symbol(referee.tile_under(level, moves, tick))
-    }))
-  }
+fn track(level: Level, moves: Moves, last_tick: Size) -> Text {
+  claim result == printout.track(level, moves, last_tick)
 
-  for door in 0..letter_count {
-    if not level.rows.any(row => row.has(:door(door))) { continue }
-    text.add(timeline_row("door {door_name(door)}".pad_end(width), last_tick, tick => {
-      if referee.door_is_open(level, plan, plan.size - 1, tick, door) { '_' } else { '#' }
-    }))
+  var text = ""
+  for tick in 0..last_tick + 1 {
+    invariant text == printout.track(level, moves, tick - 1)
+
+    text.push_char(tile_symbol(referee.tile_under(level, moves, tick)))
   }
 
   text
 }
 
-fn timeline_row(label: Str, last_tick: Size, symbol_at: fn(Size) -> Char) -> Text {
-  var row = "  {label}"
-  for tick in 0..=last_tick { row.push_char(symbol_at(tick)) }
-  row + "\n"
+fn door_rows(level: Level, plan: [Moves], last_tick: Size) -> Text {
+  claim result == printout.door_rows(level, plan, last_tick)
+
+  var rows = ""
+  for door in 0..letter_count { rows.add(door_row(level, plan, door, last_tick)) }
+  rows
+}
+
+// It's empty for a door that isn't drawn.
+fn door_row(level: Level, plan: [Moves], door: Letter, last_tick: Size) -> Text {
+  claim result == printout.door_row(level, plan, door, last_tick)
+
+  if not level.rows.any(tiles => tiles.has(:door(door))) { return "" }
+
+  var states = ""
+  for tick in 0..last_tick + 1 {
+    invariant states == printout.states(level, plan, door, tick - 1)
+
+    states.push(
+      if referee.door_is_open(level, plan, plan.size - 1, tick, door) { '_' } else { '#' }
+    )
+  }
+
+  row(plan, "door {door_name(door)}", states)
+}
+
+fn row(plan: [Moves], label: Str, content: Str) -> Text {
+  claim result == printout.row(plan, label, content)
+
+  "  {label.pad_end("self {plan.size}  ".size)}{content}\n"
 }
 
 fn tile_symbol(tile: Tile) -> Char {
+  claim Int(result) == printout.symbol(tile)
+
   match tile {
     :wall => '#'
     :floor => '.'
@@ -67,6 +122,8 @@ fn tile_symbol(tile: Tile) -> Char {
 }
 
 pub fn fault_text(level: Level, fault: Fault) -> Text {
+  claim result == printout.rejection(level, fault)
+
   match fault {
     :too_many_moves(who) => "Rejected: self {who + 1} has more moves than the loop's {level.steps.with_noun("step", "steps")}."
     :hits_wall(who, tick) => "Rejected: self {who + 1} walks into a wall at tick {tick}."
@@ -78,4 +135,8 @@ pub fn fault_text(level: Level, fault: Fault) -> Text {
   }
 }
 
-pub fn selves_text(count: Int) -> Text { count.with_noun("self", "selves") }
+pub fn selves_text(count: Int) -> Text {
+  claim result == printout.selves(count)
+
+  count.with_noun("self", "selves")
+}
