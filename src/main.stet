@@ -5,8 +5,9 @@ import io
 import system
 import ./level { Level }
 import ./level_file
-import ./plan { Moves }
-import ./referee
+import ./plan { Moves, spelling }
+import ./printout
+import ./referee { is_at_fault, wins }
 import ./report
 import ./solver
 
@@ -39,13 +40,29 @@ type Reply { status: Status, text: Text }
 type BadInput { message: Text }
 
 fn read_level(file: cli.FileOrDash) -> Level {
+  claim if succeeds {
+    any io.Reader.read_all returned bytes { result == level_file.parse(bytes.utf8_lossy()) }
+  }
+
   bytes = io.reader_or_stdin(file.path()).read_all() catch e { fail BadInput { message: "{e}" } }
   level_file.parse(bytes.utf8_lossy()) catch mistake {
     fail BadInput { message: mistake.message() }
   }
 }
 
+// The exit codes in README.md.
+spec fn code_for(verdict: solver.Verdict) -> Int {
+  if verdict is :impossible { 1 } else if verdict is :undecided(_) { 4 } else { 0 }
+}
+
 fn solve_level(level: Level, effort: Effort) -> Reply {
+  claim any solver.solve(solved, limit) returned answer {
+    solved == level
+      and limit == effort
+      and result.text == printout.answer(level, answer)
+      and result.status.code == code_for(answer.verdict)
+  }
+
   answer = solver.solve(level, effort)
   status: Status = match answer.verdict {
     :minimum(_) | :best_found(_, _) => :success
@@ -56,13 +73,30 @@ fn solve_level(level: Level, effort: Effort) -> Reply {
   Reply { status, text: report.answer_text(level, answer) }
 }
 
-fn check_plan(level: Level, words: [Text]) -> Reply {
+fn read_plan(words: [Text]) -> List<Moves> {
+  claim if succeeds {
+    result.size == words.size and every who, word in words { spelling(result[who]) == word.bytes }
+  }
+
   var selves = List<Moves>()
   for who, word in words {
     moves = plan.parse_moves(word)
       else fail BadInput { message: "self {who + 1} has a move that isn't one of U D L R ." }
 
     selves.push(moves)
+  }
+
+  selves
+}
+
+fn check_plan(level: Level, selves: [Moves]) -> Reply {
+  claim result.status.code == if wins(level, selves) { 0 } else { 1 }
+  claim if wins(level, selves) {
+    result.text == "The plan wins with " + printout.selves(selves.size) + ".\n"
+  } else {
+    any fault: referee.Fault {
+      is_at_fault(level, selves, fault) and result.text == printout.rejection(level, fault) + "\n"
+    }
   }
 
   if referee.first_fault(level, selves) is some(fault) {
@@ -73,13 +107,33 @@ fn check_plan(level: Level, words: [Text]) -> Reply {
 }
 
 fn run(command: Command) -> Reply {
+  claim if succeeds {
+    any read_level(from) returned level {
+      match command {
+        :solve(file, options) => from == file and result == solve_level(level, options.effort)
+        :check(file, words) => from == file and result == check_plan(level, read_plan(words))
+      }
+    }
+  }
+
   match command {
     :solve(file, options) => solve_level(read_level(file), options.effort)
-    :check(file, words) => check_plan(read_level(file), words)
+    :check(file, words) => check_plan(read_level(file), read_plan(words))
   }
 }
 
 fn main() -> u8 {
+  claim before run(command) {
+    any cli.read<Options>(_, _, _, _, _) returned options { command == options.command }
+  }
+
+  // It prints the reply and nothing else, or its exit code says that the output was lost.
+  claim every run(_) returned reply {
+    result == 3 or (io.printed() == reply.text.bytes and result == reply.status.code)
+  }
+
+  claim if run failed _ { result == 2 and io.printed() == "".bytes }
+
   options = cli.read<Options>("selves") catch e { return cli.report(e) }
   reply = run(options.command) catch e {
     return io.report(Status.bad_input.code, "selves: {system.unquoted_line(e.message)}")
