@@ -1,5 +1,8 @@
 // Reads a level from the text that a designer writes. README.md describes the format.
 import ./level { Door, Letter, Level, Point, Steps, Tile, door_name, letter_count, switch_name }
+import ./level_format as format { kind }
+
+part proofs/level_file
 
 pub type Problem =
   | bad_steps
@@ -29,15 +32,28 @@ type Draft {
 }
 
 pub fn parse(text: Str) -> Level {
-  var draft = Draft {}
-  for index, line in text.trim_prefix("\u{feff}").lines() {
-    draft.read_line(line) catch problem { fail Mistake { line: index + 1, problem } }
+  claim if succeeds {
+    format.describe(text.trim_prefix("\u{feff}").lines(), result)
   }
 
-  draft.finish() catch problem { fail Mistake { line: none, problem } }
+  lines = text.trim_prefix("\u{feff}").lines()
+  var draft = Draft {}
+  for index, line in lines {
+    invariant draft.has_read(lines[..index])
+
+    spec before = draft
+    draft.read_line(line) catch problem { fail Mistake { line: index + 1, problem } }
+    proof read_one_more(before, draft, lines[..index + 1])
+  }
+
+  parsed = draft.finish() catch problem { fail Mistake { line: none, problem } }
+  proof read_all(draft, lines, parsed)
+  parsed
 }
 
 fn Draft.read_line(edit self, line: Str) {
+  claim if succeeds { adds_line(old self, self, line) }
+
   (content, comment) = line.cut_text("//")
   if content.is_blank() and comment is not none { return }
 
@@ -53,6 +69,13 @@ fn Draft.read_line(edit self, line: Str) {
 }
 
 fn Draft.read_steps(edit self, words: [Str]) {
+  claim if succeeds {
+    old @steps is none
+      and words.size == 1
+      and @steps is some(steps)
+      and parsed_int(words[0]) == steps
+  }
+
   if @steps is not none { fail Problem.second_steps }
   [digits] = words else fail Problem.bad_steps
   number = digits.to_int() else fail Problem.bad_steps
@@ -61,26 +84,52 @@ fn Draft.read_steps(edit self, words: [Str]) {
 
 // Reads the words after "door", such as "B = a c !d".
 fn Draft.read_rule(edit self, words: [Str]) {
+  claim if succeeds {
+    words.size > 2 and words[0].size == 1 and words[1] == "=" and any letter in 0..letter_count {
+      format.stands_for(words[0][0], :door(letter))
+        and adds_rule(old self, self, letter, words[2..])
+    }
+  }
+
   [name, "=", _, ..] = words else fail Problem.bad_door
   some(:door(letter)) = lone_tile(name) else fail Problem.bad_door
   if @rules.has(letter) { fail Problem.second_rule(letter) }
 
+  @rules[letter] = read_switches(words[2..])
+}
+
+fn read_switches(words: [Str]) -> Door {
+  claim if succeeds { format.name_switches(words, result) }
+
   var door = Door { opened_by: [], shut_by: [] }
-  for word in words[2..] {
+  for index, word in words {
+    invariant format.name_switches(words[..index], door)
+
     some(:switch(switch)) = lone_tile(word.trim_prefix("!")) else fail Problem.bad_door
     if door.opened_by.has(switch) or door.shut_by.has(switch) {
       fail Problem.repeated_switch(switch)
     }
 
+    prove if word.starts_with("!") {
+      format.shuts(word, switch)
+    } else {
+      format.opens(word, switch)
+    }
+
     if word.starts_with("!") { door.shut_by.push(switch) } else { door.opened_by.push(switch) }
   }
 
-  @rules[letter] = door
+  door
 }
 
 fn Draft.read_row(edit self, symbols: Str) {
+  claim if succeeds { adds_row(old self, self, symbols) }
+
   var row = List<Tile>()
   for column, symbol in symbols.bytes {
+    invariant format.draw_row(symbols.bytes[..column], row)
+    invariant adds_start(old @start, @start, @rows.size, symbols.bytes[..column])
+
     row.push(tile_of(symbol) else fail Problem.unknown_symbol(column + 1))
     if symbol != '@' { continue }
     if @start is not none { fail Problem.second_start }
@@ -92,12 +141,16 @@ fn Draft.read_row(edit self, symbols: Str) {
 }
 
 fn Draft.finish(self) -> Level {
+  claim if succeeds { @becomes(result) }
+
   steps = @steps else fail Problem.no_steps
   start = @start else fail Problem.no_start
   if not @has(:exit) { fail Problem.no_exit }
 
   var doors = [Door { opened_by: [], shut_by: [] }; letter_count]
   for letter in 0..letter_count {
+    invariant every earlier in 0..letter { @has_door(earlier, doors[earlier]) }
+
     if not @has(:door(letter)) {
       if @rules.has(letter) { fail Problem.missing_door(letter) }
       continue
@@ -114,13 +167,19 @@ fn Draft.finish(self) -> Level {
   Level { steps, start, rows: @rows, doors }
 }
 
-fn Draft.has(self, tile: Tile) -> Bool { @rows.any(row => row.has(tile)) }
+fn Draft.has(self, tile: Tile) -> Bool {
+  claim result == format.is_drawn(@rows, tile)
+
+  @rows.any(row => row.has(tile))
+}
 
 fn lone_tile(word: Str) -> Tile? {
   if word.size == 1 { tile_of(word[0]) } else { none }
 }
 
 fn tile_of(symbol: u8) -> Tile? {
+  claim if result is some(tile) { format.stands_for(symbol, tile) }
+
   match symbol {
     '#' | ' ' => :wall
     '.' | '@' => :floor

@@ -1,3 +1,5 @@
+import random { Rng }
+
 fn mistake_in(text: Str) -> Text {
   _ = parse(text) catch mistake { return mistake.message() }
   "none"
@@ -59,4 +61,63 @@ test "a damaged level is read or refused, without a panic" (position: u8, new_by
   if new_byte is some(byte) { text[index] = byte } else { text.truncate(index) }
   parsed = parse(text.utf8_lossy()) catch _ { return }
   expect parsed.tile(parsed.start) == :floor
+}
+
+// It has every tile somewhere, so any rule is allowed.
+fn any_level(edit rng: Rng) -> Level {
+  var tiles: List<Tile> = [:floor, :exit, :wall, :wall]
+  for letter in 0..letter_count { tiles.extend([:switch(letter), :door(letter)]) }
+  rng.shuffle(edit tiles)
+
+  // A row that ended in a space would lose it, so each ends in floor.
+  rows = tiles.chunks(rng.between(1, 12)).map(row => row + [Tile.floor])
+  row = rng.below(rows.size)
+  var doors = [Door { opened_by: [], shut_by: [] }; letter_count]
+  for letter, edit door in doors {
+    switches = rng.sample(List.filled_by(letter_count, switch => Letter(switch)), rng.below(27))
+    split = rng.between(0, switches.size)
+    door = Door { opened_by: switches[..split], shut_by: switches[split..] }
+    if switches.size < 5 { door = Door { opened_by: [letter], shut_by: [] } }
+  }
+
+  start = Point { row, column: rows[row].size - 1 }
+  Level { steps: rng.between(1, 63), start, rows, doors }
+}
+
+// Writes the lines in any order that's allowed, with any spacing, comments and line endings.
+fn written(edit rng: Rng, map: Level) -> Text {
+  gap = [" ", "\t", "  "][rng.below(3)]
+  var others: List<Text> = ["steps{gap}{map.steps}", "", "// steps 1"]
+  for letter, door in map.doors {
+    if door == Door { opened_by: [letter], shut_by: [] } and rng.chance(0.5) { continue }
+    terms = door.opened_by.map(switch => "{switch_name(switch)}")
+      + door.shut_by.map(switch => "!{switch_name(switch)}")
+    others.push("door{gap}{door_name(letter)}{gap}={gap}{terms.join(gap)}")
+  }
+
+  var rows = List<Text>()
+  for row, tiles in map.rows {
+    symbols = List.filled_by(tiles.size, column => match tiles[column] {
+      :wall => if rng.chance(0.5) { "#" } else { " " }
+      :floor => if map.start == Point { row, column } { "@" } else { "." }
+      :exit => "*"
+      :switch(letter) => "{switch_name(letter)}"
+      :door(letter) => "{door_name(letter)}"
+    })
+
+    rows.push(symbols.join(""))
+    if rng.chance(0.2) { rows.push("  // @*") }
+  }
+
+  rng.shuffle(edit others)
+  split = rng.between(0, others.size)
+  (others[..split] + rows + others[split..])
+    .map(line => "{line}{["\n", "\r\n", " \n", "// door A = b\n"][rng.below(4)]}")
+    .join("")
+}
+
+test "a level with no mistake is accepted, however it's laid out" (seed: u32) {
+  var rng = random.new(seed)
+  map = any_level(edit rng)
+  expect parse(written(edit rng, map)) == map
 }
