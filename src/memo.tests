@@ -43,3 +43,21 @@ test "keys whose only difference is where their zeros are don't match" {
   memo.record(keys[recorded], 1, true)
   for at, key in keys { expect memo.is_entry_for(1, key) == (at == recorded) }
 }
+
+test "two keys with the same hash aren't mistaken for each other" {
+  // Among this many keys, some two are all but sure to share their 32 bits of hash.
+  var seen = Map<u32, u64>(), collisions = 0
+  for word in u64(1)..400_000 {
+    other = seen.get_or_insert(hash([7, word]), word)
+    if other == word { continue }
+
+    var memo = Memo.new(max_words: 1000)
+    memo.record([7, other], 3, is_enough: false)
+    expect memo.recall([7, word], 3) is none
+    memo.record([7, word], 2, is_enough: true)
+    expect memo.recall([7, other], 3) == false and memo.recall([7, word], 3) == true
+    collisions += 1
+  }
+
+  expect collisions > 0
+}

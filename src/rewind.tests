@@ -105,6 +105,27 @@ test "it agrees with the plain solver, unless a self could be trapped after its 
   expect possible > 200 and impossible > 200
 }
 
+// Both are wrongly ruled out if a door that a self can't wait beside is tried only when it's woken.
+test "it's not always best to go back through a door as soon as it can be done" {
+  (text, selves, demands) = each(
+    (
+      "steps 12\ndoor B = !b\ndoor C = !a\naAbC\nB@.*",
+      3,
+      Demands { wanted: [4096, 528, 4096, 0, 0, 0], barred: [0, 64, 256, 64, 32, 272] },
+    ),
+    (
+      "steps 12\ndoor A = !d\ndoor B = b !d\ndoor C = b\ndoor D = a b !d\nbB#aA\ncCdDA\n@aDb*",
+      2,
+      Demands { wanted: [0, 0, 1024, 528, 0, 0, 0, 0], barred: [0, 0, 0, 32, 16, 258, 132, 4676] },
+    ),
+  )
+
+  map = level_file.parse(text)
+  on = Board.new(map)
+  expect can_meet(map, on, demands, selves)
+  expect finding(on, demands, selves, each(Help.all)) == :plausible
+}
+
 fn change_one_tick(edit rng: Rng, on: Board, edit demands: Demands) {
   feature = rng.below(on.features.size)
   tick = ticks.only(rng.between(1, on.steps))

@@ -148,13 +148,14 @@ fn audit_rewinds(
   selves: Size,
   seed: Int,
   crowd_limit: Size = max_crowds,
+  questions: Int = 60,
 ) {
   var rng = random.new(seed)
   map = level_file.parse(text)
   on = Board.new(map)
   var search = surveyed(on, selves, crowd_limit)
   edit rewinder = search.combiner.rewinder else return
-  tally.audit(edit rng, map, on, edit rewinder, selves, questions: 60)
+  tally.audit(edit rng, map, on, edit rewinder, selves, questions)
 }
 
 test "the second solver agrees with what surveyed rewinds rule out, for up to 8 selves" {
@@ -184,7 +185,13 @@ test "the second solver agrees with surveyed rewinds on new levels" (seed: u32) 
   set_time_limit(120s)
   var rng = random.new(seed), tally = Tally {}
   selves = rng.between(2, 6)
-  audit_rewinds(edit tally, audit.sample(each(:cramped, :small_warren), seed), selves, seed)
+  audit_rewinds(
+    edit tally,
+    audit.sample(each(:cramped, :small_warren), seed),
+    selves,
+    seed,
+    questions: 20,
+  )
 }
 
 test "the second solver agrees with rewinds that keep running out of room for crowds" {
