@@ -55,7 +55,6 @@ fn switches_in_play(level: Level) -> List<Letter> {
       }
     }
   } by {
-    obeys_open_doors(level, open, plan, who)
     prove has_visit(visits, point_at(level, plan[who], tick), tick)
   }
 
@@ -95,19 +94,6 @@ fn mark(edit is_named: [Bool; letter_count], switches: [Letter]) {
   }
 
   for switch in switches { is_named[switch] = true }
-}
-
-proof fn obeys_open_doors(level: Level, open: Openings, plan: [Moves], who: Int) {
-  require wins(level, plan), 0 <= who < plan.size
-  require every door in 0..letter_count { open[door] == u64.max_value() }
-  claim obeys(level, open, plan[who])
-
-  prove is_legal_loop(level, plan, who)
-  prove every tick in 0..level.steps + 1 {
-    may_enter(level, open, point_at(level, plan[who], tick), tick)
-  } by {
-    prove may_stand(level, plan, who, plan[who], tick)
-  }
 }
 
 // Each hold of these switches that the self makes after tick 0 is made by an earlier self too.
@@ -176,29 +162,6 @@ spec fn place_before(who: Int, spare: Int) -> Int {
   if who < spare { who } else { who + 1 }
 }
 
-proof fn holds_the_same(
-  level: Level,
-  plan: [Moves],
-  switches: [Letter],
-  spare: Int,
-  newest: Int,
-  tick: Size,
-  switch: Letter,
-) {
-  require 0 <= spare < plan.size, 0 <= newest < plan.size - 1, 1 <= tick <= level.steps
-  require is_spare(level, plan, switches, spare)
-
-  spec was_held = is_held(level, plan, place_before(newest, spare), tick, switch)
-  claim if is_held(level, plan.without(spare), newest, tick, switch) { was_held }
-  claim if was_held and switches.has(switch) {
-    is_held(level, plan.without(spare), newest, tick, switch)
-  }
-
-  prove every who in 0..plan.size - 1 { plan.without(spare)[who] == plan[place_before(who, spare)] }
-  prove every who in 0..spare { plan[who] == plan.without(spare)[who] }
-  prove every who in spare + 1..plan.size { plan[who] == plan.without(spare)[who - 1] }
-}
-
 proof fn may_still_stand(
   level: Level,
   plan: [Moves],
@@ -216,7 +179,6 @@ proof fn may_still_stand(
 
   spec moves = plan[place_before(who, spare)]
   prove plan.without(spare)[who] == moves
-  prove is_legal_loop(level, plan, place_before(newest, spare))
   prove may_stand(level, plan, place_before(newest, spare), moves, tick)
   if tick > 0 {
     prove every switch: Letter {
@@ -225,8 +187,6 @@ proof fn may_still_stand(
         and (not switches.has(switch)
           or not is_held(level, plan, place_before(newest, spare), tick, switch)
           or is_held(level, plan.without(spare), newest, tick, switch))
-    } by {
-      holds_the_same(level, plan, switches, spare, newest, tick, switch)
     }
   }
 }

@@ -127,7 +127,6 @@ pub inline fn Crowds.add(edit self, tick: Tick, added: Crowd, awake: Doors, cost
   bucket = @bucket_of(tick, added)
   var previous = end, id = @buckets[bucket]
   while id != end {
-    invariant @entries.size == old @entries.size and @places == old @places
     invariant every index in 0..@entries.size {
       @entries[index].tick == (old @entries)[index].tick
         and (@entries[index].status == (old @entries)[index].status

@@ -39,6 +39,7 @@ pub fn parse(text: Str) -> Level {
   lines = text.trim_prefix("\u{feff}").lines()
   var draft = Draft {}
   for index, line in lines {
+    // The draft says just what the lines so far do.
     invariant draft.has_read(lines[..index])
 
     spec before = draft
@@ -102,9 +103,7 @@ fn read_switches(words: [Str]) -> Door {
   claim if succeeds { format.name_switches(words, result) }
 
   var door = Door { opened_by: [], shut_by: [] }
-  for index, word in words {
-    invariant format.name_switches(words[..index], door)
-
+  for word in words {
     some(:switch(switch)) = lone_tile(word.trim_prefix("!")) else fail Problem.bad_door
     if door.opened_by.has(switch) or door.shut_by.has(switch) {
       fail Problem.repeated_switch(switch)
@@ -127,9 +126,6 @@ fn Draft.read_row(edit self, symbols: Str) {
 
   var row = List<Tile>()
   for column, symbol in symbols.bytes {
-    invariant format.draw_row(symbols.bytes[..column], row)
-    invariant adds_start(old @start, @start, @rows.size, symbols.bytes[..column])
-
     row.push(tile_of(symbol) else fail Problem.unknown_symbol(column + 1))
     if symbol != '@' { continue }
     if @start is not none { fail Problem.second_start }
@@ -149,8 +145,6 @@ fn Draft.finish(self) -> Level {
 
   var doors = [Door { opened_by: [], shut_by: [] }; letter_count]
   for letter in 0..letter_count {
-    invariant every earlier in 0..letter { @has_door(earlier, doors[earlier]) }
-
     if not @has(:door(letter)) {
       if @rules.has(letter) { fail Problem.missing_door(letter) }
       continue

@@ -80,7 +80,6 @@ pub fn flood(level: Level, open: Openings) -> Visits {
     from = queue[taken]
     taken += 1
     for index, move in Move.all {
-      invariant has_visit(visits, level.start, 0) and taken <= queue.size
       invariant every at: Point {
         at == from or queue[taken..].has(at) or is_done(level, open, visits, at)
       }
@@ -159,12 +158,5 @@ proof fn stays_inside(level: Level, open: Openings, visits: Visits, moves: Moves
   if tick > 0 and obeys(level, open, moves) {
     stays_inside(level, open, visits, moves, tick - 1)
     takes_a_step(level, moves, tick - 1)
-    prove is_followed(
-      level,
-      open,
-      visits,
-      point_at(level, moves, tick - 1),
-      move_at(moves, tick - 1),
-    )
   }
 }

@@ -69,8 +69,6 @@ fn track(level: Level, moves: Moves, last_tick: Size) -> Text {
 
   var text = ""
   for tick in 0..last_tick + 1 {
-    invariant text == printout.track(level, moves, tick - 1)
-
     text.push_char(tile_symbol(referee.tile_under(level, moves, tick)))
   }
 

@@ -114,15 +114,12 @@ proof fn stays_sealed(
     stays_sealed(level, held, open, visits, plan, earlier)
   }
 
-  prove is_legal_loop(level, plan, who)
   prove every tick in 0..level.steps + 1 {
     reach.may_enter(level, open, point_at(level, plan[who], tick), tick)
   } by {
     prove may_stand(level, plan, who, plan[who], tick)
-    referee.no_help_from_the_future(level, plan, who, tick)
   }
 
-  prove obeys(level, open, plan[who])
   prove every tick in 0..level.steps + 1 {
     reach.has_visit(visits, point_at(level, plan[who], tick), tick)
   }
