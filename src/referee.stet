@@ -71,7 +71,8 @@ pub spec fn is_impossible(level: Level) -> Bool {
 // The fault really happens, and every earlier loop is legal.
 pub spec fn is_at_fault(level: Level, plan: [Moves], fault: Fault) -> Bool {
   match fault {
-    :too_many_moves(who) => who < plan.size and plan[who].size > level.steps
+    :too_many_moves(who) =>
+      who < plan.size and plan[who].size > level.steps and are_legal_before(level, plan, who)
     :hits_wall(who, tick) =>
       goes_wrong_first(level, plan, who, who, tick) and tile_at(level, plan[who], tick) == :wall
     :locked_out(who, tick, door) => goes_wrong_first(level, plan, who, who, tick)
@@ -87,7 +88,9 @@ pub spec fn is_at_fault(level: Level, plan: [Moves], fault: Fault) -> Bool {
 }
 
 spec fn are_legal_before(level: Level, plan: [Moves], newest: Int) -> Bool {
-  every earlier in 0..newest { is_legal_loop(level, plan, earlier) }
+  every earlier in 0..min(newest, plan.size) {
+    plan[earlier].size <= level.steps and is_legal_loop(level, plan, earlier)
+  }
 }
 
 // This self is where it can't be, and nothing has gone wrong in an earlier loop or at an earlier
@@ -107,9 +110,8 @@ pub fn first_fault(level: Level, plan: [Moves]) -> Fault? {
   claim (result is none) == wins(level, plan)
   claim if result is some(fault) { is_at_fault(level, plan, fault) }
 
-  if plan.find_where(moves => moves.size > level.steps) is some(who) { return :too_many_moves(who) }
-
   for newest in 0..plan.size {
+    if plan[newest].size > level.steps { return :too_many_moves(newest) }
     if fault_in_loop(level, plan, newest) is some(fault) { return fault }
   }
 

@@ -52,6 +52,11 @@ test "walls, the edge of the map and the clock stop a self" {
   expect judge("steps 1\n@.*", ["RR"]) == :too_many_moves(0)
 }
 
+test "a later self with too many moves doesn't hide what went wrong in an earlier loop" {
+  expect judge(one_door, ["RR", "....."]) == :locked_out(0, 1, 0)
+  expect judge(one_door, [".....", "RR"]) == :too_many_moves(0)
+}
+
 test "the last self has to end on an exit" {
   expect judge("steps 2\n@*", []) == :no_escape
   expect judge("steps 2\n@*", ["RL"]) == :no_escape
