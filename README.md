@@ -99,23 +99,46 @@ switch and door cells within reach, each combination can take a millisecond or m
 effort.
 
 ## What's proved, and what isn't
+In short, the proofs run from a level's text to what's printed, with one gap: **that the search is
+right when it rules a number of selves out is only tested.** They're about calls that return, so
+they don't say that the program finishes, or that it never stops with an error.
+
 Proved, for every level and plan:
-- The referee accepts a plan exactly when it wins by the rules above. `check` uses that referee.
+- A level that's accepted has no mistake, and is the level that its text describes
+  (src/level_format.stet).
+- The referee accepts a plan exactly when it wins by the rules above. Otherwise the fault that it
+  names is real, and nothing went wrong in an earlier loop, or at an earlier tick of that one.
+  `check` gives it the moves that you wrote, and prints its answer.
 - In a plan that wins, no self is ever in a door while another holds a switch that shuts it, and
   whoever opens a door for a self was recorded before it.
-- A number of selves above 1 is called the minimum only if the search for any plan with fewer
-  answered "ruled out", and not "gave up".
+- If the search's rulings are right, then what `solve` concludes is true of the level that it read:
+  no fewer selves than "the minimum" can win, and no plan of any size wins a level that "no number
+  of selves can solve". The search is only ever given that level's board. The step from one number
+  of selves to every number is proved in src/bound.stet.
+- A search or a rewind that runs out of effort or room doesn't answer "ruled out", and the search
+  remembers nothing from the part that it didn't finish. A rewind rules demands out only when it has
+  nothing left to try. Its queue turns away or strikes off a crowd of selves only for another that
+  covers it.
+- The printed moves, timeline and counts of selves are those of that conclusion
+  (src/printout.stet), and so is the exit code, unless the output is lost. Printed moves read back
+  as the same moves.
 
-Checked on every run:
-- The referee replays each plan before `solve` prints it. If it didn't win, the program would stop
-  with an error.
+Checked on every run, by code that's proved. If a check failed, the program would stop with an error:
+- The referee replays each plan before `solve` prints it.
+- When the search finds that more selves get no further, src/seal.stet confirms from the level alone
+  that no plan wins. Such a level's answer doesn't depend on the search being right.
 
 Only tested:
-- That the search is right when it rules a number out. It's compared on random small levels with a
-  plain solver that moves up to three selves at once, and its runs are compared with every possible
-  walk.
-- That a rewind rules out only what can't be done. It's compared with that plain solver, and the
-  plans that the search finds are compared with those of a search that has no rewinds.
-- That a level is impossible. That also rests on two arguments: one in src/solver.stet for the most
-  selves that a level could need, and one in src/search.stet for when more selves get no further.
-- Reading levels and moves, printing plans, and the reason that `check` gives for a rejection.
+- That the search is right when it rules a number out. That covers the board, the runs, the surveys,
+  the memo, and how a rewind takes a step or reuses the last one's work.
+  - A second solver in oracle/ puts the rules to a SAT solver, and shares none of the search's
+    logic. test/second_opinion.stet has it check the rulings for the sample levels, the hard ones
+    and over 600 random ones, in loops that are only just too short. Over 150 of those rulings are
+    for 4 to 8 selves, and a few are for 9 to 16.
+  - It also checks the surveys, and surveyed rewinds of 2 to 16 selves, including ones that keep
+    running out of room.
+  - On small levels, the search is compared with a plain solver that moves up to three selves at
+    once, and with a search that has no rewinds. Its runs are compared with every possible walk.
+- That the search finds a plan when it has the effort, and that both checks above pass.
+- That a level with no mistake is accepted, and what's said about one that has a mistake.
+- Reading the command line, and opening the file that it names.
