@@ -115,15 +115,14 @@ Proved, for every level and plan:
   no fewer selves than "the minimum" can win, and no plan of any size wins a level that "no number
   of selves can solve". The search is only ever given that level's board. The step from one number
   of selves to every number is proved in src/bound.stet.
-- A search or a rewind that runs out of effort or room doesn't answer "ruled out", and the search
-  remembers nothing from the part that it didn't finish. A rewind rules demands out only when it has
-  nothing left to try. Its queue turns away or strikes off a crowd of selves only for another that
-  covers it.
+- A search that runs out of effort doesn't answer "ruled out", and adds nothing more to its memo. A
+  rewind rules demands out only when its queue is empty, and it never ran out of effort or room.
+  Adding a crowd of selves to that queue loses it, or an earlier one, only if another covers it.
 - The printed moves, timeline and counts of selves are those of that conclusion
   (src/printout.stet), and so is the exit code, unless the output is lost. Printed moves read back
   as the same moves.
 
-Checked on every run, by code that's proved. If a check failed, the program would stop with an error:
+Checked on every run, by proved code. If a check failed, the program would stop with an error:
 - The referee replays each plan before `solve` prints it.
 - When the search finds that more selves get no further, src/seal.stet confirms from the level alone
   that no plan wins. Such a level's answer doesn't depend on the search being right.
