@@ -25,6 +25,11 @@ test "with no effort, nothing is ruled out" {
   expect verdict_on("steps 5\na@A*", effort: 0) == :undecided(0)
 }
 
+test "it doesn't give up while it has the effort to finish" {
+  // This takes two combinations.
+  expect verdict_on("steps 5\n@.*", effort: each(2..=5)) == :minimum([[:right, :right]])
+}
+
 test "however little effort it has, all that it says is true" (seed: u32, effort: u8) {
   map = level_file.parse(samples.level_needing_help(seed, max_cells: 8, max_steps: 7))
   answer = solve(map, effort)
