@@ -41,6 +41,9 @@ pub spec fn search_was_right(level: Level) -> Bool {
 pub fn solve(level: Level, effort: Size) -> Answer {
   claim if search_was_right(level) { is_true(level, result.verdict) }
 
+  // It leaves a doubt only when all of the effort has been used.
+  claim if result.verdict is :best_found(_, _) | :undecided(_) { result.combinations >= effort }
+
   // There's one search, and all that it learns is about this level.
   claim Search.new.calls.size == 1
   claim before Search.new(searched, _, _) { searched == Board.new(level) }
