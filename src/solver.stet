@@ -17,7 +17,7 @@ pub type Verdict =
 pub data Answer { verdict: Verdict, combinations: Int }
 
 // One hard number of selves mustn't use up the effort before a larger number has found any plan, so
-// each gets only a part of what's left.
+// each but the largest gets only a part of what's left.
 const shares = 4
 
 // What a verdict tells its reader.
@@ -72,10 +72,11 @@ pub fn solve(level: Level, effort: Size) -> Answer {
   // Count up until there's a plan, and then down until there isn't a smaller one.
   while search.combinations() < effort {
     left = effort - search.combinations()
-    selves = if best is some(runs) { runs.size - 1 } else { selves + 1 }
-    if selves <= ruled_out or selves > most { break }
+    selves = if best is some(runs) { runs.size - 1 } else { min(selves + 1, most) }
+    if selves <= ruled_out { break }
 
-    match search.try_selves(on, selves, if best is none { left.ceil_div(shares) } else { left }) {
+    share = if best is none and selves < most { left.ceil_div(shares) } else { left }
+    match search.try_selves(on, selves, share) {
       :found(runs) => best = runs
       :ruled_out => ruled_out = selves
       :sealed => {
