@@ -17,6 +17,12 @@ test "a level can be impossible for any number of selves" {
   expect verdict_on("steps 3\ndoor B = !b\n*\nA\nb\n@Ba") == :impossible
 }
 
+test "an exit that's walled off takes no search, however hard the doors are" {
+  rules = "door A = a c e !f\ndoor B = !a !b !c !e !f\ndoor C = a !c"
+  map = level_file.parse("steps 18\n{rules}\n.fAbAB.\n####B#.\n@aCCece\n#\n*")
+  expect solve(map, effort: 10_000) == Answer { verdict: :impossible, combinations: 0 }
+}
+
 test "a door with three switches takes three helpers" {
   expect verdict_on("steps 4\ndoor A = a b c\n b\na@AAA*\n c") is :minimum(plan) and plan.size == 4
 }
