@@ -1,3 +1,4 @@
+import /oracle/audit { Family }
 import ./level_file
 import ./model
 import ./samples
@@ -21,6 +22,24 @@ test "an exit that's walled off takes no search, however hard the doors are" {
   rules = "door A = a c e !f\ndoor B = !a !b !c !e !f\ndoor C = a !c"
   map = level_file.parse("steps 18\n{rules}\n.fAbAB.\n####B#.\n@aCCece\n#\n*")
   expect solve(map, effort: 10_000) == Answer { verdict: :impossible, combinations: 0 }
+}
+
+test "a level takes no search if it has no plan even where no switch shuts a door" {
+  set_time_limit(120s)
+  var hopeless = 0
+  for seed in 0..600 {
+    var map = level_file.parse(audit.sample(Family.all[seed % 3], seed))
+    map.steps = 1 + seed * 7 % map.steps
+    var easier = copy map
+    for edit door in easier.doors { door.shut_by.clear() }
+    if solve(easier, effort: 100_000).verdict is :minimum(_) | :best_found(_, _) { continue }
+
+    expect (seed, solve(map, effort: 500))
+      == (seed, Answer { verdict: :impossible, combinations: 0 })
+    hopeless += 1
+  }
+
+  expect hopeless > 200
 }
 
 test "a door with three switches takes three helpers" {
