@@ -115,6 +115,9 @@ Proved, for every level and plan:
   no fewer selves than "the minimum" can win, and no plan of any size wins a level that "no number
   of selves can solve". The search is only ever given that level's board. The step from one number
   of selves to every number is proved in src/bound.stet.
+- If the exit is out of reach even with every switch held as soon as a self could be on it, no plan
+  wins (src/seal.stet). `solve` looks for that first, so that answer doesn't depend on the search.
+- `solve` says that the effort ran out only when its count of combinations has reached it.
 - A search that runs out of effort doesn't answer "ruled out", and adds nothing more to its memo. A
   rewind rules demands out only when its queue is empty, and it never ran out of effort or room.
   Adding a crowd of selves to that queue loses it, or an earlier one, only if another covers it.
@@ -122,10 +125,8 @@ Proved, for every level and plan:
   (src/printout.stet), and so is the exit code, unless the output is lost. Printed moves read back
   as the same moves.
 
-Checked on every run, by proved code. If a check failed, the program would stop with an error:
-- The referee replays each plan before `solve` prints it.
-- When the search finds that more selves get no further, src/seal.stet confirms from the level alone
-  that no plan wins. Such a level's answer doesn't depend on the search being right.
+Checked on every run: the referee replays each plan before `solve` prints it. If it rejected one, the
+program would stop with an error.
 
 Only tested:
 - That the search is right when it rules a number out. That covers the board, the runs, the surveys,
@@ -138,6 +139,6 @@ Only tested:
     running out of room.
   - On small levels, the search is compared with a plain solver that moves up to three selves at
     once, and with a search that has no rewinds. Its runs are compared with every possible walk.
-- That the search finds a plan when it has the effort, and that both checks above pass.
+- That the search finds a plan when it has the effort, and that the referee accepts it.
 - That a level with no mistake is accepted, and what's said about one that has a mistake.
 - Reading the command line, and opening the file that it names.

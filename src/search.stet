@@ -15,7 +15,6 @@ import ./ticks { Tick, Ticks }
 pub type Outcome =
   | found(List<Run>)  // The earliest self's run is first.
   | ruled_out         // No plan has this many selves, or fewer.
-  | sealed            // The exit stays out of reach, however many selves there are.
   | gave_up
 
 type OutOfEffort {}
@@ -90,7 +89,6 @@ pub fn Search.try_selves(edit self, on: Board, selves: Size, effort: Size) -> Ou
   start = @combinations()
   @combiner.pacer.set_limit(start + effort)
   while @layers.size < selves {
-    if @is_sealed(on) { return :sealed }
     @add_layer(on, start + effort / survey_shares, effort / probe_shares)
   }
 
@@ -99,16 +97,6 @@ pub fn Search.try_selves(edit self, on: Board, selves: Size, effort: Size) -> Ou
     some(false) => :ruled_out
     none => :gave_up
   }
-}
-
-// A self can pass a door only when earlier ones could reach its switches. If that rule alone got
-// the last self no further than the one before, it will get no later self any further either. This
-// is quick to see from the surveys, and the solver has src/seal.stet confirm it.
-fn Search.is_sealed(self, on: Board) -> Bool {
-  [.., fewer, last] = @layers else return false
-  ticks.has(last.survey.unreached[board.exit], on.steps)
-    and last.survey.unreached == fewer.survey.unreached
-    and last.survey.closed == unopened(on, fewer.survey.unreached)
 }
 
 // Returns, for each door, the ticks at which some switch that opens it is out of reach.

@@ -10,7 +10,6 @@ import ./model
 import ./plain_search
 import ./referee
 import ./samples
-import ./seal
 
 // Returns the fewest selves that win, up to a limit, and has the referee check their plan.
 fn fewest(text: Str, limit: Size, memo_words: Size = max_memo_words) -> Int? {
@@ -20,7 +19,6 @@ fn fewest(text: Str, limit: Size, memo_words: Size = max_memo_words) -> Int? {
   for selves in 1..=limit {
     match search.try_selves(on, selves, effort: 1 << 40) {
       :ruled_out => {}
-      :sealed => expect seal.is_sealed(map)
       :gave_up => panic("there was effort to spare")
       :found(runs) => {
         moves = runs.map(run => on.moves_for(run) else panic("no walk makes {run}"))
@@ -74,12 +72,6 @@ test "the survey finds when each self could first pass each door" {
     == [(10, 10), (2, 10), (2, 4)].map(((a, b)) => (ticks.before(a), ticks.before(b)))
 }
 
-test "once more selves get no further, any number is ruled out at once" {
-  on = Board.new(level_file.parse("steps 30\n@aAbB.Cc*"))
-  var search = Search.new(on)
-  expect search.try_selves(on, 90, effort: 1000) == :sealed and search.layers.size == 4
-}
-
 test "a memo that keeps forgetting changes no answer" (seed: u32) {
   set_time_limit(120s)  // A rare level, with almost no floor, takes millions of combinations.
   text = samples.level_needing_help(seed, max_cells: 15, max_steps: 14)
@@ -113,11 +105,7 @@ fn expect_plain_plan(text: Str, limit: Size) {
       return
     }
 
-    if outcome is :sealed {
-      expect seal.is_sealed(map)
-    } else {
-      expect (text, outcome) == (text, :ruled_out)
-    }
+    expect (text, outcome) == (text, :ruled_out)
   }
 }
 

@@ -65,6 +65,8 @@ pub fn solve(level: Level, effort: Size) -> Answer {
     is_impossible(level) or Search.try_selves(selves: most_selves(level)) returned :ruled_out
   }
 
+  if seal.is_sealed(level) { return Answer { verdict: :impossible, combinations: 0 } }
+
   on = Board.new(level)
   most = most_selves(level)
   var search = Search.new(on), ruled_out: Size = 0, best: List<Run>? = none, selves: Size = 0
@@ -79,10 +81,6 @@ pub fn solve(level: Level, effort: Size) -> Answer {
     match search.try_selves(on, selves, share) {
       :found(runs) => best = runs
       :ruled_out => ruled_out = selves
-      :sealed => {
-        if not seal.is_sealed(level) { panic("the search took an open level for a sealed one") }
-        return Answer { verdict: :impossible, combinations: search.combinations() }
-      }
       :gave_up => {}
     }
   }
