@@ -34,7 +34,7 @@ fn time_for(job: Job, steps: Steps) -> Duration {
     on = corridor(seed, steps)
     demands = demands_for(job, on)
     var lister = RunLister.new(on)
-    closed = on.no_ticks()
+    closed = demands.barred
     start = Clock.monotonic()
     for _ in 0..500 {
       if job is :reach { _ = lister.reach(on, closed) } else { lister.start(on, demands, closed) }

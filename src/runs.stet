@@ -34,9 +34,12 @@ type Fork {
   untried: Ticks = 0,
 }
 
-// What the demands allow on each spot, and working space for looking ahead.
+// What the demands allow on each spot, and working space for looking ahead. Its methods take a wait
+// on a spot all at once, since following the spot's link to itself takes a pass for each tick.
 type Outlook {
   wanted: List<Ticks>,
+  allowed: List<Ticks>,
+  // The allowed stops that aren't traps.
   stops: List<Ticks>,
   // The stops that a self can get to from the start.
   reached: List<Ticks>,
@@ -59,6 +62,7 @@ pub fn RunLister.new(on: Board) -> RunLister {
     depth: 0,
     outlook: Outlook {
       wanted: zeros,
+      allowed: zeros,
       stops: zeros,
       reached: zeros,
       promising: zeros,
@@ -214,28 +218,28 @@ fn Outlook.set_demands(edit self, on: Board, demands: Demands, closed: [Ticks]) 
     blocked = demands.barred[place.feature] | closed[place.feature]
     is_safe = place.feature < on.first_unsafe
     @wanted[spot] = wanted
-    @stops[spot] = if is_safe { wanted } else { clock & ~blocked }
+    @allowed[spot] = if is_safe { wanted } else { clock & ~blocked }
+    @stops[spot] = if place.can_step_to_safety { @allowed[spot] } else { 0 }
   }
 
-  @drop_traps(on)
+  @add_survivable_stops(on)
 }
 
 // A self with no safe cell beside it has to go on to another stop. If there's none for it, the stop
 // is a trap, and so is any that leads only there.
-fn Outlook.drop_traps(edit self, on: Board) {
+fn Outlook.add_survivable_stops(edit self, on: Board) {
   var has_changed = true
   while has_changed {
     has_changed = false
-    for spot, place in on.spots {
-      if place.can_step_to_safety { continue }
+    for spot, allowed in @allowed {
+      if @stops[spot] == allowed { continue }
 
-      var survivable = ticks.only(on.steps)
-      for link in on.links_from(spot) {
-        survivable |= ticks.departures(@stops[link.spot], link.gap)
-      }
+      var ways_out = ticks.only(on.steps)
+      for link in on.links_from(spot) { ways_out |= ticks.departures(@stops[link.spot], link.gap) }
 
-      has_changed = has_changed or @stops[spot] & ~survivable != 0
-      @stops[spot] &= survivable
+      survivable = ticks.staying_until(ways_out, allowed)
+      has_changed = has_changed or survivable != @stops[spot]
+      @stops[spot] = survivable
     }
   }
 }
@@ -243,7 +247,10 @@ fn Outlook.drop_traps(edit self, on: Board) {
 fn Outlook.explore(edit self, on: Board) {
   @reached.fill(0)
   @spread(on.links_from_start(), ticks.only(0))
-  while @changed.pop_front() is some(spot) { @spread(on.links_from(spot), @reached[spot]) }
+  while @changed.pop_front() is some(spot) {
+    @reached[spot] = ticks.staying_from(@reached[spot], @stops[spot])
+    @spread(on.links_from(spot), @reached[spot])
+  }
 }
 
 inline fn Outlook.spread(edit self, links: [Link], starts: Ticks) {
@@ -266,7 +273,8 @@ fn Outlook.look_ahead(edit self, on: Board, covered: [Ticks]) {
   }
 
   while @changed.pop_front() is some(target) {
-    arrivals = @useful[target]
+    arrivals = ticks.staying_until(@useful[target], @stops[target] & ~covered[target])
+    @useful[target] = arrivals
 
     // A gap is the same in both directions.
     for link in on.links_from(target) {

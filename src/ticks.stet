@@ -61,6 +61,29 @@ pub inline fn arrivals(starts: Ticks, gap: Ticks) -> Ticks {
   direct | delayed(gap, first(starts))
 }
 
+// Returns the ticks from which a self can stay where it is until one of `ends`, if it may be there
+// only at the `allowed` ticks.
+pub inline fn staying_until(ends: Ticks, allowed: Ticks) -> Ticks {
+  claim result == allowed & (ends | (result >> 1)) by bits
+
+  // Each round doubles the wait. `clear` has the ticks that begin that many allowed ones in a row.
+  var starts = ends & allowed, clear = allowed
+  for wait in [1, 2, 4, 8, 16, 32] {
+    starts |= clear & (starts >> wait)
+    clear &= clear >> wait
+  }
+
+  starts
+}
+
+// The other way round: when a self can still be there, if it arrives at one of `starts`.
+pub inline fn staying_from(starts: Ticks, allowed: Ticks) -> Ticks {
+  claim result == allowed & (starts | (result <<% 1)) by bits
+
+  // A carry runs from each start to the end of its allowed ticks.
+  allowed & (starts | ~(allowed +% (starts & allowed)))
+}
+
 pub inline fn for_each(set: Ticks, visit: fn(Tick)) {
   var rest = set
   while rest != 0 {
