@@ -162,6 +162,15 @@ test "what it keeps from one rewind to the next changes no finding" {
   expect tally.all(count => count > 200)
 }
 
+test "it doesn't do its work again for the same question" {
+  on = Board.new(level_file.parse("steps 12\ndoor C = a b\nb.a@A.B.C*"))
+  var rewinder = unsurveyed(on)
+  first = rewinder.rewind(Demands.escape(on), 2, none, :from_earlier, 1 << 40)
+  again = rewinder.rewind(Demands.escape(on), 2, none, :from_earlier, 1 << 40)
+  expect first.finding == :ruled_out and again.finding == :ruled_out
+  expect again.effort <= first.effort / 4
+}
+
 test "it gives up at the real limit on crowds, and then makes room for the next question" {
   set_time_limit(120s)
   var rng = random.new(0)
