@@ -34,3 +34,26 @@ test "it hands out just the crowds that aren't covered, cheapest first" (seed: u
     expect crowds.take_next(edit taken) is none
   }
 }
+
+test "after a change, it hands out a crowd again only if it's at the changed tick" (seed: u32) {
+  var rng = random.new(seed), crowds = Crowds.new(1), taken = [u64(0); max_selves]
+  ticks_by_cost = List.filled_by(30, _ => Tick(rng.below(8)))
+  crowds.revise(changed: u64.max_value())
+  for cost, tick in ticks_by_cost {
+    // Each is in its own room, so none covers another.
+    crowds.add(tick, [u64(cost) << 56; max_selves], u32(cost), () => cost)
+  }
+
+  done = rng.between(0, ticks_by_cost.size)
+  for _ in 0..=done { _ = crowds.take_next(edit taken) }  // The last of these isn't finished.
+
+  changed = Tick(rng.below(8))
+  crowds.revise(ticks.only(changed))
+  for cost, tick in ticks_by_cost {
+    if tick == changed or (tick > changed and cost >= done) {
+      expect crowds.take_next(edit taken) == (tick, u32(cost))
+    }
+  }
+
+  expect crowds.take_next(edit taken) is none
+}
