@@ -195,6 +195,7 @@ pub inline fn Crowds.take_next(edit self, edit taken: Crowd) -> (Tick, Doors)? {
     entry = @entries[id - 1]
     @queues[@least_cost] = entry.next_in_queue
     if entry.status is :covered { continue }
+    @entries[id - 1].status = :taken
     @last_taken = id
     stored = @window(id)
     for who in 0..max_selves {
