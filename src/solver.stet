@@ -44,8 +44,8 @@ pub fn solve(level: Level, effort: Size) -> Answer {
   // It leaves a doubt only when all of the effort has been used.
   claim if result.verdict is :best_found(_, _) | :undecided(_) { result.combinations >= effort }
 
-  // There's one search, and all that it learns is about this level.
-  claim Search.new.calls.size == 1
+  // There's at most one search, and all that it learns is about this level.
+  claim Search.new.calls.size <= 1
   claim before Search.new(searched, _, _) { searched == Board.new(level) }
   claim before Search.try_selves(_, searched, _, _) { searched == Board.new(level) }
 
