@@ -117,12 +117,14 @@ spec fn Crowds.entry_is_covered_by(self, index: Int, tick: Int, crowd: Crowd) ->
 // Does nothing if an earlier crowd covers this one.
 pub inline fn Crowds.add(edit self, tick: Tick, added: Crowd, awake: Doors, cost: fn() -> Size) {
   // A crowd is turned away, or struck off, only for one that covers it.
-  claim @entries.size > old @entries.size
-    or any index in 0..@entries.size { @entry_covers(index, tick, added) }
+  claim any index in 0..@entries.size { @entry_covers(index, tick, added) }
   claim every index in 0..old @entries.size {
     @entries[index].status == (old @entries)[index].status
       or (old self).entry_is_covered_by(index, tick, added)
   }
+
+  // One that's kept joins a queue.
+  claim @entries.size == old @entries.size or @queues.has(u32(@entries.size))
 
   bucket = @bucket_of(tick, added)
   var previous = end, id = @buckets[bucket]

@@ -78,6 +78,8 @@ fn read_plan(words: [Text]) -> List<Moves> {
     result.size == words.size and every who, word in words { spelling(result[who]) == word.bytes }
   }
 
+  claim succeeds == every word in words { plan.parse_moves(word) is not none }
+
   var selves = List<Moves>()
   for who, word in words {
     moves = plan.parse_moves(word)
@@ -130,6 +132,10 @@ fn main() -> u8 {
   // It prints the reply and nothing else, or its exit code says that the output was lost.
   claim every run(_) returned reply {
     result == 3 or (io.printed() == reply.text.bytes and result == reply.status.code)
+  }
+
+  claim if result == 3 {
+    after run(_) returned _ { io.with_stdout failed _ }
   }
 
   claim if run failed _ { result == 2 and io.printed() == "".bytes }

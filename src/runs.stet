@@ -120,8 +120,12 @@ pub fn RunLister.next(edit self, on: Board) -> Found? {
   :partial(fork.chosen)
 }
 
+pub spec fn RunLister.is_finished(self) -> Bool { @depth == 0 }
+
 // Cuts the run back to the stops that it shares with the next one, or says that there's no next.
 pub fn RunLister.back_up(edit self, on: Board) -> Bool {
+  claim result != @is_finished()
+
   while @depth > 0 {
     edit fork = @forks[@depth - 1]
     @run[fork.chosen.feature] &= ~ticks.only(replace(edit fork.chosen.tick, 0))

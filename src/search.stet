@@ -252,6 +252,11 @@ fn Combiner.find_run(
     last Rewinder.rewind returned report and report.finding is :ruled_out
   }
 
+  // It says no only when a hold is out of reach or no run is left, and never for want of effort.
+  claim if succeeds and not result {
+    last RunLister.can_reach_each returned false or layer.lister.is_finished()
+  }
+
   layer.lister.start(on, demands, layer.survey.closed)
 
   // Earlier selves have fewer helpers and more bars, so what this one can't reach, they can't.
