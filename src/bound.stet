@@ -181,6 +181,7 @@ proof fn may_still_stand(
   prove plan.without(spare)[who] == moves
   prove may_stand(level, plan, place_before(newest, spare), moves, tick)
   if tick > 0 {
+    // Dropping the spare self adds no hold, and loses none that a door needs.
     prove every switch: Letter {
       (not is_held(level, plan.without(spare), newest, tick, switch)
           or is_held(level, plan, place_before(newest, spare), tick, switch))
