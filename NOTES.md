@@ -10,6 +10,9 @@ SPEC.md is a short brief, so these were decided here.
   lets a run be reduced to masks.
 - **Does a switch stay down?** No. Its lasting effect is that it's held again in each later loop.
 - **How long is "a few dozen steps"?** Up to 63, so that a loop's ticks fit in a 64-bit mask.
+- **Is a switch that no door uses a mistake?** No, it's just floor. But then a line such as `# note`,
+  right above or below the map, is taken as a row, and a self may walk along it. Refusing such
+  switches would catch that, and would also refuse decoys.
 
 ## Rules that must always hold
 1. Every self in a printed timeline can really make its moves, both in the loop that records them
@@ -22,8 +25,7 @@ SPEC.md is a short brief, so these were decided here.
 6. A mistake in a level is reported, and never solved as if it were some other level.
 
 ## Other rules that a user would notice
-- A door whose switch isn't on the map, or a rule for a door that isn't, is a mistake. A switch that
-  no door uses is just floor.
+- A door whose switch isn't on the map, or a rule for a door that isn't, is a mistake.
 - A rule can't name a switch twice, and a door can't have two rules.
 - Whatever isn't drawn is a wall, so a map needs no border and its rows may differ in length.
 - A blank line, `steps` or a rule ends the map, and any more rows after that are a mistake.

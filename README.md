@@ -51,7 +51,7 @@ Either command reads standard input if the level is `-`.
 | 0 | A plan was found, or yours wins |
 | 1 | No number of selves can solve the level, or your plan doesn't win |
 | 2 | The level or the command line has a mistake |
-| 3 | The output couldn't be written |
+| 3 | The output couldn't be written. A closed pipe gives the usual 141 |
 | 4 | The effort ran out before any plan was found |
 
 ## Writing a level
@@ -66,7 +66,8 @@ Either command reads standard input if the level is `-`.
 | `door B = a c !d` | A rule: `B` is open while `a` and `c` are held and `d` isn't |
 | `//` | A comment, to the end of the line |
 
-A letter or an exit may be drawn more than once. levels/ has five samples.
+A letter or an exit may be drawn more than once. levels/ has five samples. Only `//` starts a
+comment: a line such as `# note` is a row of the map, with two walls and four switches.
 
 ## The rules
 - Each loop adds one self. Every self is on the start at tick 0, and at each step they all move or
@@ -93,10 +94,10 @@ them too.
 
 It uses one core. levels/labyrinth.txt takes about 2 ms and 1 MB. `bench/pack.sh` solves 100 levels
 like it in about 0.1 s and 2 MB, and the hardest of 2,000 such levels took 0.15 s and 6 MB. Rewinds
-help less where there's almost no plain floor. If such a level uses all of the default effort, that
-takes about half a minute, and up to about 600 MB. It's meant for small maps: with thousands of
-switch and door cells within reach, each combination can take a millisecond or more, so lower the
-effort.
+help less on a map that's crowded with doors and with switches that shut them. Even a small one can
+use all of the default effort, which takes from half a minute to over three, and up to about 600 MB.
+It's meant for small maps: with thousands of switch, door or exit cells within reach, it can need
+nearly 1 GB, and each combination can take a millisecond or more, so lower the effort.
 
 ## What's proved, and what isn't
 In short, the proofs run from a level's text to what's printed, with one gap: **that the search is
@@ -119,8 +120,9 @@ Proved, for every level and plan:
   wins (src/seal.stet). `solve` looks for that first, so that answer doesn't depend on the search.
 - `solve` says that the effort ran out only when its count of combinations has reached it.
 - A search that runs out of effort doesn't answer "ruled out", and adds nothing more to its memo. A
-  rewind rules demands out only when its queue is empty, and it never ran out of effort or room.
-  Adding a crowd of selves to that queue loses it, or an earlier one, only if another covers it.
+  rewind rules demands out only when its queue hands out no more, and it never ran out of effort or
+  room. Adding a crowd of selves to that queue turns it away, or strikes off an earlier one, only if
+  another covers it.
 - The printed moves, timeline and counts of selves are those of that conclusion
   (src/printout.stet), and so is the exit code, unless the output is lost. Printed moves read back
   as the same moves.
@@ -130,7 +132,8 @@ program would stop with an error.
 
 Only tested:
 - That the search is right when it rules a number out. That covers the board, the runs, the surveys,
-  the memo, and how a rewind takes a step or reuses the last one's work.
+  the memo, and how a rewind takes a step, gets crowds back from its queue or reuses the last one's
+  work.
   - A second solver in oracle/ puts the rules to a SAT solver, and shares none of the search's
     logic. test/second_opinion.stet has it check the rulings for the sample levels, the hard ones
     and over 600 random ones, in loops that are only just too short. Over 150 of those rulings are
@@ -140,5 +143,6 @@ Only tested:
   - On small levels, the search is compared with a plain solver that moves up to three selves at
     once, and with a search that has no rewinds. Its runs are compared with every possible walk.
 - That the search finds a plan when it has the effort, and that the referee accepts it.
+- That it tries no more combinations than `--effort` allows.
 - That a level with no mistake is accepted, and what's said about one that has a mistake.
 - Reading the command line, and opening the file that it names.
