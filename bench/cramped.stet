@@ -2,7 +2,8 @@
 import random { Rng }
 
 // A crowded level, with up to four switches and four doors. A letter may be drawn more than once,
-// and a door may have any mix of switches that open it and shut it.
+// and a door may have any mix of switches that open it and shut it. A switch that ends up in no
+// rule is drawn as floor.
 pub fn random_level(edit rng: Rng, max_cells: Int, max_steps: Int) -> Text {
   height = rng.between(1, 3)
   width = max_cells / height
@@ -16,10 +17,20 @@ pub fn random_level(edit rng: Rng, max_cells: Int, max_steps: Int) -> Text {
   // The map is filled a column at a time, so that doors tend to stand between the start and the
   // exit.
   placed = cells.map(symbol => (random_depth(edit rng, symbol), symbol)).sorted()
-  var text = "steps {rng.between(max_steps / 2, max_steps)}\n"
-  for door in doors.chars { text.add("door {door} ={random_rule(edit rng, switches)}\n") }
+  var text = "steps {rng.between(max_steps / 2, max_steps)}\n", named = ""
+  for door in doors.chars {
+    rule = random_rule(edit rng, switches)
+    text.add("door {door} ={rule}\n")
+    named.add(rule)
+  }
+
   for row in 0..height {
-    for column in 0..width { text.push_char(Char(placed[column * height + row].1)) }
+    for column in 0..width {
+      symbol = placed[column * height + row].1
+      is_decoy = symbol is 'a'..='z' and not named.bytes.has(symbol)
+      text.push_char(if is_decoy { '.' } else { Char(symbol) })
+    }
+
     text.add("\n")
   }
 

@@ -2,8 +2,8 @@ import ./level_file
 
 fn board_of(text: Str) -> Board { Board.new(level_file.parse(text)) }
 
-// Switch a only opens, b opens one door and shuts another, and z does nothing.
-const airlock = "steps 9\ndoor C = a !b\n@zab\nBC.*"
+// Switch a only opens, b opens one door and shuts another, and z's door is walled off.
+const airlock = "steps 9\ndoor C = a !b\n@zab\nBC.*#Z"
 
 test "features are sorted by kind, and know what they need and what they clash with" {
   board = board_of(airlock)

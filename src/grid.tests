@@ -22,10 +22,10 @@ test "a huge map is cut down to the cells around the start" {
 }
 
 test "a distance goes around what it can't cross, and may end there" {
-  grid = grid_of("steps 9\n@a*\n...")
+  grid = grid_of("steps 9\n@a*#A\n...")
   expect grid.distance_to_exit(_ => true) == 2
   expect grid.distance_to_exit(tile => tile == :floor) == 4
-  expect grid_of("steps 9\n@a*").distance_to_exit(tile => tile == :floor) == too_far
+  expect grid_of("steps 9\n@a*#A").distance_to_exit(tile => tile == :floor) == too_far
 }
 
 // Walks to the exit, past a door that's only open at one tick.

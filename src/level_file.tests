@@ -63,7 +63,7 @@ test "a damaged level is read or refused, without a panic" (position: u8, new_by
   expect parsed.tile(parsed.start) == :floor
 }
 
-// It has every tile somewhere, so any rule is allowed.
+// It has every tile somewhere, so any rule is allowed, and some door uses each switch.
 fn any_level(edit rng: Rng) -> Level {
   var tiles: List<Tile> = [:floor, :exit, :wall, :wall]
   for letter in 0..letter_count { tiles.extend([:switch(letter), :door(letter)]) }
@@ -78,6 +78,11 @@ fn any_level(edit rng: Rng) -> Level {
     split = rng.between(0, switches.size)
     door = Door { opened_by: switches[..split], shut_by: switches[split..] }
     if switches.size < 5 { door = Door { opened_by: [letter], shut_by: [] } }
+  }
+
+  for switch in 0..letter_count {
+    is_used = doors.any(door => door.opened_by.has(switch) or door.shut_by.has(switch))
+    if not is_used { doors[switch].opened_by.push(switch) }
   }
 
   start = Point { row, column: rows[row].size - 1 }

@@ -114,7 +114,7 @@ test "it's not always best to go back through a door as soon as it can be done" 
       Demands { wanted: [4096, 528, 4096, 0, 0, 0], barred: [0, 64, 256, 64, 32, 272] },
     ),
     (
-      "steps 12\ndoor A = !d\ndoor B = b !d\ndoor C = b\ndoor D = a b !d\nbB#aA\ncCdDA\n@aDb*",
+      "steps 12\ndoor A = !d\ndoor B = b !d\ndoor C = b\ndoor D = a b !d\nbB#aA\n.CdDA\n@aDb*",
       2,
       Demands { wanted: [0, 0, 1024, 528, 0, 0, 0, 0], barred: [0, 0, 0, 32, 16, 258, 132, 4676] },
     ),

@@ -46,7 +46,7 @@ test "a plan whose last self has to shut a door on an earlier one is rejected" {
   // Self 1 is in B at tick 1, on its way to a. Self 2 has to cross b just then to be out in time.
   expect fewest("steps 3\ndoor B = !b\n*\nA\nb\n@Ba", 4) is none
   expect fewest("steps 4\ndoor B = !b\n*\nA\nb\n@Ba", 4) == 2
-  expect fewest("steps 3\ndoor B = !c\n*\nA\nb\n@Bac", 4) == 2
+  expect fewest("steps 3\ndoor B = !c\n*\nA\n.\n@Bac", 4) == 2
 }
 
 test "it gives up when its effort runs out, and no later" {
