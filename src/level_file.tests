@@ -55,6 +55,15 @@ test "each other mistake is explained" {
     == "door A depends on switch b, which isn't on the map"
 }
 
+test "any other mistake comes before a switch that no door uses" {
+  expect mistake_in("steps 9\n\n#@b.A*#\n") == "door A depends on switch a, which isn't on the map"
+  expect mistake_in("steps 5\ndoor B = a\n@z*") == "door B has a rule but isn't on the map"
+  expect mistake_in("steps 5\n@z") == "the map needs an exit, drawn as *"
+  expect mistake_in("steps 5\nz*") == "the map needs a start, drawn as @"
+  expect mistake_in("@z*") == "the level needs a line such as: steps 20"
+  expect mistake_in("steps 5\n@z*\nsteps 5") == "line 3: the steps were already given"
+}
+
 test "a damaged level is read or refused, without a panic" (position: u8, new_byte: u8?) {
   var text = copy "steps 12 // clock\ndoor B = a !c\n\n #a\n@cAB*\n".bytes
   index = Int(position) % text.size

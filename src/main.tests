@@ -95,3 +95,55 @@ test "bad input is refused" with scenarios {
     expect run_command("solve trap --effort 0").exit_code == 2
   })
 }
+
+fn unused_switch(line: Int, switch: Char) -> CommandResult {
+  advice = "(a comment starts with //, and a decoy is drawn as .)"
+  refusal("line {line}: no door uses switch {switch} {advice}")
+}
+
+test "a level with a switch that no door uses is neither solved nor checked" with scenarios {
+  with_tool(() => {
+    for (text, line, switch) in [
+      ("steps 12\n\n# warmup\n#a.@.A.*#\n#########\n", 3, 'w'),
+      ("// the first level\nsteps 12\n\n#a.@.A.*#\n// its title\n# tutorial\n", 6, 't'),
+      ("steps 9\ndoor A = b\n\n#@ba.A*#\n", 4, 'a'),
+      ("steps 9\n\n#@.*#z#\n#b#z###\n", 3, 'z'),
+    ] {
+      expect run_command("solve -", input: text) == unused_switch(line, switch)
+      expect run_command("check - DRRRUR", input: text) == unused_switch(line, switch)
+    }
+  })
+}
+
+test "a title in a comment isn't part of the map" with scenarios {
+  with_tool(() => {
+    result = run_command("solve -", input: "steps 12\n\n// warmup\n#a.@.A.*#\n#########\n")
+    expect result.exit_code == 0 and without_count(result.stdout) == """
+      Solved with 2 selves, which is the minimum.
+
+      Moves
+        self 1  LL
+        self 2  RRRR
+
+      Timeline
+        tick    0
+        self 1  ..aaa
+        self 2  ..A.*
+        door A  ##___
+      """
+  })
+}
+
+test "a door uses a switch that only shuts it" with scenarios {
+  with_tool(() => {
+    expect run_command("check - RRRR", input: "steps 6\ndoor A = !b\n\n#@b.A*#\n")
+      == CommandResult { stdout: "The plan wins with 1 self.\n" }
+  })
+}
+
+test "a note that's spelled from the level's own switches is a row" with scenarios {
+  with_tool(() => {
+    expect run_command("check - URRDR", input: "steps 12\ndoor A = a b d\n\n# bad\n#d@A.*#\n")
+      == CommandResult { stdout: "The plan wins with 1 self.\n" }
+  })
+}
