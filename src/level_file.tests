@@ -135,3 +135,53 @@ test "a level with no mistake is accepted, however it's laid out" (seed: u32) {
   map = any_level(edit rng)
   expect parse(written(edit rng, map)) == map
 }
+
+// Gives each door its own switch or a rule, and returns the rules and the switches in use.
+fn any_rules(edit rng: Rng, doors: [u8]) -> (List<Text>, List<u8>) {
+  var rules = List<Text>(), used = List<u8>()
+  for door in doors {
+    if rng.chance(0.5) {
+      used.push(door.lower_ascii())
+      continue
+    }
+
+    switches = rng.sample("abyz".bytes, rng.between(1, 3))
+    terms = switches.map(switch => "{if rng.chance(0.5) { "!" } else { "" }}{Char(switch)}")
+    rules.push("door {Char(door)} = {terms.join(" ")}")
+    used.extend(switches)
+  }
+
+  (rules, used)
+}
+
+test "a level is refused just when a switch has no door, at the first place that one is drawn" {
+  var refused = 0, accepted = 0
+  for seed in 0..1000 {
+    var rng = random.new(seed)
+    doors = rng.sample("ABYZ".bytes, rng.between(0, 4))
+    (rules, used) = any_rules(edit rng, doors)
+    var cells = concat(["@*", doors, used])
+    for _ in 0..rng.below(12) { cells.push("abyz.###"[rng.below(8)]) }
+    rng.shuffle(edit cells)
+
+    var others = rules + ["steps 1", "", "// a lazy note"]
+    rng.shuffle(edit others)
+    split = rng.between(0, others.size)
+    var lines = copy others[..split], expected: Text? = none
+    for row in cells.chunks(rng.between(1, 6)) {
+      if rng.chance(0.3) { lines.push("// by and by") }
+      lines.push(row.utf8_lossy())
+      if expected is none
+          and row.first_where(cell => cell is 'a'..='z' and not used.has(cell)) is some(switch) {
+        expected = "line {lines.size}: no door uses switch {Char(switch)}"
+          + " (a comment starts with //, and a decoy is drawn as .)"
+      }
+    }
+
+    text = (lines + others[split..]).join(["\n", "\r\n", " // a buzz\n"][rng.below(3)])
+    expect (text, mistake_in(text)) == (text, expected else "none")
+    if expected is none { accepted += 1 } else { refused += 1 }
+  }
+
+  expect refused > 300 and accepted > 300
+}

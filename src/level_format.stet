@@ -10,6 +10,7 @@ pub spec fn describe(lines: [Str], level: Level) -> Bool {
     and give_steps(lines, level.steps)
     and is_drawn(level.rows, :exit)
     and have_one_rule_each(lines)
+    and uses_every_switch(level)
     and every letter in 0..letter_count {
       give_door(lines, level.rows, letter, level.doors[letter])
     }
@@ -146,4 +147,18 @@ pub spec fn give_door(lines: [Str], rows: [List<Tile>], letter: Letter, door: Do
     } else {
       door.opened_by == [letter] and door.shut_by.is_empty()
     }
+}
+
+// A door on the map is opened or shut by this switch.
+pub spec fn is_used(level: Level, switch: Letter) -> Bool {
+  any letter in 0..letter_count {
+    is_drawn(level.rows, :door(letter))
+      and (level.doors[letter].opened_by.has(switch) or level.doors[letter].shut_by.has(switch))
+  }
+}
+
+pub spec fn uses_every_switch(level: Level) -> Bool {
+  every switch in 0..letter_count {
+    if is_drawn(level.rows, :switch(switch)) { is_used(level, switch) }
+  }
 }

@@ -5,11 +5,16 @@ import io
 import system
 import ./level { Level }
 import ./level_file
+import ./level_format { uses_every_switch }
 import ./plan { Moves, spelling }
 import ./printout
 import ./referee { is_at_fault, wins }
 import ./report
 import ./solver
+
+// A level with a switch that no door uses is never solved or checked.
+claim before solver.solve(level, _) { uses_every_switch(level) }
+claim before referee.first_fault(level, _) { uses_every_switch(level) }
 
 // Works on time-loop puzzles, in which your earlier selves replay their moves beside you.
 data Options { command: Command }
