@@ -18,6 +18,7 @@ pub type Problem =
   | no_exit
   | missing_door(Letter)
   | missing_switch(door: Letter, switch: Letter)
+  | unused_switch(Letter)
 
 // A mistake that isn't on any one line has no line number.
 pub data Mistake { line: Int?, problem: Problem }
@@ -37,7 +38,7 @@ pub fn parse(text: Str) -> Level {
   }
 
   lines = text.trim_prefix("\u{feff}").lines()
-  var draft = Draft {}
+  var draft = Draft {}, line_of_row = List<Int>()
   for index, line in lines {
     // The draft says just what the lines so far do.
     invariant draft.has_read(lines[..index])
@@ -45,9 +46,14 @@ pub fn parse(text: Str) -> Level {
     spec before = draft
     draft.read_line(line) catch problem { fail Mistake { line: index + 1, problem } }
     proof read_one_more(before, draft, lines[..index + 1])
+    if draft.rows.size > line_of_row.size { line_of_row.push(index + 1) }
   }
 
   parsed = draft.finish() catch problem { fail Mistake { line: none, problem } }
+  if first_unused_switch(parsed) is some((row, switch)) {
+    fail Mistake { line: line_of_row[row], problem: :unused_switch(switch) }
+  }
+
   proof read_all(draft, lines, parsed)
   parsed
 }
@@ -167,6 +173,30 @@ fn Draft.has(self, tile: Tile) -> Bool {
   @rows.any(row => row.has(tile))
 }
 
+// Returns the switch's row and its letter.
+fn first_unused_switch(parsed: Level) -> (Size, Letter)? {
+  proved require only_drawn_doors_have_switches(parsed)
+  claim if result is some((row, switch)) {
+    row < parsed.rows.size
+      and parsed.rows[row].has(:switch(switch))
+      and not format.is_used(parsed, switch)
+  } else {
+    format.uses_every_switch(parsed)
+  }
+
+  is_used = List.filled_by(letter_count, switch => {
+    parsed.doors.any(door => door.opened_by.has(switch) or door.shut_by.has(switch))
+  })
+
+  for row, tiles in parsed.rows {
+    for tile in tiles {
+      if tile is :switch(switch) and not is_used[switch] { return (row, switch) }
+    }
+  }
+
+  none
+}
+
 fn lone_tile(word: Str) -> Tile? {
   if word.size == 1 { tile_of(word[0]) } else { none }
 }
@@ -200,6 +230,7 @@ pub fn Mistake.message(self) -> Text {
     :missing_door(door) => "door {door_name(door)} has a rule but isn't on the map"
     :missing_switch(door, switch) =>
       "door {door_name(door)} depends on switch {switch_name(switch)}, which isn't on the map"
+    :unused_switch(switch) => "no door uses switch {switch_name(switch)} (a comment starts with //, and a decoy is drawn as .)"
   }
 
   if @line is some(line) { "line {line}: {problem}" } else { problem }

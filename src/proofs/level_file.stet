@@ -91,7 +91,9 @@ spec fn Draft.becomes(self, parsed: Level) -> Bool {
 }
 
 spec fn Draft.has_door(self, letter: Letter, door: Door) -> Bool {
-  if not format.is_drawn(@rows, :door(letter)) { return not @rules.has(letter) }
+  if not format.is_drawn(@rows, :door(letter)) {
+    return not @rules.has(letter) and door.opened_by.is_empty() and door.shut_by.is_empty()
+  }
 
   (every switch in door.opened_by + door.shut_by { format.is_drawn(@rows, :switch(switch)) })
     and if @rules.get(letter) is some(rule) {
@@ -99,6 +101,13 @@ spec fn Draft.has_door(self, letter: Letter, door: Door) -> Bool {
     } else {
       door.opened_by == [letter] and door.shut_by.is_empty()
     }
+}
+
+spec fn only_drawn_doors_have_switches(parsed: Level) -> Bool {
+  every letter, door in parsed.doors {
+    format.is_drawn(parsed.rows, :door(letter))
+      or (door.opened_by.is_empty() and door.shut_by.is_empty())
+  }
 }
 
 proof fn read_one_more(before: Draft, after: Draft, lines: [Str]) {
@@ -114,6 +123,6 @@ proof fn read_one_more(before: Draft, after: Draft, lines: [Str]) {
 }
 
 proof fn read_all(draft: Draft, lines: [Str], parsed: Level) {
-  require draft.has_read(lines), draft.becomes(parsed)
+  require draft.has_read(lines), draft.becomes(parsed), format.uses_every_switch(parsed)
   claim format.describe(lines, parsed)
 }
