@@ -66,8 +66,16 @@ Either command reads standard input if the level is `-`.
 | `door B = a c !d` | A rule: `B` is open while `a` and `c` are held and `d` isn't |
 | `//` | A comment, to the end of the line |
 
-A letter or an exit may be drawn more than once. levels/ has five samples. Only `//` starts a
-comment: a line such as `# note` is a row of the map, with two walls and four switches.
+A letter or an exit may be drawn more than once. levels/ has five samples.
+
+A switch that no door uses is a mistake, even if no self could reach it, so draw a decoy as `.`. A
+door on the map uses each switch that its rule names, with or without `!`, or the switch of its own
+letter if it has no rule.
+
+Only `//` starts a comment. A line such as `# note` beside the map is read as a row, and is refused
+if no door uses one of its letters. But a note that's spelled wholly from the level's own switches
+and doors can't be told from a row, and stays one. In a level that uses `a`, `b` and `d`, a self can
+walk along `# bad`.
 
 ## The rules
 - Each loop adds one self. Every self is on the start at tick 0, and at each step they all move or
@@ -106,7 +114,7 @@ they don't say that the program finishes, or that it never stops with an error.
 
 Proved, for every level and plan:
 - A level that's accepted has no mistake, and is the level that its text describes
-  (src/level_format.stet).
+  (src/level_format.stet). A level with a switch that no door uses is never solved or checked.
 - The referee accepts a plan exactly when it wins by the rules above. Otherwise the fault that it
   names is real, and nothing went wrong in an earlier loop, or at an earlier tick of that one.
   `check` gives it the moves that you wrote, and prints its answer.
@@ -144,5 +152,6 @@ Only tested:
     once, and with a search that has no rewinds. Its runs are compared with every possible walk.
 - That the search finds a plan when it has the effort, and that the referee accepts it.
 - That it tries no more combinations than `--effort` allows.
-- That a level with no mistake is accepted, and what's said about one that has a mistake.
+- That a level with no mistake is accepted, and what's said about one that has a mistake, such as
+  which unused switch is named, and on which line.
 - Reading the command line, and opening the file that it names.
