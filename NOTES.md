@@ -12,7 +12,10 @@ None.
    out of effort rules nothing out.
 5. Merging or skipping runs never loses a solution: what's ruled out really can't be done.
 6. A mistake in a level is reported, and never solved as if it were some other level.
-7. A level with a switch that no door uses is never solved or checked.
+7. A level with a switch that no door uses is never solved, clocked or checked.
+8. Every row that `clock` prints is true of every length in it: no fewer selves than it says can
+   win, and a row that says "no number of selves" has no plan at all.
+9. Every plan that a row counts, printed or not, wins at every length in that row.
 
 ## Other rules that a user would notice
 - A door whose switch isn't on the map, or a rule for a door that isn't, is a mistake.
@@ -27,3 +30,9 @@ None.
 - The timeline shows the last loop, and stops at the last tick on which any self moves.
 - The same level and effort always give the same answer. Among plans with the fewest selves, the one
   that's printed isn't always the quickest.
+- `clock` treats the level's own length like any other, so that length changes only which row is
+  marked.
+- `clock` leaves a length unsettled only when all of the effort has been used. It shares the effort
+  among the lengths, so `solve --steps N` may settle one that `clock` doesn't with the same effort.
+- The plan that `clock --plans` prints for a length needn't be the one that `solve` prints for it.
+- With `--steps`, a level's own `steps` line is still read, and a mistake in it is still reported.
