@@ -25,6 +25,9 @@ pub fn Level.tile(self, at: Point) -> Tile {
   row.get(at.column) else :wall
 }
 
+// The same map and doors, in a loop of another length.
+pub spec fn with_steps(level: Level, steps: Steps) -> Level { Level { ..level, steps } }
+
 pub fn switch_name(letter: Letter) -> Char { Char(u8('a') + u8(letter)) }
 
 pub fn door_name(letter: Letter) -> Char { Char(u8('A') + u8(letter)) }

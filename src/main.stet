@@ -1,9 +1,9 @@
-// selves solve LEVEL [--effort N]
-// selves check LEVEL MOVES...
+// selves solve LEVEL [--effort N] [--steps N]
+// selves check LEVEL MOVES... [--steps N]
 import cli
 import io
 import system
-import ./level { Level }
+import ./level { Level, Steps, with_steps }
 import ./level_file
 import ./level_format { uses_every_switch }
 import ./plan { Moves, spelling }
@@ -20,18 +20,25 @@ claim before referee.first_fault(level, _) { uses_every_switch(level) }
 data Options { command: Command }
 
 type Command =
-  | solve(level: cli.FileOrDash, Solve)          // find a plan with the fewest selves
-  | check(level: cli.FileOrDash, moves: Selves)  // replay a plan: a word of U D L R . for each self
+  | solve(level: cli.FileOrDash, Solve)  // find a plan with the fewest selves
+  // replay a plan: a word of U D L R . for each self
+  | check(level: cli.FileOrDash, moves: Selves, Check)
 
 data Solve {
   effort: Effort = 50_000_000,  // the most combinations of runs to try
+  steps: Steps?,                // the length of the loop, in place of the level's own
+}
+
+data Check {
+  steps: Steps?,  // the length of the loop, in place of the level's own
 }
 
 type Effort = Int where 1 <= it <= 1 << 56
 type Selves = List<Text> where it.size > 0
 
 Options is cli.Cli { command as "COMMAND" }
-Solve is cli.Cli { effort as "--effort N" }
+Solve is cli.Cli { effort as "--effort N", steps as "--steps N" }
+Check is cli.Cli { steps as "--steps N" }
 
 table Status  | code: u8 {
   success     | 0
@@ -53,6 +60,12 @@ fn read_level(file: cli.FileOrDash) -> Level {
   level_file.parse(bytes.utf8_lossy()) catch mistake {
     fail BadInput { message: mistake.message() }
   }
+}
+
+fn retimed(take level: Level, steps: Steps?) -> Level {
+  claim result == if steps is some(given) { with_steps(level, given) } else { level }
+
+  Level { ..level, steps: steps else level.steps }
 }
 
 // The exit codes in README.md.
@@ -117,15 +130,18 @@ fn run(command: Command) -> Reply {
   claim if succeeds {
     any read_level(from) returned level {
       match command {
-        :solve(file, options) => from == file and result == solve_level(level, options.effort)
-        :check(file, words) => from == file and result == check_plan(level, read_plan(words))
+        :solve(file, options) =>
+          from == file and result == solve_level(retimed(level, options.steps), options.effort)
+        :check(file, words, options) =>
+          from == file and result == check_plan(retimed(level, options.steps), read_plan(words))
       }
     }
   }
 
   match command {
-    :solve(file, options) => solve_level(read_level(file), options.effort)
-    :check(file, words) => check_plan(read_level(file), read_plan(words))
+    :solve(file, options) => solve_level(retimed(read_level(file), options.steps), options.effort)
+    :check(file, words, options) =>
+      check_plan(retimed(read_level(file), options.steps), read_plan(words))
   }
 }
 

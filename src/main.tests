@@ -147,3 +147,62 @@ test "a note that's spelled from the level's own switches is a row" with scenari
       == CommandResult { stdout: "The plan wins with 1 self.\n" }
   })
 }
+
+const detour =
+  "steps 9\n\n#########\n#a..#####\n#.@.A.B*#\n#..b###.#\n#.#####.#\n#.......#\n#########\n"
+
+test "--steps sets the length of the loop" with scenarios {
+  with_tool(() => {
+    expect run_command("solve - --steps 5", input: detour) == CommandResult {
+      stdout: """
+        Solved with 3 selves, which is the minimum.
+        Tried 12 combinations of runs.
+
+        Moves
+          self 1  DR
+          self 2  UL
+          self 3  RRRRR
+
+        Timeline
+          tick    0    5
+          self 1  ..bbbb
+          self 2  ..aaaa
+          self 3  ..A.B*
+          door A  ##____
+          door B  ##____
+
+        """,
+    }
+
+    expect run_command("check - LDDDRRRRRRUUU --steps 13", input: detour)
+      == CommandResult { stdout: "The plan wins with 1 self.\n" }
+  })
+}
+
+test "--steps gives the same answer as editing the level" with scenarios {
+  with_tool(() => {
+    for steps in [1, 4, 5, 7, 12, 13, 63] {
+      edited = detour.replace("steps 9", "steps {steps}")
+      for command in ["solve -", "solve - --effort 3", "check - LDDDRRRRRRUUU"] {
+        expect run_command("{command} --steps {steps}", input: detour)
+          == run_command(command, input: edited)
+      }
+    }
+  })
+}
+
+test "--steps has to be from 1 to 63, and doesn't excuse the level's own line" with scenarios {
+  with_tool(() => {
+    for command in ["solve -", "check - R"] {
+      for steps in ["0", "64", "-1", "x"] {
+        result = run_command("{command} --steps {steps}", input: detour)
+        expect result.exit_code == 2 and result.stdout == "" and result.stderr.contains("--steps")
+      }
+
+      expect run_command("{command} --steps 5", input: "@*")
+        == refusal("the level needs a line such as: steps 20")
+      expect run_command("{command} --steps 5", input: "steps 64\n@*")
+        == refusal("line 1: write steps and a number from 1 to 63")
+    }
+  })
+}
