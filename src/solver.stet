@@ -16,6 +16,15 @@ pub type Verdict =
 
 pub data Answer { verdict: Verdict, combinations: Int }
 
+// What's known so far about the fewest selves that a level needs.
+pub data Bounds {
+  // There's no plan with this many selves, or with fewer.
+  ruled_out: Size = 0,
+  // If this many can't win, no number can.
+  most: Size,
+  best: List<Moves>? = none,
+}
+
 // One hard number of selves mustn't use up the effort before a larger number has found any plan, so
 // each but the largest gets only a part of what's left.
 const shares = 4
@@ -65,46 +74,63 @@ pub fn solve(level: Level, effort: Size) -> Answer {
     is_impossible(level) or Search.try_selves(selves: most_selves(level)) returned :ruled_out
   }
 
-  if seal.is_sealed(level) { return Answer { verdict: :impossible, combinations: 0 } }
+  var bounds = Bounds.new(level)
+  combinations = bounds.narrow(level, effort)
+  Answer { verdict: bounds.verdict(), combinations }
+}
+
+// This much is known without a search.
+pub fn Bounds.new(level: Level) -> Bounds {
+  Bounds { most: if seal.is_sealed(level) { 0 } else { most_selves(level) } }
+}
+
+pub fn Bounds.is_settled(self) -> Bool { @ruled_out >= @most_to_try() }
+
+fn Bounds.most_to_try(self) -> Int {
+  if @best is some(plan) { plan.size - 1 } else { @most }
+}
+
+// Searches the numbers of selves that are still in doubt, and returns how many combinations it
+// tried.
+pub fn Bounds.narrow(edit self, level: Level, effort: Size) -> Int {
+  if @is_settled() { return 0 }
 
   on = Board.new(level)
-  most = most_selves(level)
-  var search = Search.new(on), ruled_out: Size = 0, best: List<Run>? = none, selves: Size = 0
+  most = @most_to_try()
+  var search = Search.new(on), best: List<Run>? = none, selves = @ruled_out
 
   // Count up until there's a plan, and then down until there isn't a smaller one.
   while search.combinations() < effort {
     left = effort - search.combinations()
     selves = if best is some(runs) { runs.size - 1 } else { min(selves + 1, most) }
-    if selves <= ruled_out { break }
+    if selves <= @ruled_out { break }
 
     share = if best is none and selves < most { left.ceil_div(shares) } else { left }
     match search.try_selves(on, selves, share) {
       :found(runs) => best = runs
-      :ruled_out => ruled_out = selves
+      :ruled_out => @ruled_out = selves
       :gave_up => {}
     }
   }
 
-  combinations = search.combinations()
-  runs = best else return Answer {
-    verdict: if ruled_out == most { :impossible } else { :undecided(ruled_out) },
-    combinations,
-  }
+  if best is some(runs) { @best = refereed_plan(level, on, runs) }
+  search.combinations()
+}
 
+fn refereed_plan(level: Level, on: Board, runs: [Run]) -> List<Moves> {
   plan = runs.map(run => on.moves_for(run) else panic("the search made a run that no walk fits"))
   if referee.first_fault(level, plan) is not none {
     panic("the referee rejected the search's plan")
   }
 
-  if plan.size <= ruled_out {
+  plan
+}
+
+pub fn Bounds.verdict(self) -> Verdict {
+  plan = @best else return if @is_settled() { :impossible } else { :undecided(@ruled_out) }
+  if plan.size <= @ruled_out {
     panic("the search ruled out a number of selves that can win")
   }
 
-  verdict: Verdict = if plan.size == ruled_out + 1 {
-    :minimum(plan)
-  } else {
-    :best_found(plan, ruled_out)
-  }
-
-  Answer { verdict, combinations }
+  if @is_settled() { :minimum(plan) } else { :best_found(plan, @ruled_out) }
 }

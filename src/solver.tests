@@ -82,3 +82,14 @@ test "a switch that traps its holder is seen at once, and not after every way to
   rules = "door A = !a b\ndoor B = a b\ndoor C = !b !c\ndoor D = !a"
   expect verdict_on("steps 14\n{rules}\nbcaaBC.\nAaD@#A*", effort: 100_000) == :impossible
 }
+
+test "a search that starts from what's known ends where solve does" (seed: u32, effort: u8) {
+  map = level_file.parse(samples.level_needing_help(seed, max_cells: 8, max_steps: 7))
+  var resumed = Bounds.new(map), fresh = Bounds.new(map)
+  _ = resumed.narrow(map, effort)
+  _ = resumed.narrow(map, 1_000_000)
+  _ = fresh.narrow(map, 1_000_000)
+
+  expect resumed.is_settled() and resumed.best?.size == fresh.best?.size
+  expect resumed.narrow(map, 1_000_000) == 0
+}
