@@ -1,8 +1,10 @@
 // selves solve LEVEL [--effort N] [--steps N]
 // selves check LEVEL MOVES... [--steps N]
+// selves clock LEVEL [--effort N]
 import cli
 import io
 import system
+import ./clock
 import ./level { Level, Steps, with_steps }
 import ./level_file
 import ./level_format { uses_every_switch }
@@ -23,15 +25,22 @@ type Command =
   | solve(level: cli.FileOrDash, Solve)  // find a plan with the fewest selves
   // replay a plan: a word of U D L R . for each self
   | check(level: cli.FileOrDash, moves: Selves, Check)
+  | clock(level: cli.FileOrDash, ClockOptions)  // show the fewest selves for each length of loop
 
 data Solve {
-  effort: Effort = 50_000_000,  // the most combinations of runs to try
-  steps: Steps?,                // the length of the loop, in place of the level's own
+  effort: Effort = default_effort,  // the most combinations of runs to try
+  steps: Steps?,                    // the length of the loop, in place of the level's own
 }
 
 data Check {
   steps: Steps?,  // the length of the loop, in place of the level's own
 }
+
+data ClockOptions {
+  effort: Effort = default_effort,  // the most combinations of runs to try, over all the lengths
+}
+
+const default_effort = 50_000_000
 
 type Effort = Int where 1 <= it <= 1 << 56
 type Selves = List<Text> where it.size > 0
@@ -39,6 +48,7 @@ type Selves = List<Text> where it.size > 0
 Options is cli.Cli { command as "COMMAND" }
 Solve is cli.Cli { effort as "--effort N", steps as "--steps N" }
 Check is cli.Cli { steps as "--steps N" }
+ClockOptions is cli.Cli { effort as "--effort N" }
 
 table Status  | code: u8 {
   success     | 0
@@ -91,6 +101,20 @@ fn solve_level(level: Level, effort: Effort) -> Reply {
   Reply { status, text: report.answer_text(level, answer) }
 }
 
+fn clock_level(take level: Level, options: ClockOptions) -> Reply {
+  own = level.steps
+  rows = clock.chart(level, options.effort).rows
+  status: Status = if rows.any(row => row.verdict is :minimum(_) | :best_found(_, _)) {
+    :success
+  } else if rows.all(row => row.verdict is :impossible) {
+    :no_win
+  } else {
+    :undecided
+  }
+
+  Reply { status, text: report.table_text(rows, own) }
+}
+
 fn read_plan(words: [Text]) -> List<Moves> {
   claim if succeeds {
     result.size == words.size and every who, word in words { spelling(result[who]) == word.bytes }
@@ -134,6 +158,7 @@ fn run(command: Command) -> Reply {
           from == file and result == solve_level(retimed(level, options.steps), options.effort)
         :check(file, words, options) =>
           from == file and result == check_plan(retimed(level, options.steps), read_plan(words))
+        :clock(file, options) => from == file and result == clock_level(level, options)
       }
     }
   }
@@ -142,6 +167,7 @@ fn run(command: Command) -> Reply {
     :solve(file, options) => solve_level(retimed(read_level(file), options.steps), options.effort)
     :check(file, words, options) =>
       check_plan(retimed(read_level(file), options.steps), read_plan(words))
+    :clock(file, options) => clock_level(read_level(file), options)
   }
 }
 

@@ -101,7 +101,7 @@ fn unused_switch(line: Int, switch: Char) -> CommandResult {
   refusal("line {line}: no door uses switch {switch} {advice}")
 }
 
-test "a level with a switch that no door uses is neither solved nor checked" with scenarios {
+test "a level with a switch that no door uses isn't solved, clocked or checked" with scenarios {
   with_tool(() => {
     for (text, line, switch) in [
       ("steps 12\n\n# warmup\n#a.@.A.*#\n#########\n", 3, 'w'),
@@ -110,6 +110,7 @@ test "a level with a switch that no door uses is neither solved nor checked" wit
       ("steps 9\n\n#@.*#z#\n#b#z###\n", 3, 'z'),
     ] {
       expect run_command("solve -", input: text) == unused_switch(line, switch)
+      expect run_command("clock -", input: text) == unused_switch(line, switch)
       expect run_command("check - DRRRUR", input: text) == unused_switch(line, switch)
     }
   })
@@ -204,5 +205,63 @@ test "--steps has to be from 1 to 63, and doesn't excuse the level's own line" w
       expect run_command("{command} --steps 5", input: "steps 64\n@*")
         == refusal("line 1: write steps and a number from 1 to 63")
     }
+  })
+}
+
+const labyrinth: [u8] = embed "../levels/labyrinth.txt"
+
+fn printed(lines: [Str], exit_code: Int = 0) -> CommandResult {
+  CommandResult { exit_code, stdout: lines.join("\n") + "\n" }
+}
+
+test "clock prints the fewest selves for each length of loop" with scenarios {
+  with_tool(() => {
+    scenarios.write_file("labyrinth", labyrinth)
+    expect run_command("clock labyrinth") == printed([
+      "1 to 35 steps: no number of selves",
+      "36 steps: 7 selves (this level has 36)",
+      "37 to 42 steps: 6 selves",
+      "43 to 63 steps: 5 selves",
+    ])
+
+    expect run_command("clock -", input: detour) == printed([
+      "1 to 4 steps: no number of selves",
+      "5 to 6 steps: 3 selves",
+      "7 to 12 steps: 2 selves (this level has 9)",
+      "13 to 63 steps: 1 self",
+    ])
+  })
+}
+
+test "clock succeeds if any length has a plan, even if the level's own has none" with scenarios {
+  with_tool(() => {
+    expect run_command("clock -", input: "steps 5\n\n#@{".".repeat(62)}*#\n")
+      == printed(["1 to 62 steps: no number of selves (this level has 5)", "63 steps: 1 self"])
+  })
+}
+
+test "clock tells an impossible level from one that it couldn't decide" with scenarios {
+  with_tool(() => {
+    expect run_command("clock -", input: "steps 20\n\n#@.Aa*#\n")
+      == printed(["1 to 63 steps: no number of selves (this level has 20)"], exit_code: 1)
+
+    undecided = run_command("clock trap --effort 1")
+    expect undecided.exit_code == 4
+    expect undecided.stdout.starts_with("1 to 3 steps: no number of selves\n")
+    expect undecided.stdout.contains(" 63 steps: 1 or more selves, if any, not settled")
+  })
+}
+
+test "clock refuses what solve does, and --steps too" with scenarios {
+  with_tool(() => {
+    expect run_command("clock x") == refusal("\"x\": no such file or folder")
+    expect run_command("clock -", input: "@*")
+      == refusal("the level needs a line such as: steps 20")
+    for options in ["--steps 5", "--effort 0", "--effort {(1 << 56) + 1}"] {
+      result = run_command("clock trap {options}")
+      expect result.exit_code == 2 and result.stdout == ""
+    }
+
+    expect run_command("clock trap --effort {1 << 56}").exit_code == 0
   })
 }

@@ -1,5 +1,6 @@
 // Puts results into words. People count selves and loops from 1.
-import ./level { Letter, Level, Tile, door_name, letter_count, switch_name }
+import ./lengths { Row }
+import ./level { Letter, Level, Steps, Tile, door_name, letter_count, switch_name }
 import ./plan { Moves, moves_text }
 import ./printout
 import ./referee { Fault }
@@ -118,6 +119,31 @@ fn tile_symbol(tile: Tile) -> Char {
     :door(letter) => door_name(letter)
   }
 }
+
+// `own` is the level's own length of loop.
+pub fn table_text(rows: [Row], own: Steps) -> Text {
+  var text = ""
+  for entry in rows { text.add(table_line(entry, own)) }
+  text
+}
+
+fn table_line(entry: Row, own: Steps) -> Text {
+  from = if entry.first == entry.last { "" } else { "{entry.first} to " }
+  mark = if entry.first <= own <= entry.last { " (this level has {own})" } else { "" }
+  "{from}{steps_text(entry.last)}: {fewest_text(entry.verdict)}{mark}\n"
+}
+
+fn fewest_text(verdict: Verdict) -> Text {
+  match verdict {
+    :minimum(plan) => selves_text(plan.size)
+    :best_found(plan, ruled_out) =>
+      "{(ruled_out + 1).with_commas()} to {selves_text(plan.size)}, not settled"
+    :impossible => "no number of selves"
+    :undecided(ruled_out) => "{(ruled_out + 1).with_commas()} or more selves, if any, not settled"
+  }
+}
+
+fn steps_text(steps: Steps) -> Text { steps.with_noun("step", "steps") }
 
 pub fn fault_text(level: Level, fault: Fault) -> Text {
   claim result == printout.rejection(level, fault)

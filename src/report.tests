@@ -22,3 +22,21 @@ test "a plan isn't called the minimum while a smaller number is open" {
 
     """
 }
+
+test "a row that isn't settled gives what's known" {
+  moves: List<Moves> = List.filled(6, [:right])
+  rows = [
+    Row { first: 1, last: 1, verdict: :undecided(3) },
+    Row { first: 2, last: 9, verdict: :undecided(0) },
+    Row { first: 10, last: 10, verdict: :best_found(moves, 3) },
+    Row { first: 11, last: 63, verdict: :best_found(copy moves[..2], 0) },
+  ]
+
+  expect table_text(rows, 10) == """
+    1 step: 4 or more selves, if any, not settled
+    2 to 9 steps: 1 or more selves, if any, not settled
+    10 steps: 4 to 6 selves, not settled (this level has 10)
+    11 to 63 steps: 1 to 2 selves, not settled
+
+    """
+}
