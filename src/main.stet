@@ -1,6 +1,6 @@
 // selves solve LEVEL [--effort N] [--steps N]
 // selves check LEVEL MOVES... [--steps N]
-// selves clock LEVEL [--effort N]
+// selves clock LEVEL [--effort N] [--plans]
 import cli
 import io
 import system
@@ -38,6 +38,7 @@ data Check {
 
 data ClockOptions {
   effort: Effort = default_effort,  // the most combinations of runs to try, over all the lengths
+  plans: Bool,                      // print a plan for each row that has one
 }
 
 const default_effort = 50_000_000
@@ -112,7 +113,8 @@ fn clock_level(take level: Level, options: ClockOptions) -> Reply {
     :undecided
   }
 
-  Reply { status, text: report.table_text(rows, own) }
+  plans = if options.plans { report.plans_text(rows) } else { "" }
+  Reply { status, text: report.table_text(rows, own) + plans }
 }
 
 fn read_plan(words: [Text]) -> List<Moves> {

@@ -242,7 +242,7 @@ test "clock succeeds if any length has a plan, even if the level's own has none"
 
 test "clock tells an impossible level from one that it couldn't decide" with scenarios {
   with_tool(() => {
-    expect run_command("clock -", input: "steps 20\n\n#@.Aa*#\n")
+    expect run_command("clock - {each("", "--plans")}", input: "steps 20\n\n#@.Aa*#\n")
       == printed(["1 to 63 steps: no number of selves (this level has 20)"], exit_code: 1)
 
     undecided = run_command("clock trap --effort 1")
@@ -263,5 +263,50 @@ test "clock refuses what solve does, and --steps too" with scenarios {
     }
 
     expect run_command("clock trap --effort {1 << 56}").exit_code == 0
+  })
+}
+
+test "--plans prints a plan for each row's shortest loop" with scenarios {
+  with_tool(() => {
+    expect run_command("clock - --plans", input: "steps 1\n\n#@.*#\n") == printed([
+      "1 step: no number of selves (this level has 1)",
+      "2 to 63 steps: 1 self",
+      "",
+      "Moves for 2 steps",
+      "  self 1  RR",
+    ])
+
+    expect run_command("clock - --plans", input: "steps 9\n@*") == printed([
+      "1 to 63 steps: 1 self (this level has 9)",
+      "",
+      "Moves for 1 step",
+      "  self 1  R",
+    ])
+  })
+}
+
+test "check accepts each row's plan at both ends of that row" with scenarios {
+  text = each(detour, labyrinth.utf8_lossy())
+  command = "clock - --effort {each(100, 2000, 100_000)}"
+  with_tool(() => {
+    sections = run_command("{command} --plans", input: text).stdout.split_text("\n\n").list()
+    expect sections[0].lines() == run_command(command, input: text).stdout.lines()
+
+    rows = sections[0].lines()
+      .filter(row => not row.contains("no number") and not row.contains("if any"))
+    expect sections.size == 1 + rows.size
+    for index, row in rows {
+      (lengths, some(answer)) = row.cut(':') else panic("no answer in {row}")
+      ends = lengths.words().filter_map(word => word.to_int())
+      selves =
+        answer.cut('(').0.words().filter_map(word => word.to_int()).max() else panic("no number")
+      listing = sections[index + 1].lines()
+      expect listing[0] == "Moves for {ends[0]} steps" and listing.size == 1 + selves
+
+      words = listing[1..].map(line => line.cut_last(' ').1 else panic("no word"))
+      for steps in ends {
+        expect run_command("check - {words.join(" ")} --steps {steps}", input: text).exit_code == 0
+      }
+    }
   })
 }

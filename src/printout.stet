@@ -36,8 +36,10 @@ pub spec fn selves(count: Int) -> [u8] {
   decimal_with_commas(count) + if count == 1 { " self" } else { " selves" }
 }
 
-pub spec fn listing(plan: [Moves]) -> [u8] {
-  "Moves\n" + range_list(0, plan.size).flat_map(who => {
+pub spec fn listing(plan: [Moves]) -> [u8] { "Moves\n" + move_rows(plan) }
+
+pub spec fn move_rows(plan: [Moves]) -> [u8] {
+  range_list(0, plan.size).flat_map(who => {
     row(plan, self_name(who), if plan[who].is_empty() { "." } else { spelling(plan[who]) })
   })
 }

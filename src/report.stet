@@ -32,9 +32,15 @@ fn headline(verdict: Verdict) -> Text {
 fn listing(plan: [Moves]) -> Text {
   claim result == printout.listing(plan)
 
+  "Moves\n{move_rows(plan)}"
+}
+
+fn move_rows(plan: [Moves]) -> Text {
+  claim result == printout.move_rows(plan)
+
   var rows = ""
   for who, moves in plan { rows.add(row(plan, "self {who + 1}", moves_text(moves))) }
-  "Moves\n{rows}"
+  rows
 }
 
 // Draws the last loop, with a column for each tick until all is still.
@@ -140,6 +146,21 @@ fn fewest_text(verdict: Verdict) -> Text {
       "{(ruled_out + 1).with_commas()} to {selves_text(plan.size)}, not settled"
     :impossible => "no number of selves"
     :undecided(ruled_out) => "{(ruled_out + 1).with_commas()} or more selves, if any, not settled"
+  }
+}
+
+pub fn plans_text(rows: [Row]) -> Text {
+  var text = ""
+  for entry in rows { text.add(plan_section(entry)) }
+  text
+}
+
+// It's empty for a row that has no plan.
+fn plan_section(entry: Row) -> Text {
+  match entry.verdict {
+    :minimum(plan) | :best_found(plan, _) =>
+      "\nMoves for {steps_text(entry.first)}\n{move_rows(plan)}"
+    :impossible | :undecided(_) => ""
   }
 }
 

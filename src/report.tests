@@ -40,3 +40,12 @@ test "a row that isn't settled gives what's known" {
 
     """
 }
+
+test "a row that isn't settled still has its plan printed" {
+  rows = [
+    Row { first: 1, last: 2, verdict: :undecided(0) },
+    Row { first: 3, last: 63, verdict: :best_found([[], [:right, :wait, :up]], 0) },
+  ]
+
+  expect plans_text(rows) == "\nMoves for 3 steps\n  self 1  .\n  self 2  R.U\n"
+}
