@@ -7,6 +7,7 @@ import random
 import /bench/cramped
 import /bench/labyrinths
 import /bench/warrens
+import /src/clock
 import /src/level { Level, Steps }
 import /src/level_file
 import /src/solver
@@ -42,14 +43,35 @@ pub fn Tally.audit(edit self, text: Str, effort: Size) {
     (map, count) = try_shorter(map, count, effort) else return
   }
 
-  // It can't be asked about every number, so it gets a self for each door and one to spare.
+  @audit_impossible(text, map)
+}
+
+// A search for one of clock's rows starts from what the others learned, as solve's never does. Each
+// row's ruling is tried in its longest loop.
+pub fn Tally.audit_chart(edit self, text: Str, effort: Size) {
+  var map = level_file.parse(text)
+  for row in clock.chart(map, effort).rows {
+    map.steps = row.last
+    count = ruled_out_by(row.verdict)
+    if count == any_number {
+      @audit_impossible(text, map)
+    } else if count > 0 and @agrees(text, map, count) {
+      @confirmed.push(count)
+    }
+  }
+}
+
+// It can't be asked about every number, so it gets a self for each door and one to spare.
+fn Tally.audit_impossible(edit self, text: Str, map: Level) {
   doors = map.doors.count(door => not door.opened_by.is_empty())
   if @agrees(text, map, doors + 2) { @impossible += 1 }
 }
 
 // Returns the number of selves up to which the real solver says that there's no plan.
-fn ruled_out(map: Level, effort: Size) -> Int {
-  match solver.solve(map, effort).verdict {
+fn ruled_out(map: Level, effort: Size) -> Int { ruled_out_by(solver.solve(map, effort).verdict) }
+
+fn ruled_out_by(verdict: solver.Verdict) -> Int {
+  match verdict {
     :minimum(plan) => plan.size - 1
     :best_found(_, count) | :undecided(count) => count
     :impossible => any_number
