@@ -3,8 +3,13 @@
 // Plans are easiest to find in a tight loop, so the work starts from the shortest one that's in
 // doubt. But one ruling in a long loop can settle all the loops before it, so it also leaps ahead,
 // twice as far each time that a leap settles all that it passed.
-import ./lengths { Lengths, Row }
-import ./level { Level, Steps, max_steps }
+import ./board { Board }
+import ./lengths {
+  Lengths, Row, cover, is_same_map, is_true_throughout, searches_were_right, wins_throughout,
+}
+import ./level { Level, Steps, max_steps, with_steps }
+import ./referee
+import ./search { Search }
 
 pub data Chart { rows: List<Row>, combinations: Int }
 
@@ -14,8 +19,24 @@ const shortest_shares = 2
 const leap_shares = 8
 
 pub fn chart(take level: Level, effort: Size) -> Chart {
+  claim cover(result.rows, max_steps)
+  claim every row in result.rows { wins_throughout(old level, row) }
+  claim if searches_were_right(old level) {
+    every row in result.rows { is_true_throughout(old level, row) }
+  }
+
+  // Each search, and the referee, is given this level with only its length changed.
+  claim before Search.try_selves(_, searched, _, _) {
+    searched == Board.new(with_steps(old level, searched.steps))
+  }
+
+  claim before referee.first_fault(judged, _) { is_same_map(judged, old level) }
+
   var lengths = Lengths.new(level), combinations = 0
   while combinations < effort and not unsettled(lengths).is_empty() {
+    invariant is_same_map(lengths.level, old level)
+    invariant if searches_were_right(old level) { lengths.is_right() }
+
     combinations += sweep(edit lengths, effort - combinations)
   }
 
@@ -31,9 +52,17 @@ fn unsettled(lengths: Lengths) -> List<Steps> {
 // Searches each length that's still in doubt once, and returns how many combinations that took.
 // Half of the effort is kept for them in equal parts, so that a hard one can't starve an easy one.
 fn sweep(edit lengths: Lengths, effort: Size) -> Int {
+  claim is_same_map(lengths.level, old lengths.level)
+  claim if searches_were_right(lengths.level) and (old lengths).is_right() { lengths.is_right() }
+
   var waiting = unsettled(lengths), left: Int = effort, stride = 1
   kept_for_each = effort / (2 * waiting.size)
   while left > 0 and waiting.first() is some(shortest) {
+    invariant is_same_map(lengths.level, old lengths.level)
+    invariant if searches_were_right(lengths.level) and (old lengths).is_right() {
+      lengths.is_right()
+    }
+
     spare = left - kept_for_each * waiting.size
     shares = if waiting.size == 1 { 1 } else if stride == 1 { shortest_shares } else { leap_shares }
     steps = waiting.remove(min(stride, waiting.size) - 1)

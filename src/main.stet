@@ -14,8 +14,9 @@ import ./referee { is_at_fault, wins }
 import ./report
 import ./solver
 
-// A level with a switch that no door uses is never solved or checked.
+// A level with a switch that no door uses is never solved, clocked or checked.
 claim before solver.solve(level, _) { uses_every_switch(level) }
+claim before clock.chart(level, _) { uses_every_switch(level) }
 claim before referee.first_fault(level, _) { uses_every_switch(level) }
 
 // Works on time-loop puzzles, in which your earlier selves replay their moves beside you.

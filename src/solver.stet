@@ -47,6 +47,23 @@ pub spec fn search_was_right(level: Level) -> Bool {
   }
 }
 
+// The part of the bounds that doesn't depend on the search.
+pub spec fn are_backed(level: Level, bounds: Bounds) -> Bool {
+  (bounds.best is not some(plan) or wins(level, plan))
+    and (not are_too_few(level, bounds.most) or is_impossible(level))
+}
+
+pub spec fn follows_from(bounds: Bounds, verdict: Verdict) -> Bool {
+  match verdict {
+    :minimum(plan) => bounds.best == plan and bounds.ruled_out + 1 == plan.size
+    :best_found(plan, ruled_out) =>
+      bounds.best == plan and bounds.ruled_out == ruled_out and ruled_out + 1 < plan.size
+    :impossible => bounds.best is none and bounds.ruled_out >= bounds.most
+    :undecided(ruled_out) =>
+      bounds.best is none and bounds.ruled_out == ruled_out and ruled_out < bounds.most
+  }
+}
+
 pub fn solve(level: Level, effort: Size) -> Answer {
   claim if search_was_right(level) { is_true(level, result.verdict) }
 
@@ -81,6 +98,9 @@ pub fn solve(level: Level, effort: Size) -> Answer {
 
 // This much is known without a search.
 pub fn Bounds.new(level: Level) -> Bounds {
+  claim are_backed(level, result) and result.ruled_out == 0 and result.best is none
+  claim result.most == most_selves(level) or is_impossible(level)
+
   Bounds { most: if seal.is_sealed(level) { 0 } else { most_selves(level) } }
 }
 
@@ -93,6 +113,20 @@ fn Bounds.most_to_try(self) -> Int {
 // Searches the numbers of selves that are still in doubt, and returns how many combinations it
 // tried.
 pub fn Bounds.narrow(edit self, level: Level, effort: Size) -> Int {
+  claim if search_was_right(level) and are_too_few(level, old @ruled_out) {
+    are_too_few(level, @ruled_out)
+  }
+
+  claim @ruled_out == old @ruled_out or Search.try_selves(selves: @ruled_out) returned :ruled_out
+  claim @most == old @most and (old @best is not none or @ruled_out <= max(old @ruled_out, @most))
+  claim @best == old @best or (@best is some(plan) and wins(level, plan))
+  claim @is_settled() or result >= effort
+
+  claim Search.new.calls.size <= 1
+  claim before Search.new(searched, _, _) { searched == Board.new(level) }
+  claim before Search.try_selves(_, searched, _, _) { searched == Board.new(level) }
+  claim before referee.first_fault(judged, _) { judged == level }
+
   if @is_settled() { return 0 }
 
   on = Board.new(level)
@@ -118,6 +152,8 @@ pub fn Bounds.narrow(edit self, level: Level, effort: Size) -> Int {
 }
 
 fn refereed_plan(level: Level, on: Board, runs: [Run]) -> List<Moves> {
+  claim wins(level, result) and result.size == runs.size
+
   plan = runs.map(run => on.moves_for(run) else panic("the search made a run that no walk fits"))
   if referee.first_fault(level, plan) is not none {
     panic("the referee rejected the search's plan")
@@ -127,6 +163,8 @@ fn refereed_plan(level: Level, on: Board, runs: [Run]) -> List<Moves> {
 }
 
 pub fn Bounds.verdict(self) -> Verdict {
+  claim follows_from(self, result)
+
   plan = @best else return if @is_settled() { :impossible } else { :undecided(@ruled_out) }
   if plan.size <= @ruled_out {
     panic("the search ruled out a number of selves that can win")
