@@ -5,6 +5,7 @@ import cli
 import io
 import system
 import ./clock
+import ./lengths { Row }
 import ./level { Level, Steps, with_steps }
 import ./level_file
 import ./level_format { uses_every_switch }
@@ -103,7 +104,21 @@ fn solve_level(level: Level, effort: Effort) -> Reply {
   Reply { status, text: report.answer_text(level, answer) }
 }
 
+spec fn code_for_table(rows: [Row]) -> Int {
+  if any row in rows { code_for(row.verdict) == 0 } { return 0 }
+  if every row in rows { code_for(row.verdict) == 1 } { 1 } else { 4 }
+}
+
 fn clock_level(take level: Level, options: ClockOptions) -> Reply {
+  claim any clock.chart(charted, limit) returned chart {
+    charted == old level
+      and limit == options.effort
+      and result.text
+        == printout.length_table(chart.rows, (old level).steps)
+          + if options.plans { printout.plans(chart.rows) } else { "".bytes }
+      and result.status.code == code_for_table(chart.rows)
+  }
+
   own = level.steps
   rows = clock.chart(level, options.effort).rows
   status: Status = if rows.any(row => row.verdict is :minimum(_) | :best_found(_, _)) {

@@ -1,4 +1,5 @@
 // What the commands print, in terms of the rules. This is only for claims, and is never built.
+import ./lengths { Row }
 import ./level { Letter, Level, Tile, letter_count }
 import ./plan { Moves, spelling }
 import ./referee { Fault, is_open, tile_at }
@@ -102,6 +103,39 @@ pub spec fn symbol(tile: Tile) -> u8 {
     :switch(letter) => 'a' + u8(letter)
     :door(letter) => 'A' + u8(letter)
   }
+}
+
+pub spec fn length_table(rows: [Row], own: Int) -> [u8] {
+  rows.flat_map(entry => table_line(entry, own))
+}
+
+pub spec fn table_line(entry: Row, own: Int) -> [u8] {
+  from = if entry.first == entry.last { "".bytes } else { signed_decimal(entry.first) + " to " }
+  is_own = entry.first <= own and own <= entry.last
+  mark = if is_own { " (this level has " + signed_decimal(own) + ")" } else { "".bytes }
+  from + steps(entry.last) + ": " + fewest(entry.verdict) + mark + "\n"
+}
+
+pub spec fn fewest(verdict: Verdict) -> [u8] {
+  match verdict {
+    :minimum(plan) => selves(plan.size)
+    :best_found(plan, ruled_out) =>
+      decimal_with_commas(ruled_out + 1) + " to " + selves(plan.size) + ", not settled"
+    :impossible => "no number of selves".bytes
+    :undecided(ruled_out) =>
+      decimal_with_commas(ruled_out + 1) + " or more selves, if any, not settled"
+  }
+}
+
+pub spec fn plans(rows: [Row]) -> [u8] { rows.flat_map(entry => plan_section(entry)) }
+
+pub spec fn plan_section(entry: Row) -> [u8] {
+  :minimum(plan) | :best_found(plan, _) = entry.verdict else return []
+  "\nMoves for " + steps(entry.first) + "\n" + move_rows(plan)
+}
+
+pub spec fn steps(count: Int) -> [u8] {
+  decimal_with_commas(count) + if count == 1 { " step" } else { " steps" }
 }
 
 pub spec fn rejection(level: Level, fault: Fault) -> [u8] {

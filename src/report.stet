@@ -128,18 +128,24 @@ fn tile_symbol(tile: Tile) -> Char {
 
 // `own` is the level's own length of loop.
 pub fn table_text(rows: [Row], own: Steps) -> Text {
+  claim result == printout.length_table(rows, own)
+
   var text = ""
   for entry in rows { text.add(table_line(entry, own)) }
   text
 }
 
 fn table_line(entry: Row, own: Steps) -> Text {
+  claim result == printout.table_line(entry, own)
+
   from = if entry.first == entry.last { "" } else { "{entry.first} to " }
   mark = if entry.first <= own <= entry.last { " (this level has {own})" } else { "" }
   "{from}{steps_text(entry.last)}: {fewest_text(entry.verdict)}{mark}\n"
 }
 
 fn fewest_text(verdict: Verdict) -> Text {
+  claim result == printout.fewest(verdict)
+
   match verdict {
     :minimum(plan) => selves_text(plan.size)
     :best_found(plan, ruled_out) =>
@@ -150,6 +156,8 @@ fn fewest_text(verdict: Verdict) -> Text {
 }
 
 pub fn plans_text(rows: [Row]) -> Text {
+  claim result == printout.plans(rows)
+
   var text = ""
   for entry in rows { text.add(plan_section(entry)) }
   text
@@ -157,6 +165,8 @@ pub fn plans_text(rows: [Row]) -> Text {
 
 // It's empty for a row that has no plan.
 fn plan_section(entry: Row) -> Text {
+  claim result == printout.plan_section(entry)
+
   match entry.verdict {
     :minimum(plan) | :best_found(plan, _) =>
       "\nMoves for {steps_text(entry.first)}\n{move_rows(plan)}"
@@ -164,7 +174,11 @@ fn plan_section(entry: Row) -> Text {
   }
 }
 
-fn steps_text(steps: Steps) -> Text { steps.with_noun("step", "steps") }
+fn steps_text(steps: Steps) -> Text {
+  claim result == printout.steps(steps)
+
+  steps.with_noun("step", "steps")
+}
 
 pub fn fault_text(level: Level, fault: Fault) -> Text {
   claim result == printout.rejection(level, fault)
