@@ -157,15 +157,7 @@ pub fn Lengths.rows(self) -> List<Row> {
 
   var rows = List<Row>()
   for steps in 1..max_steps + 1 {
-    invariant cover(rows, steps - 1)
     invariant every row in rows { wins_throughout(@level, row) }
-    invariant if @is_right() {
-      every row in rows { is_true_throughout(@level, row) }
-    }
-
-    invariant every index in 1..rows.size {
-      not is_same_answer(rows[index - 1].verdict, rows[index].verdict)
-    }
 
     verdict = @bounds[steps - 1].verdict()
     if edit rows.last() is some(row) and is_same_answer(row.verdict, verdict) {

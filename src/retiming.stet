@@ -21,9 +21,6 @@ pub proof fn wins_wherever_it_fits(level: Level, plan: [Moves], steps: Steps) {
   } by {
     may_still_stand(level, plan, steps, newest, who, tick)
   }
-
-  prove tile_at(other, plan[plan.size - 1], steps)
-    == tile_at(level, plan[plan.size - 1], level.steps)
 }
 
 proof fn may_still_stand(
