@@ -44,15 +44,36 @@ Self 1 waits a tick there for a reason. `check` replays a plan of your own, with
 
 `solve` tries at most 50 million combinations, or as many as `--effort N` says. If that runs out, it
 prints the best plan that it found, and the smallest number of selves that it couldn't rule out.
-Either command reads standard input if the level is `-`.
+Every command reads standard input if the level is `-`.
+
+With `--steps N`, from 1 to 63, `solve` and `check` answer as if the level's `steps` line said N.
 
 | Exit code | Meaning |
 |-|-|
-| 0 | A plan was found, or yours wins |
-| 1 | No number of selves can solve the level, or your plan doesn't win |
+| 0 | A plan was found (by `clock`, at any length), or yours wins |
+| 1 | No number of selves can solve the level (for `clock`, at any length), or your plan doesn't win |
 | 2 | The level or the command line has a mistake |
 | 3 | The output couldn't be written. A closed pipe gives the usual 141 |
 | 4 | The effort ran out before any plan was found |
+
+## Choosing the length of the loop
+
+`clock` prints the fewest selves for every loop from 1 to 63 steps:
+
+    tmp/main clock levels/labyrinth.txt
+    1 to 35 steps: no number of selves
+    36 steps: 7 selves (this level has 36)
+    37 to 42 steps: 6 selves
+    43 to 63 steps: 5 selves
+
+With `--plans`, each row that has a plan gets one after the table, under a heading such as
+`Moves for 37 steps`. It's for the row's shortest loop, and wins in all the longer ones too.
+
+`--effort N` is for the whole command, with the same default as for `solve`. Half of it is kept for
+the lengths in equal parts, so a hard one can't use up what the easy ones need. Where it ran out, a
+row says `4 to 6 selves, not settled`: 4 is the smallest number that wasn't ruled out, and 6 is the
+fewest that were found to win. With no plan, it says `4 or more selves, if any, not settled`.
+Neither number ever goes up from one row to the next.
 
 ## Writing a level
 
@@ -100,10 +121,20 @@ start, it skips every run that begins that way (src/rewind.stet, src/pacing.stet
 change which plan it finds. A rewind's steps aren't counted as combinations, but the effort limits
 them too.
 
+`clock` searches only a few of the lengths. A plan counts in every loop that has time for its moves,
+and a number that's ruled out counts in every shorter loop (src/lengths.stet). It starts from the
+shortest loop that's in doubt, and leaps further ahead while the answer stays the same
+(src/clock.stet).
+
 It uses one core. levels/labyrinth.txt takes about 2 ms and 1 MB. `bench/pack.sh` solves 100 levels
-like it in about 0.1 s and 2 MB, and the hardest of 2,000 such levels took 0.15 s and 6 MB. Rewinds
-help less on a map that's crowded with doors and with switches that shut them. Even a small one can
-use all of the default effort, which takes from half a minute to over three, and up to about 600 MB.
+like it in about 0.1 s and 2 MB, and the hardest of 2,000 such levels took 0.15 s and 6 MB. `clock`
+takes about 10 ms on a sample. It settled each of 20,000 such levels at every length, 99% of them
+within 50 ms and all but one within half a second. That one took 2 s, and takes `solve` 0.9 s at one
+length.
+
+Rewinds help less on a map that's crowded with doors and with switches that shut them. Even a small
+one can use all of the default effort, which takes from half a minute to over three, and up to about
+600 MB. That's likelier with `clock`, since such a map is far harder in a long loop.
 It's meant for small maps: with thousands of switch, door or exit cells within reach, it can need
 nearly 1 GB, and each combination can take a millisecond or more, so lower the effort.
 
@@ -114,7 +145,8 @@ they don't say that the program finishes, or that it never stops with an error.
 
 Proved, for every level and plan:
 - A level that's accepted has no mistake, and is the level that its text describes
-  (src/level_format.stet). A level with a switch that no door uses is never solved or checked.
+  (src/level_format.stet). A level with a switch that no door uses is never solved, clocked or
+  checked. With `--steps`, only its length is changed.
 - The referee accepts a plan exactly when it wins by the rules above. Otherwise the fault that it
   names is real, and nothing went wrong in an earlier loop, or at an earlier tick of that one.
   `check` gives it the moves that you wrote, and prints its answer.
@@ -124,6 +156,11 @@ Proved, for every level and plan:
   no fewer selves than "the minimum" can win, and no plan of any size wins a level that "no number
   of selves can solve". The search is only ever given that level's board. The step from one number
   of selves to every number is proved in src/bound.stet.
+- A plan that wins also wins in every loop that has time for its moves, so selves that are too few
+  for one loop are too few for every shorter one (src/retiming.stet).
+- `clock`'s rows hold each length from 1 to 63 once, in order. If the search's rulings are right,
+  each row is true of every length in it. Whether they are or not, a row's plan wins at every length
+  in that row, given the referee's check below.
 - If the exit is out of reach even with every switch held as soon as a self could be on it, no plan
   wins (src/seal.stet). `solve` looks for that first, so that answer doesn't depend on the search.
 - `solve` says that the effort ran out only when its count of combinations has reached it.
@@ -131,12 +168,13 @@ Proved, for every level and plan:
   rewind rules demands out only when its queue hands out no more, and it never ran out of effort or
   room. Adding a crowd of selves to that queue turns it away, or strikes off an earlier one, only if
   another covers it.
-- The printed moves, timeline and counts of selves are those of that conclusion
+- The printed moves, timeline, rows and counts of selves are those that `solve` or `clock` concluded
   (src/printout.stet), and so is the exit code, unless the output is lost. Printed moves read back
   as the same moves.
 
-Checked on every run: the referee replays each plan before `solve` prints it. If it rejected one, the
-program would stop with an error.
+Checked on every run: the referee replays each plan that the search finds, in the loop that it was
+found for, before `solve` or `clock` counts it. If it rejected one, the program would stop with an
+error.
 
 Only tested:
 - That the search is right when it rules a number out. That covers the board, the runs, the surveys,
@@ -145,13 +183,16 @@ Only tested:
   - A second solver in oracle/ puts the rules to a SAT solver, and shares none of the search's
     logic. test/second_opinion.stet has it check the rulings for the sample levels, the hard ones
     and over 600 random ones, in loops that are only just too short. Over 150 of those rulings are
-    for 4 to 8 selves, and a few are for 9 to 16.
+    for 4 to 8 selves, and a few are for 9 to 16. test/clock_opinion.stet has it check `clock`'s
+    rows for the samples and 260 random levels, each in its longest loop.
   - It also checks the surveys, and surveyed rewinds of 2 to 16 selves, including ones that keep
     running out of room.
   - On small levels, the search is compared with a plain solver that moves up to three selves at
     once, and with a search that has no rewinds. Its runs are compared with every possible walk.
 - That the search finds a plan when it has the effort, and that the referee accepts it.
 - That it tries no more combinations than `--effort` allows.
+- That `clock` shares out the effort as described, and leaves a row unsettled only when it's all
+  used. That neither number goes up from one row to the next, and no two neighbors read the same.
 - That a level with no mistake is accepted, and what's said about one that has a mistake, such as
   which unused switch is named, and on which line.
 - Reading the command line, and opening the file that it names.
