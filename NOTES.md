@@ -1,7 +1,10 @@
 # Notes
 
 ## Open questions about the spec
-None.
+- Should a self that can't stay on its switch be marked in the printout? The ticket has each earlier
+  self stay there after its last work, but that can shut a door on another self, against rules 1 to
+  3 below. Such a self keeps the moves that take it out of the way, since they aren't pointless, and
+  nothing says why they're there.
 
 ## Rules that must always hold
 1. Every self in a printed timeline can really make its moves, both in the loop that records them
@@ -16,6 +19,10 @@ None.
 8. Every row that `clock` prints is true of every length in it: no fewer selves than it says can
    win, and a row that says "no number of selves" has no plan at all.
 9. Every plan that a row counts, printed or not, wins at every length in that row.
+10. No earlier self in a printed plan ends with pointless moves after its last work. They're
+    pointless if the plan still wins without them.
+11. Each self's printed moves are the start of those that the search found for it, and a printed
+    plan has as many selves as the one that was found.
 
 ## Other rules that a user would notice
 - A door whose switch isn't on the map, or a rule for a door that isn't, is a mistake.
@@ -27,7 +34,15 @@ None.
 - A self can walk over an exit. Only where the last self ends counts.
 - `check` reports the first thing that goes wrong, in the earliest loop where anything does. So an
   earlier loop's fault comes ahead of a later self's extra moves.
-- The timeline shows the last loop, and stops at the last tick on which any self moves.
+- A self is at work when it holds a switch that opens a door while a later self is in that door.
+  That goes by the plan as it was found, even if the later self's visit to the door is then cut.
+- Every plan that `solve` or `clock` prints is shortened. An earlier self keeps its moves up to its
+  last work, less any waits at the end, and one that never works keeps none. The last self keeps all.
+- A self that has to leave its switch stops at the first place where it can stay, which may be a door
+  that stays open. If it could stay in a door only by making another self leave a switch, it goes on.
+- Shortening changes no count of selves or combinations, and no row of `clock`'s table.
+- The timeline shows the shortened plan's last loop, and stops at the last tick on which any self
+  moves.
 - The same level and effort always give the same answer. Among plans with the fewest selves, the one
   that's printed isn't always the quickest.
 - `clock` treats the level's own length like any other, so that length changes only which row is
