@@ -39,7 +39,7 @@
 - Every plan that `solve` or `clock` prints is shortened. An earlier self keeps its moves up to its
   last work, less any waits at the end, and one that never works keeps none. The last self keeps all.
 - A self that has to leave its switch stops at the first place where it can stay, which may be a door
-  that stays open. If it could stay in a door only by making another self leave a switch, it goes on.
+  that stays open.
 - Shortening changes no count of selves or combinations, and no row of `clock`'s table.
 - The timeline shows the shortened plan's last loop, and stops at the last tick on which any self
   moves.

@@ -13,6 +13,8 @@ pub fn shorten(level: Level, found: [Moves]) -> List<Moves> {
     plan[who] = with_next_move(found[who], plan[who].size)
   }
 
+  // A self may have moved on from a door where it can stay, now that the others have moved too.
+  while cut_one_self(level, plan, fewest) is some(shorter) { plan = shorter }
   plan
 }
 
@@ -58,4 +60,21 @@ fn with_next_move(moves: Moves, count: Size) -> Moves {
   var next = count
   while moves[next] == :wait { next += 1 }
   copy moves[..next + 1]
+}
+
+// Looks for a self that can stop sooner, and returns the plan in which it does.
+fn cut_one_self(level: Level, plan: [Moves], fewest: [Size]) -> List<Moves>? {
+  require fewest.size == plan.size
+
+  for who, moves in plan {
+    for count in fewest[who]..moves.size {
+      if count > 0 and moves[count - 1] == :wait { continue }
+
+      var shorter = copy plan
+      shorter[who].truncate(count)
+      if first_fault(level, shorter) is none { return shorter }
+    }
+  }
+
+  none
 }

@@ -1,4 +1,6 @@
+import random { Rng }
 import ./level_file
+import ./plan { Move }
 
 // Shortens a plan that's written as `check` takes it.
 fn shortened(text: Str, words: Str) -> Text {
@@ -68,4 +70,102 @@ test "a self that has to move can stop in a door that stays open" {
 test "two selves that move only for each other both stop" {
   text = "steps 8\ndoor A = a b\ndoor C = !b\ndoor D = !a\n.C.a@A*\n    b\n    .\n    D\n    ."
   expect shortened(text, "LLLL DDDD RR") == "L D RR"
+}
+
+test "a self stops in a door once another that had to move has come to hold it" {
+  rules = "door A = a b\ndoor B = !b\ndoor E = !a"
+  text = "steps 8\n{rules}\n  d\n  c\n  .\nca@ABDE*\n  b\n  C\n  ."
+  expect shortened(text, "UUU L.L DDD RRRRR") == "UUU L.L DD RRRRR"
+}
+
+// Three switches, three doors and two exits, around a start that's an exit too.
+fn tiny_level(edit rng: Rng) -> Level {
+  var cells = concat(["abcABC**"]), text = "steps 8\n"
+  for door in "ABC".chars {
+    rule = ["a", "!b", "!c", "a !b", "b !a", "b !c", "c !a", "!a !b"][rng.below(8)]
+    text.add("door {door} = {rule}\n")
+  }
+
+  rng.shuffle(edit cells)
+  ring = cells.utf8_lossy()
+
+  // The door in the last row is out of reach, and sees to it that every switch is used.
+  var map = level_file.parse(
+    "door D = a b c\n{text}{ring[..3]}\n{ring[3..4]}@{ring[4..5]}\n{ring[5..]}\n#\nD"
+  )
+  map.rows[1][1] = :exit
+  map
+}
+
+fn door_entries(map: Level, moves: Moves) -> Int {
+  List.filled_by(moves.size, index => index).count(index => {
+    moves[index] != :wait and tile_under(map, moves, index + 1) is :door(_)
+  })
+}
+
+// The search's plans seldom get in each other's way, so this makes a winning plan by random
+// changes, and favors those that go through doors.
+fn wandering(edit rng: Rng, map: Level) -> List<Moves> {
+  var found = List.filled(rng.between(3, 5), List<Move>())
+  for _ in 0..200 {
+    who = rng.below(found.size)
+    var tried = copy found
+    edit moves = tried[who]
+    moves.truncate(rng.between(0, map.steps))
+    for _ in 0..rng.between(0, map.steps - moves.size) {
+      moves.push(Move.all[rng.below(5)])
+      if tile_under(map, moves, moves.size) == :wall { _ = moves.pop() }
+    }
+
+    is_as_busy = door_entries(map, moves) >= door_entries(map, found[who])
+    if is_as_busy and first_fault(map, tried) is none { found = tried }
+  }
+
+  found
+}
+
+// The ticket's rules 1 to 3, with no thought for who's in the way.
+fn stopped_at_work(map: Level, found: [Moves], who: Size) -> Moves {
+  var kept = List<Move>()
+  for tick in 0..=map.steps {
+    is_at_work = found[who + 1..].any(later => {
+      tile_under(map, later, tick) is :door(door)
+        and map.doors[door].opened_by.any(
+          held => tile_under(map, found[who], tick) == :switch(held)
+        )
+    })
+
+    if is_at_work { kept = copy found[who].first_items(tick) }
+  }
+
+  while kept.last() == :wait { _ = kept.pop() }
+  kept
+}
+
+test "a plan that wanders keeps its work, still wins and can't be cut any further" {
+  set_time_limit(120s)
+  var in_the_way = 0
+  for seed in 0..5000 {
+    var rng = random.new(seed)
+    map = tiny_level(edit rng)
+    found = wandering(edit rng, map)
+    last = found.size - 1
+    stopped = List.filled_by(last, who => stopped_at_work(map, found, who)) + [found[last]]
+    short = shorten(map, found)
+    expect first_fault(map, short) is none and short.size == found.size
+    expect short[last] == found[last]
+    if first_fault(map, stopped) is none { expect short == stopped } else { in_the_way += 1 }
+
+    for who in 0..last {
+      expect stopped[who].size <= short[who].size
+      expect short[who] == found[who][..short[who].size] and short[who].last() != :wait
+      for count in stopped[who].size..short[who].size {
+        var shorter = copy short
+        shorter[who].truncate(count)
+        expect first_fault(map, shorter) is not none
+      }
+    }
+  }
+
+  expect in_the_way >= 50
 }
