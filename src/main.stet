@@ -13,7 +13,8 @@ import ./plan { Moves, spelling }
 import ./printout
 import ./referee { is_at_fault, wins }
 import ./report
-import ./solver
+import ./shortening { shorten_verdict }
+import ./solver { Answer }
 
 // A level with a switch that no door uses is never solved, clocked or checked.
 claim before solver.solve(level, _) { uses_every_switch(level) }
@@ -90,7 +91,10 @@ fn solve_level(level: Level, effort: Effort) -> Reply {
   claim any solver.solve(solved, limit) returned answer {
     solved == level
       and limit == effort
-      and result.text == printout.answer(level, answer)
+      and result.text == printout.answer(level, Answer {
+        ..answer,
+        verdict: shorten_verdict(level, answer.verdict),
+      })
       and result.status.code == code_for(answer.verdict)
   }
 
@@ -101,7 +105,8 @@ fn solve_level(level: Level, effort: Effort) -> Reply {
     :undecided(_) => :undecided
   }
 
-  Reply { status, text: report.answer_text(level, answer) }
+  shortened = Answer { ..answer, verdict: shorten_verdict(level, answer.verdict) }
+  Reply { status, text: report.answer_text(level, shortened) }
 }
 
 spec fn code_for_table(rows: [Row]) -> Int {

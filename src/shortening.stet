@@ -2,10 +2,19 @@
 import ./level { Level }
 import ./plan { Moves }
 import ./referee { Fault, first_fault, tile_under }
+import ./solver { Verdict }
+
+pub fn shorten_verdict(level: Level, verdict: Verdict) -> Verdict {
+  match verdict {
+    :minimum(found) => :minimum(shorten(level, found))
+    :best_found(found, ruled_out) => :best_found(shorten(level, found), ruled_out)
+    :impossible | :undecided(_) => verdict
+  }
+}
 
 // Takes a plan that wins. Every self is first stopped at its last work, and then given back moves
 // while it's in the way. Cutting one self at a time would miss two that move only for each other.
-pub fn shorten(level: Level, found: [Moves]) -> List<Moves> {
+fn shorten(level: Level, found: [Moves]) -> List<Moves> {
   fewest = List.filled_by(found.size, who => fewest_moves(level, found, who))
   var plan = List.filled_by(found.size, who => copy found[who][..fewest[who]])
   while first_fault(level, plan) is some(fault) {

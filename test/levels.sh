@@ -32,8 +32,8 @@ expect_last_row "$levels/airlock.txt" '11 to 63 steps: 4 selves'
 expect_last_row "$levels/vault.txt" '21 to 63 steps: 5 selves'
 expect_last_row "$levels/labyrinth.txt" '43 to 63 steps: 5 selves'
 
-# These answers came from the search before it had rewinds, which mustn't change them. In order.txt,
-# one self fewer would do if a later one could help an earlier.
+# These answers came from the search before it had rewinds, which mustn't change them, and have
+# since been shortened. In order.txt, one self fewer would do if a later one could help an earlier.
 for level in "$(dirname "$0")"/hard/*.txt; do
   "$PROGRAM" solve "$level" > out
   sed '/^Tried /d; /^Timeline$/,$d' out | sed '$d' | diff - "${level%.txt}.answer"

@@ -5,5 +5,5 @@ Moves
   self 2  UR.DD
   self 3  DRRRURRDLL.URR
   self 4  U.....UUURRRUR..DLUR
-  self 5  DR..................UULUUU
+  self 5  DR..................UULUU
   self 6  U.....UUURRRURRRRUULLULLLLULL
