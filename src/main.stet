@@ -13,7 +13,7 @@ import ./plan { Moves, spelling }
 import ./printout
 import ./referee { is_at_fault, wins }
 import ./report
-import ./shortening { shorten_verdict }
+import ./shortening { shorten_rows, shorten_verdict }
 import ./solver { Answer }
 
 // A level with a switch that no door uses is never solved, clocked or checked.
@@ -114,17 +114,16 @@ spec fn code_for_table(rows: [Row]) -> Int {
   if every row in rows { code_for(row.verdict) == 1 } { 1 } else { 4 }
 }
 
-fn clock_level(take level: Level, options: ClockOptions) -> Reply {
+fn clock_level(level: Level, options: ClockOptions) -> Reply {
   claim any clock.chart(charted, limit) returned chart {
-    charted == old level
+    charted == level
       and limit == options.effort
       and result.text
-        == printout.length_table(chart.rows, (old level).steps)
-          + if options.plans { printout.plans(chart.rows) } else { "".bytes }
+        == printout.length_table(chart.rows, level.steps)
+          + if options.plans { printout.plans(shorten_rows(level, chart.rows)) } else { "".bytes }
       and result.status.code == code_for_table(chart.rows)
   }
 
-  own = level.steps
   rows = clock.chart(level, options.effort).rows
   status: Status = if rows.any(row => row.verdict is :minimum(_) | :best_found(_, _)) {
     :success
@@ -134,8 +133,8 @@ fn clock_level(take level: Level, options: ClockOptions) -> Reply {
     :undecided
   }
 
-  plans = if options.plans { report.plans_text(rows) } else { "" }
-  Reply { status, text: report.table_text(rows, own) + plans }
+  plans = if options.plans { report.plans_text(shorten_rows(level, rows)) } else { "" }
+  Reply { status, text: report.table_text(rows, level.steps) + plans }
 }
 
 fn read_plan(words: [Text]) -> List<Moves> {

@@ -524,3 +524,21 @@ test "a self that would shut a door by staying keeps just the moves that it need
       .contains("\nMoves\n  self 1  LL...R\n  self 2  RRRRRRRD\n\n")
   })
 }
+
+test "--plans prints shortened plans, whatever the level's own length" with scenarios {
+  own = each(24, 1)
+  text = airlock.utf8_lossy().replace("steps 24", "steps {own}")
+  (short, long) = if own == 1 { (" (this level has 1)", "") } else { ("", " (this level has 24)") }
+  with_tool(() => {
+    expect run_command("clock - --plans", input: text) == printed([
+      "1 to 10 steps: no number of selves{short}",
+      "11 to 63 steps: 4 selves{long}",
+      "",
+      "Moves for 11 steps",
+      "  self 1  ULDDRR",
+      "  self 2  RRRRRRRDRR",
+      "  self 3  RRRRRRRURR",
+      "  self 4  RRRRRRRRRRR",
+    ])
+  })
+}

@@ -1,8 +1,19 @@
 // Leaves out the pointless moves that earlier selves make once their work is done.
+import ./lengths { Row }
 import ./level { Level }
 import ./plan { Moves }
 import ./referee { Fault, first_fault, tile_under }
 import ./solver { Verdict }
+
+// This is for a finished table. A shortened plan may fit a shorter loop, so one that was cut any
+// sooner could change the rows.
+pub fn shorten_rows(level: Level, rows: [Row]) -> List<Row> {
+  rows.map(row => shorten_row(level, row))
+}
+
+fn shorten_row(level: Level, row: Row) -> Row {
+  Row { ..row, verdict: shorten_verdict(Level { ..level, steps: row.first }, row.verdict) }
+}
 
 pub fn shorten_verdict(level: Level, verdict: Verdict) -> Verdict {
   match verdict {

@@ -169,3 +169,19 @@ test "a plan that wanders keeps its work, still wins and can't be cut any furthe
 
   expect in_the_way >= 50
 }
+
+test "a row that isn't settled has its plan shortened, and is otherwise the same" {
+  rows = [
+    Row { first: 1, last: 2, verdict: :undecided(0) },
+    Row {
+      first: 3,
+      last: 63,
+      verdict: :best_found([[:left, :left, :right], [:left, :left], [:right, :right]], 1),
+    },
+  ]
+
+  expect shorten_rows(level_file.parse(one_door), rows) == [
+    rows[0],
+    Row { first: 3, last: 63, verdict: :best_found([[:left], [:left], [:right, :right]], 1) },
+  ]
+}
