@@ -1,12 +1,13 @@
 // Leaves out the pointless moves that earlier selves make once their work is done.
-import ./lengths { Row, is_same_map }
-import ./level { Level }
+import ./lengths { Row, is_same_map, wins_throughout }
+import ./level { Level, with_steps }
 import ./plan { Moves }
 import ./referee { Fault, first_fault, tile_at, tile_under, wins }
-import ./solver { Verdict }
+import ./retiming
+import ./solver { Verdict, is_true }
 
 // The self is on a switch that a door needs held, and a later self is in that door.
-pub spec fn is_at_work(level: Level, plan: [Moves], who: Size, tick: Size) -> Bool {
+spec fn is_at_work(level: Level, plan: [Moves], who: Size, tick: Size) -> Bool {
   who < plan.size
     and tile_at(level, plan[who], tick) is :switch(switch)
     and any later in who + 1..plan.size {
@@ -15,7 +16,7 @@ pub spec fn is_at_work(level: Level, plan: [Moves], who: Size, tick: Size) -> Bo
 }
 
 // Up to its last work, the self only waits after its first `count` moves.
-pub spec fn keeps_work(level: Level, found: [Moves], who: Size, count: Size) -> Bool {
+spec fn keeps_work(level: Level, found: [Moves], who: Size, count: Size) -> Bool {
   who < found.size and every tick in 0..level.steps + 1 {
     if is_at_work(level, found, who, tick) {
       every index in count..min(tick, found[who].size) { found[who][index] == :wait }
@@ -24,7 +25,7 @@ pub spec fn keeps_work(level: Level, found: [Moves], who: Size, count: Size) -> 
 }
 
 // Only the ends of the earlier selves' moves are gone, and none of their work.
-pub spec fn has_only_ends_cut(level: Level, found: [Moves], plan: [Moves]) -> Bool {
+spec fn has_only_ends_cut(level: Level, found: [Moves], plan: [Moves]) -> Bool {
   plan.size == found.size and every who in 0..plan.size {
     plan[who].size <= found[who].size
       and plan[who] == found[who][..plan[who].size]
@@ -34,7 +35,7 @@ pub spec fn has_only_ends_cut(level: Level, found: [Moves], plan: [Moves]) -> Bo
 }
 
 // No earlier self ends with a wait, and the plan loses if any stops sooner but keeps its work.
-pub spec fn has_no_pointless_end(level: Level, found: [Moves], plan: [Moves]) -> Bool {
+spec fn has_no_pointless_end(level: Level, found: [Moves], plan: [Moves]) -> Bool {
   every who in 0..plan.size - 1 {
     plan[who].last() != :wait and every count in 0..plan[who].size {
       if keeps_work(level, found, who, count) { not wins(level, with_stop(plan, who, count)) }
@@ -43,7 +44,7 @@ pub spec fn has_no_pointless_end(level: Level, found: [Moves], plan: [Moves]) ->
 }
 
 // The same plan, but one self makes only its first `count` moves.
-pub spec fn with_stop(plan: [Moves], who: Size, count: Size) -> [Moves] {
+spec fn with_stop(plan: [Moves], who: Size, count: Size) -> [Moves] {
   claim result.size == plan.size
   claim every other in 0..plan.size {
     result[other] == if other == who { plan[who].first_items(count) } else { plan[other] }
@@ -53,19 +54,60 @@ pub spec fn with_stop(plan: [Moves], who: Size, count: Size) -> [Moves] {
   plan[..who] + [plan[who].first_items(count)] + plan[who + 1..]
 }
 
+spec fn is_shortened(level: Level, found: [Moves], plan: [Moves]) -> Bool {
+  wins(level, plan)
+    and has_only_ends_cut(level, found, plan)
+    and has_no_pointless_end(level, found, plan)
+}
+
+// The verdict's plan is shortened, and the rest of it is the same.
+spec fn is_shortened_verdict(level: Level, was: Verdict, now: Verdict) -> Bool {
+  match was {
+    :minimum(found) => now is :minimum(plan) and is_shortened(level, found, plan)
+    :best_found(found, ruled_out) => now is :best_found(plan, too_few)
+      and too_few == ruled_out
+      and is_shortened(level, found, plan)
+    :impossible | :undecided(_) => now == was
+  }
+}
+
+spec fn is_shortened_row(level: Level, was: Row, now: Row) -> Bool {
+  now.first == was.first
+    and now.last == was.last
+    and is_shortened_verdict(with_steps(level, was.first), was.verdict, now.verdict)
+    and wins_throughout(level, now)
+}
+
 // This is for a finished table. A shortened plan may fit a shorter loop, so one that was cut any
 // sooner could change the rows.
 pub fn shorten_rows(level: Level, rows: [Row]) -> List<Row> {
+  claim result.size == rows.size
+  claim every index, row in rows { is_shortened_row(level, row, result[index]) }
   claim before first_fault(judged, _) { is_same_map(judged, level) }
 
   rows.map(row => shorten_row(level, row))
 }
 
 fn shorten_row(level: Level, row: Row) -> Row {
-  Row { ..row, verdict: shorten_verdict(Level { ..level, steps: row.first }, row.verdict) }
+  claim is_shortened_row(level, row, result)
+
+  shortest = Level { ..level, steps: row.first }
+  verdict = shorten_verdict(shortest, row.verdict)
+  prove every steps in row.first..row.last + 1 {
+    if verdict is :minimum(plan) | :best_found(plan, _) { wins(with_steps(level, steps), plan) }
+  } by {
+    if verdict is :minimum(plan) | :best_found(plan, _) {
+      retiming.wins_wherever_it_fits(shortest, plan, steps)
+    }
+  }
+
+  Row { ..row, verdict }
 }
 
 pub fn shorten_verdict(level: Level, verdict: Verdict) -> Verdict {
+  claim is_shortened_verdict(level, verdict, result)
+  claim if is_true(level, verdict) { is_true(level, result) }
+
   match verdict {
     :minimum(found) => :minimum(shorten(level, found))
     :best_found(found, ruled_out) => :best_found(shorten(level, found), ruled_out)
@@ -76,9 +118,7 @@ pub fn shorten_verdict(level: Level, verdict: Verdict) -> Verdict {
 // Takes a plan that wins. Every self is first stopped at its last work, and then given back moves
 // while it's in the way. Cutting one self at a time would miss two that move only for each other.
 fn shorten(level: Level, found: [Moves]) -> List<Moves> {
-  claim wins(level, result)
-  claim has_only_ends_cut(level, found, result)
-  claim has_no_pointless_end(level, found, result)
+  claim is_shortened(level, found, result)
   claim before first_fault(judged, _) { judged == level }
 
   fewest = List.filled_by(found.size, who => fewest_moves(level, found, who))
