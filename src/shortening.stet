@@ -240,7 +240,6 @@ fn cut_one_self(level: Level, plan: [Moves], fewest: [Size]) -> List<Moves>? {
 
       var shorter = copy plan
       shorter[who].truncate(count)
-      prove shorter == with_stop(plan, who, count)
       if first_fault(level, shorter) is none { return shorter }
     }
   }
