@@ -37,7 +37,11 @@ And the answer is:
 Moves are `U`, `D`, `L`, `R`, and `.` to wait. A self that has no moves left stays where it is. The
 timeline shows what each self stands on, and when each door is open (`_`) or shut (`#`).
 
-Self 1 waits a tick there for a reason. `check` replays a plan of your own, with a word for each self:
+An earlier self stops once its work is done, which is the last tick at which it holds a door open for
+a later self. It stays on its switch, unless that would shut a door on another self. Then it keeps
+only the moves that take it to somewhere it can stay. A self that never works is shown as `.`.
+
+Self 1 waits a tick above for a reason. `check` replays a plan of your own, with a word for each self:
 
     tmp/main check levels/tripwire.txt RRRR DDRRRR
     Paradox: self 2 shuts door B on self 1 at tick 2.
@@ -126,6 +130,9 @@ and a number that's ruled out counts in every shorter loop (src/lengths.stet). I
 shortest loop that's in doubt, and leaps further ahead while the answer stays the same
 (src/clock.stet).
 
+A plan is shortened just before it's printed (src/shortening.stet). Work goes by the plan as it was
+found, so a self may still hold a door for a visit that has been cut.
+
 It uses one core. levels/labyrinth.txt takes about 2 ms and 1 MB. `bench/pack.sh` solves 100 levels
 like it in about 0.1 s and 2 MB, and the hardest of 2,000 such levels took 0.15 s and 6 MB. `clock`
 takes about 10 ms on a sample. It settled each of 20,000 such levels at every length, 99% of them
@@ -168,13 +175,18 @@ Proved, for every level and plan:
   rewind rules demands out only when its queue hands out no more, and it never ran out of effort or
   room. Adding a crowd of selves to that queue turns it away, or strikes off an earlier one, only if
   another covers it.
-- The printed moves, timeline, rows and counts of selves are those that `solve` or `clock` concluded
-  (src/printout.stet), and so is the exit code, unless the output is lost. Printed moves read back
-  as the same moves.
+- A shortened plan has as many selves as the one that was found. Each self's moves are the start of
+  those it had, and include all up to its last work but for waits at the end. The last self's are
+  the same. No earlier self ends with a wait, and if any one of them stopped sooner after its last
+  work, the plan would lose.
+- The printed rows and counts of selves are those that `solve` or `clock` concluded
+  (src/printout.stet), and so is the exit code, unless the output is lost. The printed moves and
+  timeline are those of the shortened plan. Printed moves read back as the same moves.
 
 Checked on every run: the referee replays each plan that the search finds, in the loop that it was
 found for, before `solve` or `clock` counts it. If it rejected one, the program would stop with an
-error.
+error. It replays the shortened plan too, which isn't printed until it wins. For `clock`, that's in
+the row's shortest loop, and it's proved to win in the rest of the row.
 
 Only tested:
 - That the search is right when it rules a number out. That covers the board, the runs, the surveys,
@@ -190,7 +202,9 @@ Only tested:
   - On small levels, the search is compared with a plain solver that moves up to three selves at
     once, and with a search that has no rewinds. Its runs are compared with every possible walk.
 - That the search finds a plan when it has the effort, and that the referee accepts it.
-- That it tries no more combinations than `--effort` allows.
+- That shortening always arrives at a plan, and that if every earlier self can stay on its switch at
+  once, they all do.
+- That the search tries no more combinations than `--effort` allows.
 - That `clock` shares out the effort as described, and leaves a row unsettled only when it's all
   used. That neither number goes up from one row to the next, and no two neighbors read the same.
 - That a level with no mistake is accepted, and what's said about one that has a mistake, such as
