@@ -38,8 +38,8 @@
   That goes by the plan as it was found, even if the later self's visit to the door is then cut.
 - Every plan that `solve` or `clock` prints is shortened. An earlier self keeps its moves up to its
   last work, less any waits at the end, and one that never works keeps none. The last self keeps all.
-- A self that has to leave its switch stops at the first place where it can stay, which may be a door
-  that stays open.
+- A self that has to leave its switch stops at the first place where it can stay, which may be a
+  door that stays open.
 - Shortening changes no count of selves or combinations, and no row of `clock`'s table.
 - The timeline shows the shortened plan's last loop, and stops at the last tick on which any self
   moves.

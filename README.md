@@ -37,11 +37,12 @@ And the answer is:
 Moves are `U`, `D`, `L`, `R`, and `.` to wait. A self that has no moves left stays where it is. The
 timeline shows what each self stands on, and when each door is open (`_`) or shut (`#`).
 
-An earlier self stops once its work is done, which is the last tick at which it holds a door open for
-a later self. It stays on its switch, unless that would shut a door on another self. Then it keeps
-only the moves that take it to somewhere it can stay. A self that never works is shown as `.`.
+An earlier self stops once its work is done, which is the last tick at which it holds a door open
+for a later self. It stays on its switch, unless that would shut a door on another self. Then it
+keeps only the moves that take it to somewhere it can stay. A self that never works is shown as `.`.
 
-Self 1 waits a tick above for a reason. `check` replays a plan of your own, with a word for each self:
+Self 1 waits a tick above for a reason. `check` replays a plan of your own, with a word for each
+self:
 
     tmp/main check levels/tripwire.txt RRRR DDRRRR
     Paradox: self 2 shuts door B on self 1 at tick 2.
