@@ -147,47 +147,47 @@ It's meant for small maps: with thousands of switch, door or exit cells within r
 nearly 1 GB, and each combination can take a millisecond or more, so lower the effort.
 
 ## What's proved, and what isn't
-In short, the proofs run from a level's text to what's printed, with one gap: **that the search is
-right when it rules a number of selves out is only tested.** They're about calls that return, so
-they don't say that the program finishes, or that it never stops with an error.
+In short, the proofs run from a level's text to what's printed. The main gap is this: **that the
+search is right when it rules a number of selves out is only tested.** So a printed plan is sure to
+win, but "the minimum" and "no number of selves" rely on the search. The proofs also don't say that
+the program finishes, or that it never stops with an error.
 
 Proved, for every level and plan:
 - A level that's accepted has no mistake, and is the level that its text describes
   (src/level_format.stet). A level with a switch that no door uses is never solved, clocked or
   checked. With `--steps`, only its length is changed.
-- The referee accepts a plan exactly when it wins by the rules above. Otherwise the fault that it
-  names is real, and nothing went wrong in an earlier loop, or at an earlier tick of that one.
-  `check` gives it the moves that you wrote, and prints its answer.
+- The referee, which replays plans, accepts one exactly when it wins by the rules above. Otherwise
+  the fault that it names is real, and nothing went wrong in an earlier loop, or at an earlier tick
+  of that one. `check` gives it the moves that you wrote, and prints its answer.
 - In a plan that wins, no self is ever in a door while another holds a switch that shuts it, and
   whoever opens a door for a self was recorded before it.
-- If the search's rulings are right, then what `solve` concludes is true of the level that it read:
-  no fewer selves than "the minimum" can win, and no plan of any size wins a level that "no number
-  of selves can solve". The search is only ever given that level's board. The step from one number
-  of selves to every number is proved in src/bound.stet.
+- If the search's rulings are right, then what `solve` and `clock` conclude is true of the level
+  that they read: no fewer selves than "the minimum" can win, and no plan of any size wins where
+  they say "no number of selves" (src/bound.stet). For `clock`, that's at every length in the row.
 - A plan that wins also wins in every loop that has time for its moves, so selves that are too few
   for one loop are too few for every shorter one (src/retiming.stet).
-- `clock`'s rows hold each length from 1 to 63 once, in order. If the search's rulings are right,
-  each row is true of every length in it. Whether they are or not, a row's plan wins at every length
-  in that row, given the referee's check below.
-- If the exit is out of reach even with every switch held as soon as a self could be on it, no plan
-  wins (src/seal.stet). `solve` looks for that first, so that answer doesn't depend on the search.
+- `clock`'s rows hold each length from 1 to 63 once, in order. A row's plan wins at every length in
+  that row.
+- Before the search, a quick test asks whether the exit is out of reach even with every switch held
+  as soon as a self could be on it. If the test says so, no plan wins (src/seal.stet). The printout
+  doesn't say whether "no number of selves" came from this test or from the search.
 - `solve` says that the effort ran out only when its count of combinations has reached it.
-- A search that runs out of effort doesn't answer "ruled out", and adds nothing more to its memo. A
-  rewind rules demands out only when its queue hands out no more, and it never ran out of effort or
-  room. Adding a crowd of selves to that queue turns it away, or strikes off an earlier one, only if
-  another covers it.
-- A shortened plan has as many selves as the one that was found. Each self's moves are the start of
-  those it had, and include all up to its last work but for waits at the end. The last self's are
-  the same. No earlier self ends with a wait, and if any one of them stopped sooner after its last
-  work, the plan would lose.
+- Running out of effort rules nothing out. A search that's cut short gives no ruling and remembers
+  nothing more. A rewind gives one only when its queue of the selves' positions hands out no more,
+  and it never ran out of effort or room. Adding positions to that queue discards them, or older
+  ones, only if other positions there leave every self at least as free.
+- A shortened plan has as many selves as the one that was found, and the last self's moves are the
+  same. An earlier self's moves are only cut at the end, and it keeps all up to its last work,
+  except waits at the end. No earlier self ends with a wait, and if any one of them stopped sooner
+  after its last work, the plan would lose.
 - The printed rows and counts of selves are those that `solve` or `clock` concluded
   (src/printout.stet), and so is the exit code, unless the output is lost. The printed moves and
-  timeline are those of the shortened plan. Printed moves read back as the same moves.
+  timeline are those of the shortened plan. `check` reads printed moves back as the same moves.
 
-Checked on every run: the referee replays each plan that the search finds, in the loop that it was
-found for, before `solve` or `clock` counts it. If it rejected one, the program would stop with an
-error. It replays the shortened plan too, which isn't printed until it wins. For `clock`, that's in
-the row's shortest loop, and it's proved to win in the rest of the row.
+Checked on every run: that a printed plan wins. The referee replays each plan that the search finds
+before `solve` or `clock` counts it, and if it rejected one, the program would stop with an error.
+It replays the shortened plan too, which isn't printed until it wins. For `clock`, that's in the
+row's shortest loop, and it's proved to win in the rest of the row.
 
 Only tested:
 - That the search is right when it rules a number out. That covers the board, the runs, the surveys,
@@ -202,7 +202,10 @@ Only tested:
     running out of room.
   - On small levels, the search is compared with a plain solver that moves up to three selves at
     once, and with a search that has no rewinds. Its runs are compared with every possible walk.
-- That the search finds a plan when it has the effort, and that the referee accepts it.
+- That the search finds a plan when it has the effort, and that the referee accepts it. "No plan was
+  found" doesn't mean that a level is hard: `clock` or a smaller `--steps` may find one at once.
+- That the quick test spots every exit that's out of reach in that way. One that it missed would be
+  left to the search.
 - That shortening always arrives at a plan, and that if every earlier self can stay on its switch at
   once, they all do.
 - That the search tries no more combinations than `--effort` allows.
