@@ -1,5 +1,111 @@
 # Reviews
 
+## 2027-01-08, at 1953768
+Three bugs, all in what's printed when the effort runs out, or in how soon it does. I saw no false
+ruling, losing plan or panic. The last review's bug, below, hasn't been fixed.
+
+### What I tried
+- 210,000 levels built around a known plan, each tightened against the last plan that `solve` found,
+  with minimums of up to 14 selves. It never ruled out a number that wins, and nor did a copy that
+  was made to rewind far more often.
+- 106,000 plans compared with those from before the last ticket (535d5fe). The first two lines were
+  the same, and only the ends were cut. In the 14,000 where a self moves after its last work, I
+  tried every way to stop several selves sooner at once, and none wins. Shortening 27 selves added
+  12 ms.
+- Levels as a designer might draw them: wide and thick doors, larger switches, many exits, samples
+  stretched or with a switch added to a rule, and some thousands of random labyrinths.
+- Each sample cut short at every byte, two levels in one file, links, a slow pipe, UTF-16, CR alone
+  as a line ending, and odd numbers and moves.
+
+### Bug 1: a plan is printed with 22 selves, and 13 of them can simply be deleted
+
+    steps 48
+    door A = a
+    door B = b !a
+    door C = c !h
+    door D = d b c
+    door E = e !a
+    door F = f
+    door G = g !b
+    door H = h !b
+    #############
+    #...H...#..a#
+    #..*H...#...#
+    #...H...#..@#
+    #####GGG#AAA#
+    #...F...#.c.#
+    #.g.F..h#..d#
+    #...F...#.b.#
+    #EEE#####BBB#
+    #...D...Ce..#
+    #..fD...C...#
+    #...D...C...#
+    #############
+
+**The right answer** has at most 9 selves. Give `check` the printed moves of selves 1 to 7, 11 and
+22, unchanged, and it says `The plan wins with 9 selves.` SPEC.md asks for "the fewest selves it
+can", and this takes no more search. A designer is shown 13 selves that serve no purpose, several of
+them exact copies, and a number that's more than twice too high.
+
+**What it did:** at the default effort, `solve` took 30 s and printed `Solved with 22 selves. The
+effort ran out before 7 selves could be ruled out.` `clock --plans` printed `26 to 63 steps: 7 to 24
+selves, not settled`, and 15 of that plan's 24 selves can be deleted.
+
+For a quick case, `solve test/hardest.txt --effort 100000` prints 15 selves in 0.1 s, and the plan
+wins without selves 10, 11 and 14.
+
+### Bug 2: `solve` misses the minimum of an ordinary labyrinth whose doors are two cells wide
+
+    steps 60
+    door A = a
+    door B = b d
+    door C = c a
+    door D = d
+    door E = e d
+    door F = f
+    door G = g f
+    door H = h
+    #############
+    #...E...F...#
+    #...E...F...#
+    #...#g..#...#
+    #DD#######GG#
+    #...#.@c#...#
+    #f..#...#h..#
+    #...#..a#...#
+    #CC##AA##HH##
+    #e..#...#...#
+    #...B...#*..#
+    #...B.bd#...#
+    #############
+
+**The right answer** is 7 selves, the minimum. `clock` prints `35 to 63 steps: 7 selves` in 0.5 s,
+and `check` accepts its plan. Wall up either half of every door, which only takes moves away, and
+`solve` finds 7 and calls it the minimum within 0.1 s, in all 256 ways of doing so.
+
+**What it did:** after 40 s, `Solved with 8 selves. The effort ran out before 7 selves could be
+ruled out.`
+
+This may be the last review's bug again, but here it isn't rare, and no switch shuts a door, so
+README.md's warning doesn't cover it. Of 372 random labyrinths of 7 to 9 rooms with doors two or
+three cells wide, 24 took over 4 s and 9 were left unsettled. Of 428 with narrow doors, none took
+over 2 s.
+
+### Bug 3: a 27th exit cell turns the minimum in 0.1 s into a worse plan in 20 s
+Replace the top wall of test/hardest.txt with these three rows, and run `solve --steps 60`:
+
+    *************
+    *************
+    #.###########
+
+**The right answer** is 8 selves, the minimum. Every new exit is behind the old one. With one `*`
+fewer at the end of the top row, `solve` says so in 0.1 s, and `check` accepts that plan here.
+README.md lets an exit be drawn more than once, and warns only of "thousands" of such cells.
+
+**What it did:** after 21 s, `Solved with 10 selves. The effort ran out before 7 selves could be
+ruled out.` `clock` goes from settling every length in 0.04 s to leaving 53 to 63 steps unsettled
+after 21 s.
+
 ## 2027-01-08, at 08440ef
 One bug: `solve` gives up on some tiny levels that `clock` settles at once. I saw no false ruling,
 losing plan or panic.
