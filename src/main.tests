@@ -53,7 +53,7 @@ test "the moves that solve prints are a plan that check accepts" (seed: u32) wit
     if solved.exit_code is 1 | 4 { return }
 
     listing = solved.stdout.split_text("\n\n").get(1) else panic("no moves in {solved.stdout}")
-    words = listing.lines()[1..].map(line => line.cut_last(' ').1 else panic("no word"))
+    words = words_in(listing)
     expect run_command("check - {words.join(" ")}", input: text).exit_code == 0
   })
 }
@@ -540,5 +540,32 @@ test "--plans prints shortened plans, whatever the level's own length" with scen
       "  self 3  RRRRRRRURR",
       "  self 4  RRRRRRRRRRR",
     ])
+  })
+}
+
+const hardest: [u8] = embed "../test/hardest.txt"
+
+// Takes the part of a printout that lists the moves, with its heading.
+fn words_in(listing: Str) -> List<Text> {
+  listing.lines()[1..].map(line => "{line.cut_last(' ').1 else panic("no word in {line}")}")
+}
+
+// `check` has to accept the plan, and to reject it once any earlier self is deleted.
+fn expect_every_self_needed(text: Str, words: [Text], options: Str = "") {
+  expect run_command("check - {words.join(" ")} {options}", input: text).exit_code == 0
+  for who in 0..words.size - 1 {
+    others = words[..who] + words[who + 1..]
+    expect (who, run_command("check - {others.join(" ")} {options}", input: text).exit_code)
+      == (who, 1)
+  }
+}
+
+test "a plan that isn't known to be the minimum has no self that it wins without" with scenarios {
+  text = hardest.utf8_lossy()
+  with_tool(() => {
+    sections = run_command("solve - --effort 100000", input: text).stdout.split_text("\n\n").list()
+    words = words_in(sections[1])
+    expect sections[0].starts_with("Solved with {words.size} selves")
+    expect_every_self_needed(text, words)
   })
 }
