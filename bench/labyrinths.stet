@@ -7,8 +7,8 @@ const directions = [-side, side, -1, 1]
 
 // The rooms form a chain from the start to the exit. The switches that open a door are in the rooms
 // before it, and those that shut it can be anywhere.
-pub fn labyrinth(edit rng: Rng, room_count: Int, steps: Int) -> Text {
-  require 2 <= room_count <= 9
+pub fn labyrinth(edit rng: Rng, room_count: Int, steps: Int, door_width: Int = 1) -> Text {
+  require 2 <= room_count <= 9, 1 <= door_width <= 3
 
   centers = chain_of_rooms(edit rng, room_count)
   var cells = List.filled(side * side, u8('#'))
@@ -27,7 +27,8 @@ pub fn labyrinth(edit rng: Rng, room_count: Int, steps: Int) -> Text {
     place(edit rng, edit cells, centers[room], 'a' + u8(door))
     along_wall = if (centers[door + 1] - centers[door]).abs() == 4 { side } else { 1 }
     middle = (centers[door] + centers[door + 1]) / 2
-    cells[middle + rng.between(-1, 1) * along_wall] = 'A' + u8(door)
+    first = rng.between(-1, 2 - door_width)
+    for offset in first..first + door_width { cells[middle + offset * along_wall] = 'A' + u8(door) }
     text.add(rule(edit rng, door, switch_rooms))
   }
 

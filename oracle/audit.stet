@@ -16,7 +16,7 @@ import ./game
 const max_conflicts = 20_000
 const any_number = Int.max_value()
 
-pub type Family = labyrinth | cramped | small_warren | large_warren
+pub type Family = labyrinth | cramped | small_warren | large_warren | wide_labyrinth
 
 pub data Tally {
   // For each ruling that the second solver agreed with, the number of selves.
@@ -33,6 +33,7 @@ pub fn sample(family: Family, seed: Int) -> Text {
     :cramped => cramped.random_level(edit rng, max_cells: 12 + seed % 19, max_steps: 24)
     :small_warren => warrens.warren(edit rng, 2 + seed % 6, 16 + seed % 6 * 4)
     :large_warren => warrens.warren(edit rng, 10 + seed % 10, 63)
+    :wide_labyrinth => labyrinths.labyrinth(edit rng, 7 + seed % 3, 40 + seed % 24, 2 + seed % 2)
   }
 }
 

@@ -11,7 +11,7 @@ import ./level_file
 import ./level_format { uses_every_switch }
 import ./plan { Moves, spelling }
 import ./printout
-import ./referee { is_at_fault, wins }
+import ./referee { is_at_fault, needs_every_self, wins }
 import ./report
 import ./shortening { shorten_rows, shorten_verdict }
 import ./solver { Answer }
@@ -20,6 +20,11 @@ import ./solver { Answer }
 claim before solver.solve(level, _) { uses_every_switch(level) }
 claim before clock.chart(level, _) { uses_every_switch(level) }
 claim before referee.first_fault(level, _) { uses_every_switch(level) }
+
+// No plan is printed with an earlier self that it would win without.
+claim before report.answer_text(level, answer) {
+  if answer.verdict is :minimum(plan) | :best_found(plan, _) { needs_every_self(level, plan) }
+}
 
 // Works on time-loop puzzles, in which your earlier selves replay their moves beside you.
 data Options { command: Command }

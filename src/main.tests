@@ -1,5 +1,6 @@
 // These tests run the real main on a simulated machine.
 import server/scenarios { CommandResult, run_command }
+import /oracle/audit
 import ./samples
 
 const trap = "steps 4\ndoor B = !b\n *\n A\n b\n @Ba\n"
@@ -569,3 +570,40 @@ test "a plan that isn't known to be the minimum has no self that it wins without
     expect_every_self_needed(text, words)
   })
 }
+
+test "at any effort, a printed plan needs all of its selves, and is counted right" with scenarios {
+  set_time_limit(120s)
+  with_tool(() => {
+    var unsettled = 0
+    for seed in 0..120 {
+      text = audit.sample(:wide_labyrinth, seed)
+      effort = [1000, 3000][seed % 2]
+      solved =
+        run_command("solve - --effort {effort}", input: text).stdout.split_text("\n\n").list()
+      if solved.get(1) is some(listing) {
+        words = words_in(listing)
+        counts = numbers_in(solved[0].lines()[0])
+        expect counts[0] == words.size and counts[1..].all(in_doubt => in_doubt < words.size)
+        expect_every_self_needed(text, words)
+        unsettled += Int(counts.size > 1)
+      }
+
+      clocked = run_command("clock - --plans --effort {10 * effort}", input: text).stdout
+      sections = clocked.split_text("\n\n").list()
+      for listing in sections[1..] {
+        words = words_in(listing)
+        steps = numbers_in(listing.lines()[0])[0]
+        row = sections[0].lines().first_where(row => row.starts_with("{steps} "))
+          else panic("no row")
+        counts = numbers_in(row.cut('(').0.cut(':').1 else panic("no answer in {row}"))
+        expect counts.last() == words.size and (counts.size == 1 or counts[0] < words.size)
+        expect_every_self_needed(text, words, "--steps {steps}")
+        unsettled += Int(counts.size > 1)
+      }
+    }
+
+    expect unsettled >= 15
+  })
+}
+
+fn numbers_in(line: Str) -> List<Int> { line.words().filter_map(word => word.to_int()) }

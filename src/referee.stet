@@ -59,6 +59,11 @@ pub spec fn wins(level: Level, plan: [Moves]) -> Bool {
     and tile_at(level, plan[plan.size - 1], level.steps) == :exit
 }
 
+// It wins, and wouldn't if any earlier self were deleted and the others' moves left as they are.
+pub spec fn needs_every_self(level: Level, plan: [Moves]) -> Bool {
+  wins(level, plan) and every who in 0..plan.size - 1 { not wins(level, plan.without(who)) }
+}
+
 // No plan with this many selves wins, and nor does one with fewer.
 pub spec fn are_too_few(level: Level, selves: Int) -> Bool {
   every plan: List<Moves> { plan.size > selves or not wins(level, plan) }
