@@ -21,8 +21,11 @@
 9. Every plan that a row counts, printed or not, wins at every length in that row.
 10. No earlier self in a printed plan ends with pointless moves after its last work. They're
     pointless if the plan still wins without them.
-11. Each self's printed moves are the start of those that the search found for it, and a printed
-    plan has as many selves as the one that was found.
+11. Each self's printed moves are the start of those that the search found for it.
+12. No earlier self can be deleted from a printed plan, with the others' moves unchanged, and leave
+    it winning. That's so at any effort.
+13. A printed plan has as many selves as is said of it, and that number is called the minimum if
+    every smaller one is ruled out.
 
 ## Other rules that a user would notice
 - A door whose switch isn't on the map, or a rule for a door that isn't, is a mistake.
@@ -36,11 +39,13 @@
   earlier loop's fault comes ahead of a later self's extra moves.
 - A self is at work when it holds a switch that opens a door while a later self is in that door.
   That goes by the plan as it was found, even if the later self's visit to the door is then cut.
+  Once a self has been deleted, it goes by the plan that's left.
 - Every plan that `solve` or `clock` prints is shortened. An earlier self keeps its moves up to its
-  last work, less any waits at the end, and one that never works keeps none. The last self keeps all.
+  last work, less any waits at the end. The last self keeps all.
 - A self that has to leave its switch stops at the first place where it can stay, which may be a
   door that stays open.
-- Shortening changes no count of selves or combinations, and no row of `clock`'s table.
+- Where several selves could each be deleted, the latest goes first.
+- `clock`'s table is the same with or without `--plans`.
 - The timeline shows the shortened plan's last loop, and stops at the last tick on which any self
   moves.
 - The same level and effort always give the same answer. Among plans with the fewest selves, the one

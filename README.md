@@ -39,7 +39,8 @@ timeline shows what each self stands on, and when each door is open (`_`) or shu
 
 An earlier self stops once its work is done, which is the last tick at which it holds a door open
 for a later self. It stays on its switch, unless that would shut a door on another self. Then it
-keeps only the moves that take it to somewhere it can stay. A self that never works is shown as `.`.
+keeps only the moves that take it to somewhere it can stay. No plan is printed with an earlier self
+that it would win without.
 
 Self 1 waits a tick above for a reason. `check` replays a plan of your own, with a word for each
 self:
@@ -131,8 +132,9 @@ and a number that's ruled out counts in every shorter loop (src/lengths.stet). I
 shortest loop that's in doubt, and leaps further ahead while the answer stays the same
 (src/clock.stet).
 
-A plan is shortened just before it's printed (src/shortening.stet). Work goes by the plan as it was
-found, so a self may still hold a door for a visit that has been cut.
+A plan is shortened as soon as it's found. Then any self that it wins without is deleted, and it's
+shortened again (src/shortening.stet). The search goes on from the number of selves that's left.
+Work goes by the plan before the last cut, so a self may still hold a door for a visit that has gone.
 
 It uses one core. levels/labyrinth.txt takes about 2 ms and 1 MB. `bench/pack.sh` solves 100 levels
 like it in about 0.1 s and 2 MB, and the hardest of 2,000 such levels took 0.15 s and 6 MB. `clock`
@@ -176,18 +178,20 @@ Proved, for every level and plan:
   nothing more. A rewind gives one only when its queue of the selves' positions hands out no more,
   and it never ran out of effort or room. Adding positions to that queue discards them, or older
   ones, only if other positions there leave every self at least as free.
-- A shortened plan has as many selves as the one that was found, and the last self's moves are the
-  same. An earlier self's moves are only cut at the end, and it keeps all up to its last work,
-  except waits at the end. No earlier self ends with a wait, and if any one of them stopped sooner
-  after its last work, the plan would lose.
+- At any effort, a plan that `solve` or `clock` counts would lose if any earlier self were deleted.
+  Its number of selves is called the minimum whenever the search has ruled out all smaller ones.
+- Each such plan has been shortened since a self was last deleted from it. That leaves the last
+  self's moves as they were. An earlier self's moves are only cut at the end, and it keeps all up to
+  its last work, except waits at the end. No earlier self ends with a wait, and if any one of them
+  stopped sooner after its last work, the plan would lose.
 - The printed rows and counts of selves are those that `solve` or `clock` concluded
   (src/printout.stet), and so is the exit code, unless the output is lost. The printed moves and
-  timeline are those of the shortened plan. `check` reads printed moves back as the same moves.
+  timeline are those of the plan that was counted. `check` reads printed moves back as the same moves.
 
 Checked on every run: that a printed plan wins. The referee replays each plan that the search finds
 before `solve` or `clock` counts it, and if it rejected one, the program would stop with an error.
-It replays the shortened plan too, which isn't printed until it wins. For `clock`, that's in the
-row's shortest loop, and it's proved to win in the rest of the row.
+It replays the shortened plan too, which isn't counted until it wins. For `clock`, that's in the
+loop that was searched, and it's proved to win throughout its row.
 
 Only tested:
 - That the search is right when it rules a number out. That covers the board, the runs, the surveys,

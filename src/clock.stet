@@ -5,11 +5,14 @@
 // twice as far each time that a leap settles all that it passed.
 import ./board { Board }
 import ./lengths {
-  Lengths, Row, cover, is_same_map, is_true_throughout, searches_were_right, wins_throughout,
+  Lengths, Row, cover, is_same_map, is_true_throughout, searches_were_right,
+  needs_every_self_throughout,
 }
 import ./level { Level, Steps, max_steps, with_steps }
+import ./plan { Moves }
 import ./referee
 import ./search { Search }
+import ./shortening { was_shortened }
 
 pub data Chart { rows: List<Row>, combinations: Int }
 
@@ -20,7 +23,11 @@ const leap_shares = 8
 
 pub fn chart(take level: Level, effort: Size) -> Chart {
   claim cover(result.rows, max_steps)
-  claim every row in result.rows { wins_throughout(old level, row) }
+  claim every row in result.rows { needs_every_self_throughout(old level, row) }
+  claim every row in result.rows {
+    if row.verdict is :minimum(plan) | :best_found(plan, _) { was_shortened(old level, plan) }
+  }
+
   claim if searches_were_right(old level) {
     every row in result.rows { is_true_throughout(old level, row) }
   }
@@ -35,6 +42,7 @@ pub fn chart(take level: Level, effort: Size) -> Chart {
   var lengths = Lengths.new(level), combinations = 0
   while combinations < effort and not unsettled(lengths).is_empty() {
     invariant is_same_map(lengths.level, old level)
+    invariant every plan: List<Moves> { not lengths.has(plan) or was_shortened(old level, plan) }
     invariant if searches_were_right(old level) { lengths.is_right() }
 
     combinations += sweep(edit lengths, effort - combinations)
@@ -52,13 +60,14 @@ fn unsettled(lengths: Lengths) -> List<Steps> {
 // Searches each length that's still in doubt once, and returns how many combinations that took.
 // Half of the effort is kept for them in equal parts, so that a hard one can't starve an easy one.
 fn sweep(edit lengths: Lengths, effort: Size) -> Int {
-  claim is_same_map(lengths.level, old lengths.level)
+  claim is_same_map(lengths.level, old lengths.level) and lengths.adds_only_shortened(old lengths)
   claim if searches_were_right(lengths.level) and (old lengths).is_right() { lengths.is_right() }
 
   var waiting = unsettled(lengths), left: Int = effort, stride = 1
   kept_for_each = effort / (2 * waiting.size)
   while left > 0 and waiting.first() is some(shortest) {
     invariant is_same_map(lengths.level, old lengths.level)
+      and lengths.adds_only_shortened(old lengths)
     invariant if searches_were_right(lengths.level) and (old lengths).is_right() {
       lengths.is_right()
     }

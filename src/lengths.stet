@@ -3,9 +3,10 @@
 import ./board { Board }
 import ./level { Level, Steps, max_steps, with_steps }
 import ./plan { Moves }
-import ./referee { are_too_few, wins }
+import ./referee { are_too_few, needs_every_self }
 import ./retiming { fits }
 import ./search { Search }
+import ./shortening { was_shortened }
 import ./solver { Bounds, Verdict, are_backed, is_true }
 
 // Neighboring lengths with the same answer. If the verdict has a plan, it's for the first of them.
@@ -29,6 +30,17 @@ spec fn are_all_too_few(level: Level, bounds: [Bounds]) -> Bool {
 
 // Every number of selves that's been ruled out really can't win.
 pub spec fn Lengths.is_right(self) -> Bool { are_all_too_few(@level, @bounds) }
+
+// Each plan was there before, or has been shortened since.
+pub spec fn Lengths.adds_only_shortened(self, before: Lengths) -> Bool {
+  every plan: List<Moves> {
+    not @has(plan) or before.has(plan) or was_shortened(@level, plan)
+  }
+}
+
+pub spec fn Lengths.has(self, plan: List<Moves>) -> Bool {
+  any known in @bounds { known.best == plan }
+}
 
 // The two differ at most in their steps.
 pub spec fn is_same_map(a: Level, b: Level) -> Bool {
@@ -57,20 +69,26 @@ pub spec fn is_true_throughout(level: Level, row: Row) -> Bool {
   every steps in row.first..row.last + 1 { is_true(with_steps(level, steps), row.verdict) }
 }
 
-pub spec fn wins_throughout(level: Level, row: Row) -> Bool {
+// The row's plan wins at each of its lengths, and needs every self to do so.
+pub spec fn needs_every_self_throughout(level: Level, row: Row) -> Bool {
   every steps in row.first..row.last + 1 {
-    if row.verdict is :minimum(plan) | :best_found(plan, _) { wins(with_steps(level, steps), plan) }
+    if row.verdict is :minimum(plan) | :best_found(plan, _) {
+      needs_every_self(with_steps(level, steps), plan)
+    }
   }
 }
 
 pub fn Lengths.new(take level: Level) -> Lengths {
   claim is_same_map(result.level, old level) and result.is_right()
+  claim every plan: List<Moves> { not result.has(plan) }
 
   var bounds = List<Bounds>()
   for steps in 1..max_steps + 1 {
     invariant is_same_map(level, old level) and bounds.size == steps - 1
     invariant every index, known in bounds {
-      known.ruled_out == 0 and are_backed(with_steps(old level, index + 1), known)
+      known.ruled_out == 0
+        and known.best is none
+        and are_backed(with_steps(old level, index + 1), known)
     }
 
     level.steps = steps
@@ -84,7 +102,7 @@ pub fn Lengths.is_settled(self, steps: Steps) -> Bool { @bounds[steps - 1].is_se
 
 // Searches one length, and returns how many combinations it tried.
 pub fn Lengths.narrow(edit self, steps: Steps, effort: Size) -> Int {
-  claim is_same_map(@level, old @level)
+  claim is_same_map(@level, old @level) and @adds_only_shortened(old self)
   claim if searches_were_right(@level) and (old self).is_right() { @is_right() }
   claim before Search.try_selves(_, searched, _, _) {
     searched == Board.new(with_steps(old @level, steps))
@@ -108,9 +126,11 @@ pub fn Lengths.narrow(edit self, steps: Steps, effort: Size) -> Int {
   if learned.best is some(plan) {
     share_plan(edit @bounds, plan)
     prove every index in 0..max_steps {
-      not fits(plan, index + 1) or wins(with_steps(@level, index + 1), plan)
+      not fits(plan, index + 1) or needs_every_self(with_steps(@level, index + 1), plan)
     } by {
-      if fits(plan, index + 1) { retiming.wins_wherever_it_fits(@level, plan, index + 1) }
+      if fits(plan, index + 1) {
+        retiming.needs_every_self_wherever_it_fits(@level, plan, index + 1)
+      }
     }
   }
 
@@ -146,7 +166,11 @@ fn share_plan(edit bounds: [Bounds], plan: List<Moves>) {
 
 pub fn Lengths.rows(self) -> List<Row> {
   claim cover(result, max_steps)
-  claim every row in result { wins_throughout(@level, row) }
+  claim every row in result { needs_every_self_throughout(@level, row) }
+  claim every row in result {
+    if row.verdict is :minimum(plan) | :best_found(plan, _) { @has(plan) }
+  }
+
   claim if @is_right() {
     every row in result { is_true_throughout(@level, row) }
   }
@@ -157,7 +181,7 @@ pub fn Lengths.rows(self) -> List<Row> {
 
   var rows = List<Row>()
   for steps in 1..max_steps + 1 {
-    invariant every row in rows { wins_throughout(@level, row) }
+    invariant every row in rows { needs_every_self_throughout(@level, row) }
 
     verdict = @bounds[steps - 1].verdict()
     if edit rows.last() is some(row) and is_same_answer(row.verdict, verdict) {
@@ -184,13 +208,13 @@ fn is_same_answer(a: Verdict, b: Verdict) -> Bool {
 // The row's plan wins in the longer loop too, and the rest of the answer is the same.
 proof fn extends(level: Level, row: Row, steps: Steps, verdict: Verdict) {
   require row.first <= row.last, steps == row.last + 1
-  require wins_throughout(level, row), is_same_answer(row.verdict, verdict)
-  claim wins_throughout(level, Row { ..row, last: steps })
+  require needs_every_self_throughout(level, row), is_same_answer(row.verdict, verdict)
+  claim needs_every_self_throughout(level, Row { ..row, last: steps })
   claim if is_true_throughout(level, row) and is_true(with_steps(level, steps), verdict) {
     is_true_throughout(level, Row { ..row, last: steps })
   }
 
   if row.verdict is :minimum(plan) | :best_found(plan, _) {
-    retiming.wins_wherever_it_fits(with_steps(level, row.last), plan, steps)
+    retiming.needs_every_self_wherever_it_fits(with_steps(level, row.last), plan, steps)
   }
 }

@@ -13,8 +13,7 @@ import ./plan { Moves, spelling }
 import ./printout
 import ./referee { is_at_fault, needs_every_self, wins }
 import ./report
-import ./shortening { shorten_rows, shorten_verdict }
-import ./solver { Answer }
+import ./solver
 
 // A level with a switch that no door uses is never solved, clocked or checked.
 claim before solver.solve(level, _) { uses_every_switch(level) }
@@ -96,10 +95,7 @@ fn solve_level(level: Level, effort: Effort) -> Reply {
   claim any solver.solve(solved, limit) returned answer {
     solved == level
       and limit == effort
-      and result.text == printout.answer(level, Answer {
-        ..answer,
-        verdict: shorten_verdict(level, answer.verdict),
-      })
+      and result.text == printout.answer(level, answer)
       and result.status.code == code_for(answer.verdict)
   }
 
@@ -110,8 +106,7 @@ fn solve_level(level: Level, effort: Effort) -> Reply {
     :undecided(_) => :undecided
   }
 
-  shortened = Answer { ..answer, verdict: shorten_verdict(level, answer.verdict) }
-  Reply { status, text: report.answer_text(level, shortened) }
+  Reply { status, text: report.answer_text(level, answer) }
 }
 
 spec fn code_for_table(rows: [Row]) -> Int {
@@ -125,7 +120,7 @@ fn clock_level(level: Level, options: ClockOptions) -> Reply {
       and limit == options.effort
       and result.text
         == printout.length_table(chart.rows, level.steps)
-          + if options.plans { printout.plans(shorten_rows(level, chart.rows)) } else { "".bytes }
+          + if options.plans { printout.plans(chart.rows) } else { "".bytes }
       and result.status.code == code_for_table(chart.rows)
   }
 
@@ -138,7 +133,7 @@ fn clock_level(level: Level, options: ClockOptions) -> Reply {
     :undecided
   }
 
-  plans = if options.plans { report.plans_text(shorten_rows(level, rows)) } else { "" }
+  plans = if options.plans { report.plans_text(rows) } else { "" }
   Reply { status, text: report.table_text(rows, level.steps) + plans }
 }
 

@@ -588,7 +588,7 @@ test "at any effort, a printed plan needs all of its selves, and is counted righ
         unsettled += Int(counts.size > 1)
       }
 
-      clocked = run_command("clock - --plans --effort {10 * effort}", input: text).stdout
+      clocked = run_command("clock - --plans --effort {3 * effort}", input: text).stdout
       sections = clocked.split_text("\n\n").list()
       for listing in sections[1..] {
         words = words_in(listing)

@@ -2,7 +2,7 @@
 // built.
 import ./level { Level, Steps, with_steps }
 import ./plan { Moves }
-import ./referee { are_too_few, is_held, is_legal_loop, may_stand, tile_at, wins }
+import ./referee { are_too_few, is_held, is_legal_loop, may_stand, needs_every_self, tile_at, wins }
 
 pub spec fn fits(plan: [Moves], steps: Int) -> Bool {
   every moves in plan { moves.size <= steps }
@@ -20,6 +20,19 @@ pub proof fn wins_wherever_it_fits(level: Level, plan: [Moves], steps: Steps) {
     }
   } by {
     may_still_stand(level, plan, steps, newest, who, tick)
+  }
+}
+
+pub proof fn needs_every_self_wherever_it_fits(level: Level, plan: [Moves], steps: Steps) {
+  require needs_every_self(level, plan), fits(plan, steps)
+  claim needs_every_self(with_steps(level, steps), plan)
+
+  spec other = with_steps(level, steps)
+  wins_wherever_it_fits(level, plan, steps)
+  prove every who in 0..plan.size - 1 { not wins(other, plan.without(who)) } by {
+    if wins(other, plan.without(who)) {
+      wins_wherever_it_fits(other, plan.without(who), level.steps)
+    }
   }
 }
 

@@ -1,10 +1,9 @@
-// Leaves out the pointless moves that earlier selves make once their work is done.
-import ./lengths { Row, is_same_map, wins_throughout }
-import ./level { Level, with_steps }
+// Leaves out the earlier selves that a plan wins without, and the pointless moves that the others
+// make once their work is done.
+import ./lengths { is_same_map }
+import ./level { Level }
 import ./plan { Moves }
-import ./referee { Fault, first_fault, tile_at, tile_under, wins }
-import ./retiming
-import ./solver { Verdict, is_true }
+import ./referee { Fault, first_fault, needs_every_self, tile_at, tile_under, wins }
 
 // The self is on a switch that a door needs held, and a later self is in that door.
 spec fn is_at_work(level: Level, plan: [Moves], who: Size, tick: Size) -> Bool {
@@ -60,59 +59,44 @@ spec fn is_shortened(level: Level, found: [Moves], plan: [Moves]) -> Bool {
     and has_no_pointless_end(level, found, plan)
 }
 
-// The verdict's plan is shortened, and the rest of it is the same.
-spec fn is_shortened_verdict(level: Level, was: Verdict, now: Verdict) -> Bool {
-  match was {
-    :minimum(found) => now is :minimum(plan) and is_shortened(level, found, plan)
-    :best_found(found, ruled_out) => now is :best_found(plan, too_few)
-      and too_few == ruled_out
-      and is_shortened(level, found, plan)
-    :impossible | :undecided(_) => now == was
-  }
+// The plan came from `shorten`, given this map in a loop of some length.
+pub spec fn was_shortened(level: Level, plan: [Moves]) -> Bool {
+  any shorten(judged, _) returned short { short == plan and is_same_map(judged, level) }
 }
 
-spec fn is_shortened_row(level: Level, was: Row, now: Row) -> Bool {
-  now.first == was.first
-    and now.last == was.last
-    and is_shortened_verdict(with_steps(level, was.first), was.verdict, now.verdict)
-    and wins_throughout(level, now)
-}
-
-// This is for a finished table. A shortened plan may fit a shorter loop, so one that was cut any
-// sooner could change the rows.
-pub fn shorten_rows(level: Level, rows: [Row]) -> List<Row> {
-  claim result.size == rows.size
-  claim every index, row in rows { is_shortened_row(level, row, result[index]) }
-  claim before first_fault(judged, _) { is_same_map(judged, level) }
-
-  rows.map(row => shorten_row(level, row))
-}
-
-fn shorten_row(level: Level, row: Row) -> Row {
-  claim is_shortened_row(level, row, result)
-
-  shortest = Level { ..level, steps: row.first }
-  verdict = shorten_verdict(shortest, row.verdict)
-  prove every steps in row.first..row.last + 1 {
-    if verdict is :minimum(plan) | :best_found(plan, _) { wins(with_steps(level, steps), plan) }
-  } by {
-    if verdict is :minimum(plan) | :best_found(plan, _) {
-      retiming.wins_wherever_it_fits(shortest, plan, steps)
-    }
+// Takes a plan that wins. Cutting a self's moves can leave another with nothing to do, and deleting
+// a self can end another's work sooner, so it does each in turn.
+pub fn tidy(level: Level, found: [Moves]) -> List<Moves> {
+  claim needs_every_self(level, result) and was_shortened(level, result)
+  claim result.size <= found.size and result.last() == found.last()
+  claim every moves in result {
+    any whole in found { whole.first_items(moves.size) == moves }
   }
 
-  Row { ..row, verdict }
+  claim before first_fault(judged, _) { judged == level }
+
+  var plan = shorten(level, found)
+  while without_spare_self(level, plan) is some(fewer) { plan = shorten(level, fewer) }
+  plan
 }
 
-pub fn shorten_verdict(level: Level, verdict: Verdict) -> Verdict {
-  claim is_shortened_verdict(level, verdict, result)
-  claim if is_true(level, verdict) { is_true(level, result) }
-
-  match verdict {
-    :minimum(found) => :minimum(shorten(level, found))
-    :best_found(found, ruled_out) => :best_found(shorten(level, found), ruled_out)
-    :impossible | :undecided(_) => verdict
+// Looks for an earlier self that the plan wins without. The latest is tried first, since the selves
+// that help only that one can't go before it does.
+fn without_spare_self(level: Level, plan: [Moves]) -> List<Moves>? {
+  claim if result is some(fewer) {
+    any who in 0..plan.size - 1 { fewer == plan.without(who) }
   }
+
+  claim if result is none {
+    every who in 0..plan.size - 1 { not wins(level, plan.without(who)) }
+  }
+
+  for who in reverse 0..plan.size - 1 {
+    fewer = plan[..who] + plan[who + 1..]
+    if first_fault(level, fewer) is none { return fewer }
+  }
+
+  none
 }
 
 // Takes a plan that wins. Every self is first stopped at its last work, and then given back moves

@@ -2,10 +2,14 @@ import random { Rng }
 import ./level_file
 import ./plan { Move }
 
-// Shortens a plan that's written as `check` takes it.
+// Reads a plan that's written as `check` takes it.
+fn plan_of(words: Str) -> List<Moves> {
+  words.words().map(word => plan.parse_moves(word) else panic("typo"))
+}
+
 fn shortened(text: Str, words: Str) -> Text {
   map = level_file.parse(text)
-  found = words.words().map(word => plan.parse_moves(word) else panic("typo"))
+  found = plan_of(words)
   expect first_fault(map, found) is none
 
   shorten(map, found).map(moves => plan.moves_text(moves)).join(" ")
@@ -170,18 +174,39 @@ test "a plan that wanders keeps its work, still wins and can't be cut any furthe
   expect in_the_way >= 50
 }
 
-test "a row that isn't settled has its plan shortened, and is otherwise the same" {
-  rows = [
-    Row { first: 1, last: 2, verdict: :undecided(0) },
-    Row {
-      first: 3,
-      last: 63,
-      verdict: :best_found([[:left, :left, :right], [:left, :left], [:right, :right]], 1),
-    },
-  ]
+fn tidied(text: Str, words: Str) -> Text {
+  tidy(level_file.parse(text), plan_of(words)).map(moves => plan.moves_text(moves)).join(" ")
+}
 
-  expect shorten_rows(level_file.parse(one_door), rows) == [
-    rows[0],
-    Row { first: 3, last: 63, verdict: :best_found([[:left], [:left], [:right, :right]], 1) },
-  ]
+test "a self that the plan wins without is deleted, and the rest are shortened" {
+  expect tidied(one_door, "LLR LL RR") == "L RR"
+  expect tidied("steps 6\n@*.", ". R RRL.") == "RRL."
+}
+
+test "a self is deleted if it was needed only for a visit that's cut" {
+  // Self 1 holds b just for self 2, who goes through B after its work.
+  expect tidied("steps 6\nBa@A*\n  b", "D LLR RR") == "L RR"
+}
+
+test "a self stops sooner once the one that it worked for is deleted" {
+  expect tidied("steps 6\n.a@Aa\n###*", "LL..R ....RR RD") == "L RD"
+}
+
+test "a plan that wanders is left with only the selves that it needs" {
+  set_time_limit(120s)
+  var deleted = 0
+  for seed in 0..1000 {
+    var rng = random.new(seed)
+    map = tiny_level(edit rng)
+    found = wandering(edit rng, map)
+    kept = tidy(map, found)
+    expect first_fault(map, kept) is none and kept.last() == found.last()
+    for who in 0..kept.size - 1 {
+      expect first_fault(map, kept[..who] + kept[who + 1..]) is not none
+    }
+
+    deleted += found.size - kept.size
+  }
+
+  expect deleted >= 1000
 }

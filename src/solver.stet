@@ -3,9 +3,10 @@ import ./board { Board, Run }
 import ./bound { most_selves }
 import ./level { Level }
 import ./plan { Moves }
-import ./referee { are_too_few, is_impossible, wins }
+import ./referee { are_too_few, is_impossible, needs_every_self, wins }
 import ./seal
 import ./search { Search }
+import ./shortening { tidy, was_shortened }
 
 // ruled_out is the number of selves up to which there's no plan.
 pub type Verdict =
@@ -49,7 +50,7 @@ pub spec fn search_was_right(level: Level) -> Bool {
 
 // The part of the bounds that doesn't depend on the search.
 pub spec fn are_backed(level: Level, bounds: Bounds) -> Bool {
-  (bounds.best is not some(plan) or wins(level, plan))
+  (bounds.best is not some(plan) or needs_every_self(level, plan))
     and (not are_too_few(level, bounds.most) or is_impossible(level))
 }
 
@@ -75,8 +76,9 @@ pub fn solve(level: Level, effort: Size) -> Answer {
   claim before Search.new(searched, _, _) { searched == Board.new(level) }
   claim before Search.try_selves(_, searched, _, _) { searched == Board.new(level) }
 
-  claim if result.verdict is :minimum(plan) { wins(level, plan) }
-  claim if result.verdict is :best_found(plan, _) { wins(level, plan) }
+  claim if result.verdict is :minimum(plan) | :best_found(plan, _) {
+    needs_every_self(level, plan) and was_shortened(level, plan)
+  }
 
   // Ruling out a number of selves rules out the smaller numbers with it.
   claim if result.verdict is :minimum(plan) and plan.size > 1 {
@@ -119,7 +121,8 @@ pub fn Bounds.narrow(edit self, level: Level, effort: Size) -> Int {
 
   claim @ruled_out == old @ruled_out or Search.try_selves(selves: @ruled_out) returned :ruled_out
   claim @most == old @most and (old @best is not none or @ruled_out <= max(old @ruled_out, @most))
-  claim @best == old @best or (@best is some(plan) and wins(level, plan))
+  claim @best == old @best
+    or (@best is some(plan) and needs_every_self(level, plan) and was_shortened(level, plan))
   claim @is_settled() or result >= effort
 
   claim Search.new.calls.size <= 1
@@ -131,23 +134,23 @@ pub fn Bounds.narrow(edit self, level: Level, effort: Size) -> Int {
 
   on = Board.new(level)
   most = @most_to_try()
-  var search = Search.new(on), best: List<Run>? = none, selves = @ruled_out
+  var search = Search.new(on), best: List<Moves>? = none, selves = @ruled_out
 
   // Count up until there's a plan, and then down until there isn't a smaller one.
   while search.combinations() < effort {
     left = effort - search.combinations()
-    selves = if best is some(runs) { runs.size - 1 } else { min(selves + 1, most) }
+    selves = if best is some(plan) { plan.size - 1 } else { min(selves + 1, most) }
     if selves <= @ruled_out { break }
 
     share = if best is none and selves < most { left.ceil_div(shares) } else { left }
     match search.try_selves(on, selves, share) {
-      :found(runs) => best = runs
+      :found(runs) => best = tidy(level, refereed_plan(level, on, runs))
       :ruled_out => @ruled_out = selves
       :gave_up => {}
     }
   }
 
-  if best is some(runs) { @best = refereed_plan(level, on, runs) }
+  if best is not none { @best = best }
   search.combinations()
 }
 
