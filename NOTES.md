@@ -1,10 +1,7 @@
 # Notes
 
 ## Open questions about the spec
-- Should a self that can't stay on its switch be marked in the printout? The ticket has each earlier
-  self stay there after its last work, but that can shut a door on another self, against rules 1 to
-  3 below. Such a self keeps the moves that take it out of the way, since they aren't pointless, and
-  nothing says why they're there.
+None.
 
 ## Rules that must always hold
 1. Every self in a printed timeline can really make its moves, both in the loop that records them
@@ -43,7 +40,7 @@
 - Every plan that `solve` or `clock` prints is shortened. An earlier self keeps its moves up to its
   last work, less any waits at the end. The last self keeps all.
 - A self that has to leave its switch stops at the first place where it can stay, which may be a
-  door that stays open.
+  door that stays open. Nothing in the printout marks it.
 - Where several selves could each be deleted, the latest goes first.
 - `clock`'s table is the same with or without `--plans`.
 - The timeline shows the shortened plan's last loop, and stops at the last tick on which any self
