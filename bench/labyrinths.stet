@@ -72,3 +72,14 @@ fn rule(edit rng: Rng, door: Int, switch_rooms: [Int]) -> Text {
 
   text + "\n"
 }
+
+// Adds rows of a symbol above a labyrinth, with a way in from the room that has it. Returns none
+// unless that room is at the top.
+pub fn with_annex(text: Str, symbol: u8, row_count: Size) -> Text? {
+  lines = text.lines()
+  top = lines.size - side
+  column = try lines[top + 1..top + 4].filter_map(row => row.find(symbol)).first()
+  annex = List.filled(row_count, "{Char(symbol)}".repeat(side))
+  wall = "{lines[top][..column]}.{lines[top][column + 1..]}"
+  "{lines[..top].join("\n")}\n{annex.join("\n")}\n{wall}\n{lines[top + 1..].join("\n")}\n"
+}

@@ -1,0 +1,32 @@
+// Draws levels of each kind that's hard on a search by runs, and has `solve` settle them all with a
+// tenth of the default effort, which takes it a few seconds at most.
+import /bench/labyrinths
+import /oracle/audit
+import /src/level_file
+import /src/solver
+
+const effort = 5_000_000
+
+fn many_exits(seed: Int) -> Text? {
+  labyrinths.with_annex(audit.sample(:labyrinth, seed), '*', [2, 3, 10, 40][seed % 4])
+}
+
+fn settles(kind: Str, seeds: Int, draw: fn(Int) -> Text?) -> Bool {
+  for seed in 0..seeds {
+    text = draw(seed) else continue
+    if solver.solve(level_file.parse(text), effort).verdict is :minimum(_) | :impossible {
+      continue
+    }
+
+    Console.print("{kind}: the effort ran out on seed {seed}:\n{text}")
+    return false
+  }
+
+  true
+}
+
+fn main() -> u8 {
+  results = [settles("many exits", 1000, many_exits)]
+
+  if results.has(false) { 1 } else { 0 }
+}
