@@ -2,6 +2,7 @@
 // takes to get from one to another.
 //
 // A *feature* is a switch, a door or the exit, and a *spot* is one of the cells that it's drawn on.
+// An exit that no self has a reason to choose isn't a spot.
 // A cell is *safe* if a self can stand there at any tick, needing nothing and shutting nothing.
 import ./grid { Cell, Distance, Grid, too_far }
 import ./level { Door, Letter, Level, Steps, Tile, letter_count }
@@ -70,10 +71,13 @@ pub fn Board.new(level: Level) -> Board {
     is_safe[cell] = not tiles[first_unsafe..].has(grid.tiles[cell])
   }
 
+  others = marked.filter(cell => tiles[exit + 1..].has(grid.tiles[cell]))
+  exits = nearest_exits(grid, is_safe, others + [Size(grid.start)])
+
   var features = List<Feature>(), spots = List<Spot>()
   for feature, tile in tiles {
     first_spot = spots.size
-    for cell in marked {
+    for cell in (if feature == exit { exits } else { others }) {
       if grid.tiles[cell] != tile { continue }
       can_step_to_safety = grid.around(cell).any(next => is_safe[next])
       spots.push(Spot { cell, feature, can_step_to_safety })
@@ -107,6 +111,28 @@ pub fn Board.new(level: Level) -> Board {
   }
 }
 
+// An exit matters only on the last tick, and a self can wait on one. So after its last stop it may
+// as well go to the nearest, and the rest are just floor.
+fn nearest_exits(grid: Grid, is_safe: [Bool], stops: [Size]) -> List<Size> {
+  exits = indexes_where(grid.tiles, tile => tile is :exit)
+  if exits.size <= 1 { return exits }
+
+  var nearest = List<Size>()
+  for stop in stops {
+    distances = safe_distances(grid, is_safe, stop)
+    if exits.min_by(cell => distances[cell]) is some(cell) and distances[cell] != too_far {
+      nearest.push_unique(cell)
+    }
+  }
+
+  nearest
+}
+
+// Counts the steps to each cell that come after a first step to safety, on safe cells alone.
+fn safe_distances(grid: Grid, is_safe: [Bool], from: Cell) -> List<Distance> {
+  grid.distances(grid.around(from).filter(cell => is_safe[cell]), cell => is_safe[cell])
+}
+
 fn indexes_where(tiles: [Tile], matches: fn(Tile) -> Bool) -> List<Size> {
   var indexes = List<Size>()
   for index, tile in tiles {
@@ -135,7 +161,7 @@ fn contradict(a: Door, b: Door) -> Bool {
 // straight from spot to spot can't.
 fn measure_links(grid: Grid, is_safe: [Bool], from: Cell, spots: [Spot]) -> List<Link> {
   first_steps = grid.around(from)
-  distances = grid.distances(first_steps.filter(cell => is_safe[cell]), cell => is_safe[cell])
+  distances = safe_distances(grid, is_safe, from)
 
   var links = List<Link>()
   for spot, to in spots {

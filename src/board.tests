@@ -55,3 +55,11 @@ test "a distance is between the nearest spots, through any doors" {
   expect board_of("steps 9\na@AA..a.*").distances_from(2) == [5, 2, 0]
   expect board_of("steps 9\na#@A*").distances_from(2) == [1, too_far, 0]
 }
+
+test "an exit is a spot only if it's the nearest to the start, a switch or a door" {
+  board = board_of("steps 20\n**@..a.**A***")
+  expect board.features[exit].spots_in(board.spots)
+      .map(spot => spot.cell - board.grid.start)
+      .sorted()
+    == [-1, 5, 6]
+}

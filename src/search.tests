@@ -1,4 +1,5 @@
 import random
+import /bench/cramped
 import /bench/labyrinths
 import /bench/warrens
 import /oracle/audit { Family }
@@ -92,6 +93,24 @@ test "it agrees with the plain solver on a fixed set of levels" {
 
   // The set has plenty of levels of each kind.
   expect [0, 2, 3].all(kind => (tally.get(kind) else 0) >= 25)
+}
+
+test "it agrees with the plain solver on levels with several exits" {
+  set_time_limit(120s)
+  var with_choice = 0
+  for seed in 0..1500 {
+    var rng = random.new(seed), text = ""
+    for symbol in cramped.random_level(edit rng, max_cells: 12, max_steps: 7).chars {
+      text.push_char(if symbol is '.' | '#' and rng.chance(0.4) { '*' } else { symbol })
+    }
+
+    map = level_file.parse(text)
+    expect (seed, fewest(text, 2))
+      == (seed, [1, 2].first_where(selves => model.can_win(map, selves)))
+    with_choice += Int(Board.new(map).features[board.exit].end_spot > 1)
+  }
+
+  expect with_choice >= 300
 }
 
 fn expect_plain_plan(text: Str, limit: Size) {
@@ -221,10 +240,10 @@ test "rewinds that have little room for crowds change no plan" {
   set_time_limit(120s)
   for seed in 0..40 {
     on = Board.new(level_file.parse(audit.sample(:small_warren, seed)))
-    var roomy = Search.new(on), cramped = Search.new(on, crowd_limit: 2 * seed)
+    var roomy = Search.new(on), tight = Search.new(on, crowd_limit: 2 * seed)
     for selves in 1..=5 {
       outcome = roomy.try_selves(on, selves, effort: 1 << 40)
-      expect (seed, cramped.try_selves(on, selves, effort: 1 << 40)) == (seed, outcome)
+      expect (seed, tight.try_selves(on, selves, effort: 1 << 40)) == (seed, outcome)
       if outcome is :found(_) { break }
     }
   }
