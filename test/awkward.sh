@@ -25,3 +25,7 @@ expect_table() {
 expect_minimum many_exits 8 --steps 60
 expect_table many_exits '1 to 38 steps: no number of selves' '39 to 40 steps: 9 selves' \
   '41 to 63 steps: 8 selves (this level has 51)'
+
+expect_minimum wide_doors 7
+expect_table wide_doors '1 to 33 steps: no number of selves' '34 steps: 8 selves' \
+  '35 to 63 steps: 7 selves (this level has 60)'
