@@ -11,6 +11,10 @@ fn many_exits(seed: Int) -> Text? {
   labyrinths.with_annex(audit.sample(:labyrinth, seed), '*', [2, 3, 10, 40][seed % 4])
 }
 
+fn large_switch(seed: Int) -> Text? {
+  labyrinths.with_annex(audit.sample(:labyrinth, seed), 'a' + u8(seed % 4), [2, 3, 10][seed % 3])
+}
+
 fn settles(kind: Str, seeds: Int, draw: fn(Int) -> Text?) -> Bool {
   for seed in 0..seeds {
     text = draw(seed) else continue
@@ -26,7 +30,11 @@ fn settles(kind: Str, seeds: Int, draw: fn(Int) -> Text?) -> Bool {
 }
 
 fn main() -> u8 {
-  results = [settles("many exits", 1000, many_exits)]
+  results = [
+    settles("many exits", 1000, many_exits),
+    settles("wide doors", 300, seed => audit.sample(:wide_labyrinth, seed)),
+    settles("large switches", 200, large_switch),
+  ]
 
   if results.has(false) { 1 } else { 0 }
 }
