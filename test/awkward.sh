@@ -29,3 +29,13 @@ expect_table many_exits '1 to 38 steps: no number of selves' '39 to 40 steps: 9 
 expect_minimum wide_doors 7
 expect_table wide_doors '1 to 33 steps: no number of selves' '34 steps: 8 selves' \
   '35 to 63 steps: 7 selves (this level has 60)'
+
+expect_minimum spare_time_1 3
+expect_minimum spare_time_2 2
+expect_minimum spare_time_3 2
+expect_table spare_time_1 '1 to 6 steps: no number of selves' \
+  '7 to 63 steps: 3 selves (this level has 30)'
+expect_table spare_time_2 '1 to 2 steps: no number of selves' \
+  '3 to 63 steps: 2 selves (this level has 30)'
+expect_table spare_time_3 '1 to 3 steps: no number of selves' \
+  '4 to 63 steps: 2 selves (this level has 30)'
