@@ -1,5 +1,7 @@
 // Draws levels of each kind that's hard on a search by runs, and has `solve` settle them all with a
 // tenth of the default effort, which takes it a few seconds at most.
+import random
+import /bench/cramped
 import /bench/labyrinths
 import /oracle/audit
 import /src/level_file
@@ -13,6 +15,11 @@ fn many_exits(seed: Int) -> Text? {
 
 fn large_switch(seed: Int) -> Text? {
   labyrinths.with_annex(audit.sample(:labyrinth, seed), 'a' + u8(seed % 4), [2, 3, 10][seed % 3])
+}
+
+fn spare_time(seed: Int) -> Text? {
+  var rng = random.new(seed)
+  cramped.random_level(edit rng, max_cells: 10 + seed % 9, max_steps: 63)
 }
 
 fn settles(kind: Str, seeds: Int, draw: fn(Int) -> Text?) -> Bool {
@@ -34,6 +41,7 @@ fn main() -> u8 {
     settles("many exits", 1000, many_exits),
     settles("wide doors", 300, seed => audit.sample(:wide_labyrinth, seed)),
     settles("large switches", 200, large_switch),
+    settles("spare time", 10_000, spare_time),
   ]
 
   if results.has(false) { 1 } else { 0 }
