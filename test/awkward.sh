@@ -39,3 +39,8 @@ expect_table spare_time_2 '1 to 2 steps: no number of selves' \
   '3 to 63 steps: 2 selves (this level has 30)'
 expect_table spare_time_3 '1 to 3 steps: no number of selves' \
   '4 to 63 steps: 2 selves (this level has 30)'
+
+expect_minimum doors_in_a_row 3
+"$PROGRAM" check "$levels/doors_in_a_row.txt" UUUUULLLLLRRRR..RRRR..LLLLLLLLDD \
+  UUUUULLL.....RRRR..RRRR........LLLLLLLLDD RRRRR....RR..R..R..R..R........R........RR > out
+grep -qx 'The plan wins with 3 selves.' out

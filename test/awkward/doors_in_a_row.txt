@@ -1,0 +1,12 @@
+steps 63
+a.b.c.d.e.f
+...........
+g.h........
+...........
+...........
+.....@.....ABCDEFGH*
+...........
+...........
+...........
+...........
+...........
