@@ -2,6 +2,7 @@
 // tenth of the default effort, which takes it a few seconds at most.
 import random
 import /bench/cramped
+import /bench/halls
 import /bench/labyrinths
 import /oracle/audit
 import /src/level_file
@@ -20,6 +21,11 @@ fn large_switch(seed: Int) -> Text? {
 fn spare_time(seed: Int) -> Text? {
   var rng = random.new(seed)
   cramped.random_level(edit rng, max_cells: 10 + seed % 9, max_steps: 63)
+}
+
+fn doors_in_a_row(seed: Int) -> Text? {
+  var rng = random.new(seed)
+  halls.hall(edit rng, side: 7 + seed % 5, door_count: 6 + seed % 4, steps: 63 - seed % 3 * 10)
 }
 
 fn settles(kind: Str, seeds: Int, draw: fn(Int) -> Text?) -> Bool {
@@ -42,6 +48,7 @@ fn main() -> u8 {
     settles("wide doors", 300, seed => audit.sample(:wide_labyrinth, seed)),
     settles("large switches", 200, large_switch),
     settles("spare time", 10_000, spare_time),
+    settles("doors in a row", 30, doors_in_a_row),
   ]
 
   if results.has(false) { 1 } else { 0 }
