@@ -205,14 +205,59 @@ pub inline fn Board.can_retire(self, spot: Size, tick: Tick) -> Bool {
   tick == @steps or @spots[spot].can_step_to_safety
 }
 
+// Returns the start, the spots and one shortest walk for each link, which is all that a run needs.
+pub fn Board.needed_cells(self) -> List<Cell> {
+  ends = @spots.map(spot => spot.cell) + [@grid.start]
+  var needed = Set.of(ends)
+  for index, from in ends {
+    distances = safe_distances(@grid, @is_safe, from)
+    var traced = Set<Cell>()
+
+    // A gap is the same in both directions. A spot's link to itself is its step to safety.
+    for to in ends[..index + 1] {
+      var at = to
+      while 0 < distances[at] < too_far and traced.add(at) {
+        nearer = @grid.around(at).filter(cell => @is_safe[cell] and distances[cell] < distances[at])
+        at = nearer.first_where(cell => needed.has(cell)) else nearer[0]
+        needed.add(at)
+      }
+    }
+  }
+
+  needed.keys()
+}
+
 // Turns a run back into moves.
-pub fn Board.moves_for(self, run: [Ticks]) -> Moves? {
+pub fn Board.moves_for(self, run: [Ticks]) -> Moves? { @walk(run, run) }
+
+// Returns a run that makes the same wanted holds in as few steps as it can, and no new stops.
+pub fn Board.straightened(self, run: [Ticks], wanted: [Ticks]) -> Run {
+  var straight = List.filled_by(run.size, feature => run[feature] & wanted[feature])
+  moves = @walk(straight, run) else panic("no walk fits the run")
+
+  var cell = @grid.start
+  for tick in 1..=@steps {
+    cell = @grid.step(cell, moves.get(tick - 1) else :wait)
+    if @feature_on(@grid.tiles[cell]) is some(feature) and feature >= @first_unsafe {
+      straight[feature] |= ticks.only(tick)
+    }
+  }
+
+  straight
+}
+
+pub fn Board.feature_on(self, tile: Tile) -> Size? {
+  @features.find_where(feature => feature.tile == tile)
+}
+
+// Finds a walk that makes all of the required stops, and no unsafe ones that aren't in the run.
+fn Board.walk(self, required: [Ticks], run: [Ticks]) -> Moves? {
   var elsewhere = u64.max_value()
-  for mask in run { elsewhere &= ~mask }
+  for mask in required { elsewhere &= ~mask }
 
   @grid.walk(@steps, tile => {
     if tile is :floor { return elsewhere }
-    feature = @features.find_where(other => other.tile == tile) else return elsewhere
+    feature = @feature_on(tile) else return elsewhere
     if feature >= @first_unsafe { run[feature] } else { run[feature] | elsewhere }
   })
 }

@@ -63,3 +63,15 @@ test "an exit is a spot only if it's the nearest to the start, a switch or a doo
       .sorted()
     == [-1, 5, 6]
 }
+
+test "floor is needed only on the way between spots, or to step off one that isn't safe" {
+  expect board_of("steps 9\n.....\n@...*\n.....").needed_cells().size == 5
+  expect board_of("steps 9\ndoor A = !a\n*@AAa..").needed_cells().size == 6
+}
+
+test "a straightened run keeps its wanted holds, and only the other stops that they need" {
+  // The features are the exit, a and A. The run goes into the door and back before it goes through.
+  board = board_of("steps 6\n*@Aa")
+  expect board.straightened([0, 0b11_0000, 0b1010], wanted: [0, 0b110_0000, 0])
+    == [0, 0b10_0000, 0b10]
+}

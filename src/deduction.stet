@@ -1,0 +1,195 @@
+// Decides whether some number of selves can win, by working on all of their runs at once.
+//
+// The search fixes a whole run at a time, so where a self has many ways to spend its ticks, as in a
+// wide door, a row of doors or a map with no floor, it can fail for one reason millions of times.
+// Here each bit of each run's masks is a variable, and a dead end rules out every combination that
+// shares the few bits that were to blame.
+//
+// A self is on at most one feature at a tick, but it may be on several cells of that feature, or of
+// the floor. Each of them has to follow from a cell a tick before, so some walk makes the run.
+import ./board { Board, Run }
+import ./clauses { Clauses, Literal, no, opposite, yes }
+import ./demands { Demands }
+import ./search { Outcome }
+import ./ticks { Tick }
+
+// About 300 MB. A board that needs more is left to the search.
+const max_variables = 1 << 20
+
+// An exit is like any floor until the last tick, so the two share a variable.
+const floor = board.exit
+
+// A cell, with the places that are at most a step away.
+type Place { feature: Size, is_start: Bool, is_exit: Bool, around: List<Size> }
+
+// What the selves do between them at one tick. Each list has a literal for each feature.
+type Moment {
+  // One of the selves that have been added so far is on it.
+  is_held: List<Literal>,
+  // This is true if any self at all is on it.
+  is_used: List<Literal>,
+}
+
+// It does nothing until it's given steps, and then adds the earliest self first.
+pub type Deduction {
+  selves: Size,
+  places: List<Place> = [],
+  moments: List<Moment> = [],
+  clauses: Clauses = Clauses.new(),
+  // By self, tick and feature, whether the self is there.
+  stops: List<List<List<Literal>>> = [],
+  pub readonly can_win: Bool? = none,
+}
+
+pub fn Deduction.new(selves: Size) -> Deduction { Deduction { selves } }
+
+// Goes on for about this many steps, and returns how many it took.
+pub fn Deduction.advance(edit self, on: Board, steps: Int) -> Int {
+  // Running out of steps or room decides nothing.
+  claim @can_win == old @can_win or (last Clauses.solve returned answer and answer == @can_win)
+
+  var start = @clauses.steps
+  if @places.is_empty() {
+    @set_up(on)
+    start -= on.spots.size * on.grid.tiles.size
+  }
+
+  if @selves * on.steps * (@places.size + 2 * on.features.size) <= max_variables {
+    while @stops.size < @selves and @clauses.steps < start + steps { @add_self(on) }
+    if @stops.size == @selves { @can_win = @clauses.solve(start + steps) }
+  }
+
+  @clauses.steps - start
+}
+
+pub fn Deduction.outcome(self, on: Board) -> Outcome {
+  claim (result is :ruled_out) == (@can_win == false)
+
+  match @can_win {
+    some(true) => :found(@runs(on))
+    some(false) => :ruled_out
+    none => :gave_up
+  }
+}
+
+fn Deduction.set_up(edit self, on: Board) {
+  cells = on.needed_cells()
+  indexes = Map.of_pairs(List.filled_by(cells.size, index => (cells[index], Size(index))))
+  @places = cells.map(cell => Place {
+    feature: on.feature_on(on.grid.tiles[cell]) else floor,
+    is_start: cell == on.grid.start,
+    is_exit: on.grid.tiles[cell] is :exit,
+    around: on.grid.around(cell).filter_map(next => indexes.get(next)),
+  })
+
+  for _ in 0..=on.steps {
+    is_used = on.features.map(feature => if feature.clashes.is_empty() {
+      yes
+    } else {
+      @clauses.add_variable()
+    })
+
+    for index, feature in on.features {
+      for other in feature.clashes {
+        if other <= index { @add_not_both(is_used[index], is_used[other]) }
+      }
+    }
+
+    @moments.push(Moment { is_held: on.features.map(_ => no), is_used })
+  }
+}
+
+fn Deduction.add_self(edit self, on: Board) {
+  is_last = @stops.size == @selves - 1
+  var was_at = @places.map(place => if place.is_start { yes } else { no })
+  var stops: List<List<Literal>> = [on.features.map(_ => no)]
+  for tick in 1..=on.steps {
+    var is_at = List<Literal>()
+    for place in @places {
+      is_possible = place.around.any(from => was_at[from] != no)
+        and on.features[place.feature].opened_by.all(switch => @moments[tick].is_held[switch] != no)
+        and (place.is_exit or not is_last or tick < on.steps)
+      is_at.push(if is_possible { @clauses.add_variable() } else { no })
+    }
+
+    @add_step(was_at, is_at)
+    stops.push(@add_stops(on, is_at))
+    @add_effects(on, tick, stops[tick])
+    was_at = is_at
+  }
+
+  @stops.push(stops)
+}
+
+// Wherever the self is, it came from somewhere, and wherever it was, it goes somewhere.
+fn Deduction.add_step(edit self, was_at: [Literal], is_at: [Literal]) {
+  for index, place in @places {
+    @clauses.add([opposite(is_at[index])] + place.around.map(from => was_at[from]))
+    @clauses.add([opposite(was_at[index])] + place.around.map(to => is_at[to]))
+  }
+}
+
+// Returns a literal for each feature, which says that the self is on it and on no other.
+fn Deduction.add_stops(edit self, on: Board, is_at: [Literal]) -> List<Literal> {
+  var ways = List.filled(on.features.size, List<Literal>()), is_on = List<Literal>()
+  for index, place in @places { ways[place.feature].push(is_at[index]) }
+  for literals in ways {
+    stop = @add_any(literals)
+    for other in is_on { @add_not_both(stop, other) }
+    is_on.push(stop)
+  }
+
+  is_on
+}
+
+// A door has to be open in the loop that records a self, and in every later one. So earlier selves
+// hold what opens it, and no self is on anything that clashes with it.
+fn Deduction.add_effects(edit self, on: Board, tick: Tick, is_on: [Literal]) {
+  for feature, stop in is_on {
+    @clauses.add([opposite(stop), @moments[tick].is_used[feature]])
+    for switch in on.features[feature].opened_by {
+      @clauses.add([opposite(stop), @moments[tick].is_held[switch]])
+    }
+  }
+
+  for switch in board.exit + 1..on.first_door {
+    @moments[tick].is_held[switch] = @add_any([@moments[tick].is_held[switch], is_on[switch]])
+  }
+}
+
+// Returns a literal that's true exactly when one of these is.
+fn Deduction.add_any(edit self, literals: [Literal]) -> Literal {
+  open = literals.filter(literal => literal != no)
+  if open.size <= 1 { return open.first() else no }
+
+  either = @clauses.add_variable()
+  @clauses.add([opposite(either)] + open)
+  for literal in open { @clauses.add([opposite(literal), either]) }
+  either
+}
+
+fn Deduction.add_not_both(edit self, a: Literal, b: Literal) {
+  @clauses.add([opposite(a), opposite(b)])
+}
+
+// The solution's selves wander, so each keeps only what it takes to meet the later ones' demands.
+fn Deduction.runs(self, on: Board) -> List<Run> {
+  var demands = Demands.escape(on), runs = List<Run>()
+  for _, stops in reverse @stops {
+    var masks = on.no_ticks()
+    for tick, is_on in stops {
+      for feature, stop in is_on {
+        if @clauses.is_true(stop) { masks[feature] |= ticks.only(tick) }
+      }
+    }
+
+    masks[board.exit] &= demands.wanted[board.exit]
+    if not demands.wants_any(masks) { continue }
+
+    run = on.straightened(masks, demands.wanted)
+    demands.set_after(on, copy demands, run)
+    runs.push(run)
+  }
+
+  runs.reversed()
+}
