@@ -195,6 +195,8 @@ pub inline fn Board.links_from(self, spot: Size) -> [Link] { @links[spot] }
 
 pub inline fn Board.links_from_start(self) -> [Link] { @links[@spots.size] }
 
+pub fn Board.link_count(self) -> Size { @links.sum(links => links.size) }
+
 // Returns an empty mask for each feature.
 pub fn Board.no_ticks(self) -> List<Ticks> { List.filled(@features.size, u64(0)) }
 

@@ -1,4 +1,4 @@
-// Decides when the search stops for a rewind, and how much effort that gets.
+// Decides when the search stops for a rewind or for the deduction, and how much effort that gets.
 //
 // The search is quick to find runs that work, and a rewind is quick to see that none do. So a run's
 // beginning is rewound once the search has struggled with it, and the harder it has struggled, the
@@ -24,6 +24,19 @@ const patience = [3000, 1000]
 // A rewind's effort as a multiple of the work so far, by its kind of help.
 const generosity = [6, 2]
 
+// The search has this much work to itself, which is about a tenth of a second. After that, there's
+// no telling whether it or the deduction will finish first, so they get about the same time.
+pub const usual_head_start = 1_000_000
+const deduction_steps_per_step = 8
+const least_turn = 100_000
+
+// The most steps that the deduction gets for each combination that the search may try.
+const max_deduction_share = 30
+
+// On a large board, a combination takes a step longer for each so many spots and links.
+const spots_per_step = 8
+const links_per_step = 200
+
 const never_due = Int.max_value()
 
 // Follows the work on the runs that begin with some stops. It has a count for each kind of help.
@@ -37,17 +50,45 @@ pub type Pacer {
   credit: Int = initial_credit,
   steps: Int = 0,
   max_steps: Int = 0,
+  // The steps that the deduction may take now, and how many more it gets for each combination.
+  owed: Int,
+  owed_per_combination: Int,
+  // The steps that it has taken, and the limit on those.
+  deduced: Int = 0,
+  max_deduced: Int = 0,
 }
 
-pub fn Pacer.new() -> Pacer { Pacer {} }
+pub fn Pacer.new(spots: Size = 0, links: Size = 0, head_start: Size = usual_head_start) -> Pacer {
+  steps = steps_per_combination + spots / spots_per_step + links / links_per_step
+  Pacer {
+    owed: -head_start * deduction_steps_per_step,
+    owed_per_combination: steps * deduction_steps_per_step,
+  }
+}
 
 // All the rewinds together get a step for each combination that the search may try, so they add
-// little to the time that it takes to run out of effort.
-pub fn Pacer.set_limit(edit self, combinations: Int) { @max_steps = initial_credit + combinations }
+// little to the time that it takes to run out of effort. The deduction adds about half.
+pub fn Pacer.set_limit(edit self, combinations: Int) {
+  @max_steps = initial_credit + combinations
+  @max_deduced = max_deduction_share * combinations
+}
 
 pub fn Pacer.count_combination(edit self) {
   @work[Int(Help.from_anyone)] += steps_per_combination
   @credit += steps_per_combination
+  @owed += @owed_per_combination
+}
+
+// Returns the steps for a turn of the deduction, if one is due.
+pub fn Pacer.turn_due(self) -> Int? {
+  steps = min(@owed, @max_deduced - @deduced)
+  if steps >= least_turn { steps } else { none }
+}
+
+// A turn that goes on too long is made up for, but steps that it had no use for aren't saved.
+pub fn Pacer.record_turn(edit self, steps: Int) {
+  @owed = min(@owed - steps, 0)
+  @deduced += steps
 }
 
 pub fn Pacer.watch(self) -> Watch { Watch { start: @work, due: patience } }
@@ -70,6 +111,7 @@ pub fn Pacer.effort_due(self, watch: Watch, help: Help) -> Int? {
 pub fn Pacer.record(edit self, edit watches: [Watch], help: Help, report: Report) {
   steps = report.effort + steps_per_rewind
   @steps += steps
+  @owed += steps * deduction_steps_per_step
   @credit += if report.finding is :ruled_out { reward * steps } else { -steps }
   if report.finding is not :gave_up { @work[Int(Help.from_anyone)] += steps }
 

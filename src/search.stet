@@ -3,11 +3,14 @@
 // It picks a run for the last self, and then asks whether one self fewer can meet what that run
 // demands. A run that would shut a door on another self is barred before it's ever combined.
 // Rewinds only cut off what would have failed, so they don't change which plan is found.
+//
+// A search that goes on for long takes turns with a deduction, and the first to decide answers.
 import ./board { Board, Run }
 import ./crowd
+import ./deduction { Deduction }
 import ./demands { Demands, key_size }
 import ./memo { Memo, Selves }
-import ./pacing { Pacer, Watch }
+import ./pacing { Pacer, Watch, usual_head_start }
 import ./rewind { Finding, Help, Rewinder, max_crowds }
 import ./runs { RunLister }
 import ./ticks { Tick, Ticks }
@@ -17,7 +20,8 @@ pub type Outcome =
   | ruled_out         // No plan has this many selves, or fewer.
   | gave_up
 
-type OutOfEffort {}
+// The effort has run out, or the deduction has the answer.
+type CutShort {}
 
 // 512 MB.
 const max_memo_words = 1 << 26
@@ -54,7 +58,8 @@ type Combiner {
   limit: Int = 0,
   memo: Memo,
   rewinder: Rewinder?,
-  pacer: Pacer = Pacer.new(),
+  deduction: Deduction = Deduction.new(0),
+  pacer: Pacer,
   // A rewind can't see traps, so where there may be any, its "plausible" doesn't settle a check.
   has_traps: Bool,
 }
@@ -66,10 +71,12 @@ pub fn Search.new(
   on: Board,
   memo_words: Size = max_memo_words,
   crowd_limit: Size = max_crowds,
+  head_start: Size = usual_head_start,
 ) -> Search {
   combiner = Combiner {
     memo: Memo.new(memo_words),
     rewinder: Rewinder.of(on, crowd_limit),
+    pacer: Pacer.new(on.spots.size, on.link_count(), head_start),
     has_traps: on.spots.any(spot => not spot.can_step_to_safety),
   }
 
@@ -81,13 +88,15 @@ pub fn Search.combinations(self) -> Int { @combiner.combinations }
 // It gives up rather than try more than `effort` combinations to decide.
 pub fn Search.try_selves(edit self, on: Board, selves: Size, effort: Size) -> Outcome {
   claim if result is :ruled_out {
-    last Combiner.decide(_, _, asked, layers, _, _) returned some(false)
-      and asked == Demands.escape(on)
-      and layers.size == selves
+    (last Combiner.decide(_, _, asked, layers, _, _) returned some(false)
+        and asked == Demands.escape(on)
+        and layers.size == selves)
+      or (Deduction.new(selves) called and @combiner.deduction.can_win == false)
   }
 
   start = @combinations()
   @combiner.pacer.set_limit(start + effort)
+  @combiner.deduction = Deduction.new(selves)
   while @layers.size < selves {
     @add_layer(on, start + effort / survey_shares, effort / probe_shares)
   }
@@ -95,7 +104,7 @@ pub fn Search.try_selves(edit self, on: Board, selves: Size, effort: Size) -> Ou
   match @combiner.decide(on, Demands.escape(on), edit @layers[..selves], :runs, start + effort) {
     some(true) => :found(chosen_runs(@layers[..selves]))
     some(false) => :ruled_out
-    none => :gave_up
+    none => @combiner.deduction.outcome(on)
   }
 }
 
@@ -192,7 +201,7 @@ fn Search.rules_out(
   @combiner.decide(on, needs, edit @layers, :check, min(limit, @combinations() + effort)) == false
 }
 
-// Returns none if the count of combinations reaches the limit first.
+// Returns none if the count of combinations reaches the limit first, or the deduction decides.
 fn Combiner.decide(
   edit self,
   on: Board,
@@ -215,7 +224,7 @@ fn Combiner.can_meet(
   edit layers: [Layer],
   goal: Goal,
 ) -> Bool {
-  // Once the effort has run out, at any depth, there's no answer and nothing more is remembered.
+  // Once it's cut short, at any depth, there's no answer and nothing more is remembered.
   claim if succeeds { Combiner.find_run never failed }
   claim before Memo.record(_, _, _, _) { Combiner.find_run never failed }
 
@@ -279,7 +288,7 @@ fn Combiner.find_run(
     }
 
     found = layer.lister.next(on) else panic("back_up said that there's a next run")
-    if @combinations >= @limit { fail OutOfEffort {} }
+    if @combinations >= @limit or @is_deduced(on) { fail CutShort {} }
     @combinations += 1
     @pacer.count_combination()
 
@@ -299,6 +308,15 @@ fn Combiner.find_run(
 
   @pacer.record_failure(layer.watches[0])
   false
+}
+
+// Gives the deduction a turn if one is due, and says whether it has decided.
+inline fn Combiner.is_deduced(edit self, on: Board) -> Bool {
+  if @deduction.can_win is none and @pacer.turn_due() is some(steps) {
+    @pacer.record_turn(@deduction.advance(on, steps))
+  }
+
+  @deduction.can_win is not none
 }
 
 // Judges every run that begins with the layer's stops so far.
