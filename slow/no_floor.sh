@@ -1,16 +1,16 @@
 #!/bin/sh
-# Has a level with no plain floor use all of the default effort, which should take under a minute.
-# Run it from the project's top, after `stet build`.
+# Has a level with hardly any plain floor use all of the default effort, which should take about a
+# minute. Run it from the project's top, after `stet build`.
 set -eu
 
-timeout 120 "${PROGRAM:-tmp/main}" solve - <<'END' || { echo "it failed, or took two minutes"; exit 1; }
-steps 50
-door A = a e !b !d !f
-door B = e !b !c !f
-door C = a !e !f
-door D = !a !b !c !d !f !g
-door F = c !a !b !f
-af@gbe
-ge#b#dcBeAFgaCdD*
-#fdgda
+code=0
+timeout 120 "${PROGRAM:-tmp/main}" solve - <<'END' || code=$?
+steps 37
+door A = c d
+door B = !a !b c
+door C = a !b c !d
+door D = a
+c.#AabC
+#@BdDC*
 END
+[ "$code" = 4 ] || { echo "it ended with $code, or took two minutes"; exit 1; }

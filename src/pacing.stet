@@ -30,7 +30,8 @@ pub const usual_head_start = 1_000_000
 const deduction_steps_per_step = 8
 const least_turn = 100_000
 
-// The most steps that the deduction gets for each combination that the search may try.
+// The most steps that the deduction gets for each combination that the search may try. At the
+// default effort, they come to about 25 s.
 const max_deduction_share = 30
 
 // On a large board, a combination takes a step longer for each so many spots and links.
@@ -54,7 +55,7 @@ pub type Pacer {
   owed: Int,
   owed_per_combination: Int,
   // The steps that it has taken, and the limit on those.
-  deduced: Int = 0,
+  pub readonly deduced: Int = 0,
   max_deduced: Int = 0,
 }
 
@@ -67,7 +68,7 @@ pub fn Pacer.new(spots: Size = 0, links: Size = 0, head_start: Size = usual_head
 }
 
 // All the rewinds together get a step for each combination that the search may try, so they add
-// little to the time that it takes to run out of effort. The deduction adds about half.
+// little to the time that it takes to run out of effort.
 pub fn Pacer.set_limit(edit self, combinations: Int) {
   @max_steps = initial_credit + combinations
   @max_deduced = max_deduction_share * combinations

@@ -85,6 +85,9 @@ pub fn Search.new(
 
 pub fn Search.combinations(self) -> Int { @combiner.combinations }
 
+// Says whether it has used up its head start on the deduction.
+pub fn Search.has_struggled(self) -> Bool { @combiner.pacer.deduced > 0 }
+
 // It gives up rather than try more than `effort` combinations to decide.
 pub fn Search.try_selves(edit self, on: Board, selves: Size, effort: Size) -> Outcome {
   claim if result is :ruled_out {

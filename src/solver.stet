@@ -30,6 +30,10 @@ pub data Bounds {
 // each but the largest gets only a part of what's left.
 const shares = 4
 
+// A level that this many selves can't win seldom has any plan. If its tries are slow, it's quicker
+// from here on to double the number than to try each one.
+const many_selves = 16
+
 // What a verdict tells its reader.
 pub spec fn is_true(level: Level, verdict: Verdict) -> Bool {
   match verdict {
@@ -139,7 +143,8 @@ pub fn Bounds.narrow(edit self, level: Level, effort: Size) -> Int {
   // Count up until there's a plan, and then down until there isn't a smaller one.
   while search.combinations() < effort {
     left = effort - search.combinations()
-    selves = if best is some(plan) { plan.size - 1 } else { min(selves + 1, most) }
+    next = if selves >= many_selves and search.has_struggled() { 2 * selves } else { selves + 1 }
+    selves = if best is some(plan) { plan.size - 1 } else { min(next, most) }
     if selves <= @ruled_out { break }
 
     share = if best is none and selves < most { left.ceil_div(shares) } else { left }

@@ -93,3 +93,9 @@ test "a search that starts from what's known ends where solve does" (seed: u32, 
   expect resumed.is_settled() and resumed.best?.size == fresh.best?.size
   expect resumed.narrow(map, 1_000_000) == 0
 }
+
+test "a hard level that no number of selves can win doesn't take a try for each number" {
+  set_time_limit(120s)
+  text = "steps 45\ndoor A = !a\ndoor B = b\ndoor C = !a !b\ndoor D = !a !b\nba@aAaDBAC*"
+  expect verdict_on(text, effort: 3_000_000) == :impossible
+}

@@ -33,6 +33,7 @@ expect_table wide_doors '1 to 33 steps: no number of selves' '34 steps: 8 selves
 expect_minimum spare_time_1 3
 expect_minimum spare_time_2 2
 expect_minimum spare_time_3 2
+expect_minimum no_floor 4
 expect_table spare_time_1 '1 to 6 steps: no number of selves' \
   '7 to 63 steps: 3 selves (this level has 30)'
 expect_table spare_time_2 '1 to 2 steps: no number of selves' \
