@@ -232,34 +232,35 @@ pub fn Board.needed_cells(self) -> List<Cell> {
 // Turns a run back into moves.
 pub fn Board.moves_for(self, run: [Ticks]) -> Moves? { @walk(run, run) }
 
-// Returns a run that makes the same wanted holds in as few steps as it can, and no new stops.
-pub fn Board.straightened(self, run: [Ticks], wanted: [Ticks]) -> Run {
-  var straight = List.filled_by(run.size, feature => run[feature] & wanted[feature])
-  moves = @walk(straight, run) else panic("no walk fits the run")
+// Returns a run that makes these holds in as few steps as it can. It's on an unsafe feature only at
+// ticks when that's open, and it holds each switch that its walk is on.
+pub fn Board.straightest_run(self, holds: [Ticks], open: [Ticks]) -> Run {
+  moves = @walk(holds, open) else panic("no walk makes the holds")
 
-  var cell = @grid.start
+  var run = copy holds, cell = @grid.start
   for tick in 1..=@steps {
     cell = @grid.step(cell, moves.get(tick - 1) else :wait)
-    if @feature_on(@grid.tiles[cell]) is some(feature) and feature >= @first_unsafe {
-      straight[feature] |= ticks.only(tick)
+    if @feature_on(@grid.tiles[cell]) is some(feature) and feature != exit {
+      run[feature] |= ticks.only(tick)
     }
   }
 
-  straight
+  run
 }
 
 pub fn Board.feature_on(self, tile: Tile) -> Size? {
   @features.find_where(feature => feature.tile == tile)
 }
 
-// Finds a walk that makes all of the required stops, and no unsafe ones that aren't in the run.
-fn Board.walk(self, required: [Ticks], run: [Ticks]) -> Moves? {
+// Finds a walk that makes all of the required stops, and is on an unsafe feature only when it's
+// open.
+fn Board.walk(self, required: [Ticks], open: [Ticks]) -> Moves? {
   var elsewhere = u64.max_value()
   for mask in required { elsewhere &= ~mask }
 
   @grid.walk(@steps, tile => {
     if tile is :floor { return elsewhere }
     feature = @feature_on(tile) else return elsewhere
-    if feature >= @first_unsafe { run[feature] } else { run[feature] | elsewhere }
+    required[feature] | if feature >= @first_unsafe { open[feature] & elsewhere } else { elsewhere }
   })
 }

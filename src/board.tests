@@ -69,9 +69,9 @@ test "floor is needed only on the way between spots, or to step off one that isn
   expect board_of("steps 9\ndoor A = !a\n*@AAa..").needed_cells().size == 6
 }
 
-test "a straightened run keeps its wanted holds, and only the other stops that they need" {
-  // The features are the exit, a and A. The run goes into the door and back before it goes through.
+test "the straightest run makes its holds, and only the other stops that they need" {
+  // The features are the exit, a and A.
   board = board_of("steps 6\n*@Aa")
-  expect board.straightened([0, 0b11_0000, 0b1010], wanted: [0, 0b110_0000, 0])
-    == [0, 0b10_0000, 0b10]
+  expect board.straightest_run([0, 0b10_0000, 0], open: [0, 0, 0b111_0100])
+    == [0, 0b111_1000, 0b100]
 }

@@ -11,7 +11,7 @@ import ./board { Board, Run }
 import ./clauses { Clauses, Literal, no, opposite, yes }
 import ./demands { Demands }
 import ./search { Outcome }
-import ./ticks { Tick }
+import ./ticks { Tick, Ticks }
 
 // About 300 MB. A board that needs more is left to the search.
 const max_variables = 1 << 20
@@ -172,24 +172,50 @@ fn Deduction.add_not_both(edit self, a: Literal, b: Literal) {
   @clauses.add([opposite(a), opposite(b)])
 }
 
-// The solution's selves wander, so each keeps only what it takes to meet the later ones' demands.
+// The solution's selves wander. Once they don't, they stay longer on their switches, which may open
+// a straighter way for the later ones.
 fn Deduction.runs(self, on: Board) -> List<Run> {
-  var demands = Demands.escape(on), runs = List<Run>()
-  for _, stops in reverse @stops {
-    var masks = on.no_ticks()
-    for tick, is_on in stops {
-      for feature, stop in is_on {
-        if @clauses.is_true(stop) { masks[feature] |= ticks.only(tick) }
-      }
+  straightened(on, straightened(on, @stops.map(stops => @masks(on, stops))))
+}
+
+fn Deduction.masks(self, on: Board, stops: [List<Literal>]) -> Run {
+  var masks = on.no_ticks()
+  for tick, is_on in stops {
+    for feature, stop in is_on {
+      if @clauses.is_true(stop) { masks[feature] |= ticks.only(tick) }
     }
-
-    masks[board.exit] &= demands.wanted[board.exit]
-    if not demands.wants_any(masks) { continue }
-
-    run = on.straightened(masks, demands.wanted)
-    demands.set_after(on, copy demands, run)
-    runs.push(run)
   }
 
-  runs.reversed()
+  masks
+}
+
+// From the last self back, each takes the fewest steps that make the holds that are wanted of it.
+fn straightened(on: Board, runs: [Run]) -> List<Run> {
+  var demands = Demands.escape(on), straight = List<Run>()
+  for who in reverse 0..runs.size {
+    if not demands.wants_any(runs[who]) { continue }
+
+    holds =
+      List.filled_by(on.features.size, feature => runs[who][feature] & demands.wanted[feature])
+    run = on.straightest_run(holds, open_ticks(on, runs[..who], demands))
+    demands.set_after(on, copy demands, run)
+    straight.push(run)
+  }
+
+  straight.reversed()
+}
+
+// For each feature, when a self can be there, given the earlier runs and what the later ones bar.
+fn open_ticks(on: Board, earlier: [Run], demands: Demands) -> List<Ticks> {
+  var taken = on.no_ticks()
+  for run in earlier {
+    for feature, mask in run { taken[feature] |= mask }
+  }
+
+  List.filled_by(on.features.size, feature => {
+    var open = ~demands.barred[feature]
+    for switch in on.features[feature].opened_by { open &= taken[switch] }
+    for other in on.features[feature].clashes { open &= ~taken[other] }
+    open
+  })
 }

@@ -45,6 +45,17 @@ test "a plan has no self or step that does nothing" {
     and moves[1].count(move => move != :wait) == 2
 }
 
+test "a self goes through doors sooner once its helper has stopped wandering" {
+  // The features are the exit, a and A. Self 1 holds a at ticks 1, 3 and 4, and self 2 is in A
+  // then.
+  on = Board.new(level_file.parse("steps 5\n.a@AA*"))
+  runs: List<Run> = [[0, 0b1_1010, 0], [0b10_0000, 0, 0b1_1010]]
+  expect straightened(on, runs).map(run => on.moves_for(run))
+    == [plan.parse_moves("L"), plan.parse_moves("..RRR")]
+  expect straightened(on, straightened(on, runs)).map(run => on.moves_for(run))
+    == [plan.parse_moves("L"), plan.parse_moves("RRR")]
+}
+
 test "it agrees with the plain solver, however its steps are shared among its turns" {
   set_time_limit(120s)
   var tally = [0, 0]
