@@ -4,6 +4,7 @@ import /oracle/audit { Family, Tally }
 
 const samples = embed "../levels/"
 const hard = embed "hard/"
+const awkward = embed "awkward/"
 const hardest: [u8] = embed "hardest.txt"
 
 const batches = [
@@ -18,7 +19,7 @@ fn main() -> u8 {
   var tally = Tally {}
   if round == 0 {
     tally.audit(hardest.utf8_lossy(), effort: 50_000_000)
-    for (name, bytes) in samples[..] + hard {
+    for (name, bytes) in samples[..] + hard + awkward {
       if name.ends_with(".txt") { tally.audit(bytes.utf8_lossy(), effort: 50_000_000) }
     }
   }
