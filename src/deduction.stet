@@ -32,7 +32,7 @@ type Moment {
 
 // It does nothing until it's given steps, and then adds the earliest self first.
 pub type Deduction {
-  selves: Size,
+  pub readonly selves: Size,
   places: List<Place> = [],
   moments: List<Moment> = [],
   clauses: Clauses = Clauses.new(),
@@ -40,6 +40,7 @@ pub type Deduction {
   stops: List<List<List<Literal>>> = [],
   pub readonly can_win: Bool? = none,
 }
+  claim @stops.size <= @selves
 
 pub fn Deduction.new(selves: Size) -> Deduction { Deduction { selves } }
 
@@ -64,6 +65,7 @@ pub fn Deduction.advance(edit self, on: Board, steps: Int) -> Int {
 
 pub fn Deduction.outcome(self, on: Board) -> Outcome {
   claim (result is :ruled_out) == (@can_win == false)
+  claim if result is :found(runs) { runs.size <= @selves }
 
   match @can_win {
     some(true) => :found(@runs(on))
@@ -100,6 +102,8 @@ fn Deduction.set_up(edit self, on: Board) {
 }
 
 fn Deduction.add_self(edit self, on: Board) {
+  require @stops.size < @selves
+
   is_last = @stops.size == @selves - 1
   var was_at = @places.map(place => if place.is_start { yes } else { no })
   var stops: List<List<Literal>> = [on.features.map(_ => no)]
@@ -191,6 +195,8 @@ fn Deduction.masks(self, on: Board, stops: [List<Literal>]) -> Run {
 
 // From the last self back, each takes the fewest steps that make the holds that are wanted of it.
 fn straightened(on: Board, runs: [Run]) -> List<Run> {
+  claim result.size <= runs.size
+
   var demands = Demands.escape(on), straight = List<Run>()
   for who in reverse 0..runs.size {
     if not demands.wants_any(runs[who]) { continue }

@@ -94,8 +94,10 @@ pub fn Search.try_selves(edit self, on: Board, selves: Size, effort: Size) -> Ou
     (last Combiner.decide(_, _, asked, layers, _, _) returned some(false)
         and asked == Demands.escape(on)
         and layers.size == selves)
-      or (Deduction.new(selves) called and @combiner.deduction.can_win == false)
+      or (@combiner.deduction.selves == selves and @combiner.deduction.can_win == false)
   }
+
+  claim if result is :found(runs) { runs.size <= selves }
 
   start = @combinations()
   @combiner.pacer.set_limit(start + effort)
@@ -214,6 +216,7 @@ fn Combiner.decide(
   limit: Int,
 ) -> Bool? {
   claim if result is not none { Combiner.find_run never failed }
+  claim @deduction.selves == old @deduction.selves
 
   @limit = limit
   @can_meet(on, demands, edit layers, goal) catch _ { return none }
@@ -230,6 +233,7 @@ fn Combiner.can_meet(
   // Once it's cut short, at any depth, there's no answer and nothing more is remembered.
   claim if succeeds { Combiner.find_run never failed }
   claim before Memo.record(_, _, _, _) { Combiner.find_run never failed }
+  claim @deduction.selves == old @deduction.selves
 
   if demands.are_met() { return true }
   if layers.is_empty() { return false }
@@ -260,6 +264,7 @@ fn Combiner.find_run(
   is_new: Bool,
 ) -> Bool {
   claim if succeeds { Combiner.find_run never failed }
+  claim @deduction.selves == old @deduction.selves
   claim before RunLister.abandon(_) {
     last Rewinder.rewind returned report and report.finding is :ruled_out
   }

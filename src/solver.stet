@@ -142,6 +142,8 @@ pub fn Bounds.narrow(edit self, level: Level, effort: Size) -> Int {
 
   // Count up until there's a plan, and then down until there isn't a smaller one.
   while search.combinations() < effort {
+    invariant best is not some(plan) or plan.size <= most
+
     left = effort - search.combinations()
     next = if selves >= many_selves and search.has_struggled() { 2 * selves } else { selves + 1 }
     selves = if best is some(plan) { plan.size - 1 } else { min(next, most) }
