@@ -47,6 +47,8 @@ None.
   moves.
 - The same level and effort always give the same answer. Among plans with the fewest selves, the one
   that's printed isn't always the quickest.
+- The count of combinations is the search's alone, so a level that a deduction settles can take
+  seconds and show a small count.
 - `clock` treats the level's own length like any other, so that length changes only which row is
   marked.
 - `clock` leaves a length unsettled only when all of the effort has been used. It shares the effort

@@ -127,6 +127,13 @@ start, it skips every run that begins that way (src/rewind.stet, src/pacing.stet
 change which plan it finds. A rewind's steps aren't counted as combinations, but the effort limits
 them too.
 
+Rewinds do little where a self has many ways to spend its ticks, as it does in wide doors, in a row
+of doors or with no floor to wait on. So after about a tenth of a second, the search takes turns
+with a *deduction*, and the first to decide answers. That makes each bit of each self's masks a
+variable, and learns from each dead end which few of them were to blame (src/deduction.stet,
+src/clauses.stet). Its steps are limited by the effort as well, and aren't counted as combinations.
+Its plans may have more waiting in them than the search's.
+
 `clock` searches only a few of the lengths. A plan counts in every loop that has time for its moves,
 and a number that's ruled out counts in every shorter loop (src/lengths.stet). It starts from the
 shortest loop that's in doubt, and leaps further ahead while the answer stays the same
@@ -134,25 +141,40 @@ shortest loop that's in doubt, and leaps further ahead while the answer stays th
 
 A plan is shortened as soon as it's found. Then any self that it wins without is deleted, and it's
 shortened again (src/shortening.stet). The search goes on from the number of selves that's left.
-Work goes by the plan before the last cut, so a self may still hold a door for a visit that has gone.
+Work goes by the plan before its last cut, so a self may hold a door for a visit that was cut.
 
 It uses one core. levels/labyrinth.txt takes about 2 ms and 1 MB. `bench/pack.sh` solves 100 levels
 like it in about 0.1 s and 2 MB, and the hardest of 2,000 such levels took 0.15 s and 6 MB. `clock`
-takes about 10 ms on a sample. It settled each of 20,000 such levels at every length, 99% of them
-within 50 ms and all but one within half a second. That one took 2 s, and takes `solve` 0.9 s at one
-length.
+takes about 10 ms on a sample, and settled each of those 2,000 at every length within 0.1 s.
 
-Rewinds help less on a map that's crowded with doors and with switches that shut them. Even a small
-one can use all of the default effort, which takes from half a minute to over three, and up to about
-600 MB. That's likelier with `clock`, since such a map is far harder in a long loop.
-It's meant for small maps: with thousands of switch, door or exit cells within reach, it can need
-nearly 1 GB, and each combination can take a millisecond or more, so lower the effort.
+Levels of these kinds were drawn at random, and `solve` settled them all, most within half a second:
+
+| Kind | Tried | Slowest |
+|-|-|-|
+| Labyrinths with doors 2 to 5 cells wide | 617 | 2 s |
+| Labyrinths with 26 to 390 more cells of exit, or of one switch | 273 | 2 s |
+| Tiny, crowded maps in loops of 30 to 63 steps | 7,389 | 0.1 s |
+| Open rooms up to 15 by 15, with 5 to 10 doors in a row | 150 | 2 s |
+| Long chains of small rooms, with 14 to 26 doors | 240 | 6 s |
+
+These kinds can still use up the default effort, which takes from half a minute to a few minutes,
+and several hundred MB. That's likelier with `clock`, which has many lengths to settle.
+- **A long row of doors whose switches are scattered over a large room.** In a room of 21 by 21,
+  nine doors can take ten seconds, and fourteen can be left unsettled.
+- **A crowded map that has no plan, though every door on the way can be opened.** Over a hundred
+  numbers of selves may have to be ruled out. Of 60,000 tiny random maps, one was left unsettled.
+- **A huge map with hundreds of switch or door cells within reach,** if it takes several selves.
+  That can be too large for a deduction, and each combination can take a millisecond or more, so
+  lower the effort. With thousands of such cells, even an easy map can need nearly 1 GB.
+
+Other levels that need many selves and have many ways to arrange them may do so too.
 
 ## What's proved, and what isn't
 In short, the proofs run from a level's text to what's printed. The main gap is this: **that the
-search is right when it rules a number of selves out is only tested.** So a printed plan is sure to
-win, but "the minimum" and "no number of selves" rely on the search. The proofs also don't say that
-the program finishes, or that it never stops with an error.
+search is right when it rules a number of selves out is only tested,** and here the search includes
+the deduction. So a printed plan is sure to win, but "the minimum" and "no number of selves" rely on
+the search. The proofs also don't say that the program finishes, or that it never stops with an
+error.
 
 Proved, for every level and plan:
 - A level that's accepted has no mistake, and is the level that its text describes
@@ -177,16 +199,19 @@ Proved, for every level and plan:
 - Running out of effort rules nothing out. A search that's cut short gives no ruling and remembers
   nothing more. A rewind gives one only when its queue of the selves' positions hands out no more,
   and it never ran out of effort or room. Adding positions to that queue discards them, or older
-  ones, only if other positions there leave every self at least as free.
+  ones, only if other positions there leave every self at least as free. A deduction gives a ruling
+  only when its clause solver answers that the clauses can't all be true.
 - At any effort, a plan that `solve` or `clock` counts would lose if any earlier self were deleted.
-  Its number of selves is called the minimum whenever the search has ruled out all smaller ones.
+  Its number of selves is either called the minimum, or printed with a smaller number that's in
+  doubt.
 - Each such plan has been shortened since a self was last deleted from it. That leaves the last
   self's moves as they were. An earlier self's moves are only cut at the end, and it keeps all up to
   its last work, except waits at the end. No earlier self ends with a wait, and if any one of them
   stopped sooner after its last work, the plan would lose.
 - The printed rows and counts of selves are those that `solve` or `clock` concluded
   (src/printout.stet), and so is the exit code, unless the output is lost. The printed moves and
-  timeline are those of the plan that was counted. `check` reads printed moves back as the same moves.
+  timeline are those of the plan that was counted. `check` reads printed moves back as the same
+  moves.
 
 Checked on every run: that a printed plan wins. The referee replays each plan that the search finds
 before `solve` or `clock` counts it, and if it rejected one, the program would stop with an error.
@@ -196,18 +221,20 @@ loop that was searched, and it's proved to win throughout its row.
 Only tested:
 - That the search is right when it rules a number out. That covers the board, the runs, the surveys,
   the memo, and how a rewind takes a step, gets crowds back from its queue or reuses the last one's
-  work.
-  - A second solver in oracle/ puts the rules to a SAT solver, and shares none of the search's
-    logic. test/second_opinion.stet has it check the rulings for the sample levels, the hard ones
-    and over 600 random ones, in loops that are only just too short. Over 150 of those rulings are
-    for 4 to 8 selves, and a few are for 9 to 16. test/clock_opinion.stet has it check `clock`'s
-    rows for the samples and 260 random levels, each in its longest loop.
+  work. It covers a deduction's clauses too, and its clause solver.
+  - A second solver in oracle/ puts the rules to a SAT solver, and shares no code with the search
+    or the deduction. test/second_opinion.stet has it check the rulings for the sample levels, the
+    hard and awkward ones and over 600 random ones, in loops that are only just too short. Over 150
+    of those rulings are for 4 to 8 selves, and a few are for 9 to 16. test/clock_opinion.stet has
+    it check `clock`'s rows for the samples and 260 random levels, each in its longest loop.
   - It also checks the surveys, and surveyed rewinds of 2 to 16 selves, including ones that keep
     running out of room.
   - On small levels, the search is compared with a plain solver that moves up to three selves at
     once, and with a search that has no rewinds. Its runs are compared with every possible walk.
-- That the search finds a plan when it has the effort, and that the referee accepts it. "No plan was
-  found" doesn't mean that a level is hard: `clock` or a smaller `--steps` may find one at once.
+  - The deduction by itself is compared with the plain solver, the second solver and the search.
+- That the search finds a plan when it has the effort, and that the referee accepts it.
+- That levels get settled. test/kinds.stet draws ones with wide doors, many exits, large switches,
+  time to spare or doors in a row, and each has to be settled with a tenth of the default effort.
 - That the quick test spots every exit that's out of reach in that way. One that it missed would be
   left to the search.
 - That shortening always arrives at a plan, and that if every earlier self can stay on its switch at
