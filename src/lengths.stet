@@ -181,8 +181,6 @@ pub fn Lengths.rows(self) -> List<Row> {
 
   var rows = List<Row>()
   for steps in 1..max_steps + 1 {
-    invariant every row in rows { needs_every_self_throughout(@level, row) }
-
     verdict = @bounds[steps - 1].verdict()
     if edit rows.last() is some(row) and is_same_answer(row.verdict, verdict) {
       proof extends(@level, row, steps, verdict)

@@ -28,6 +28,8 @@ pub proof fn needs_every_self_wherever_it_fits(level: Level, plan: [Moves], step
   claim needs_every_self(with_steps(level, steps), plan)
 
   spec other = with_steps(level, steps)
+
+  // The plan carries over to the other loop, and any smaller one that won there would carry back.
   wins_wherever_it_fits(level, plan, steps)
   prove every who in 0..plan.size - 1 { not wins(other, plan.without(who)) } by {
     if wins(other, plan.without(who)) {

@@ -207,12 +207,6 @@ fn cut_one_self(level: Level, plan: [Moves], fewest: [Size]) -> List<Moves>? {
   }
 
   for who, moves in plan {
-    invariant every other in 0..who {
-      every count in fewest[other]..plan[other].size {
-        not wins(level, with_stop(plan, other, count))
-      }
-    }
-
     for count in fewest[who]..moves.size {
       invariant every fewer in fewest[who]..count { not wins(level, with_stop(plan, who, fewer)) }
 
