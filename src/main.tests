@@ -37,13 +37,19 @@ test "solve prints the moves and a timeline" with scenarios {
 test "solve tells an impossible level from one that it couldn't decide" with scenarios {
   with_tool(() => {
     impossible = run_command("solve -", input: trap.replace("steps 4", "steps 3"))
-    expect impossible.exit_code == 1
-    expect without_count(impossible.stdout) == "No number of selves can solve this level."
+    expect impossible == printed(
+      ["No number of selves can solve this level.", "Tried 3 combinations of runs."],
+      exit_code: 1,
+    )
 
-    undecided = run_command("solve trap --effort 1")
-    expect undecided.exit_code == 4
-    expect undecided.stdout.starts_with("No plan was found. The effort ran out before ")
-    expect undecided.stdout.ends_with("\nTried 1 combination of runs.\n")
+    expect run_command("solve trap --steps 3") == impossible
+    expect run_command("solve trap --effort 1") == printed(
+      [
+        "No plan was found. The effort ran out before 2 selves could be ruled out.",
+        "Tried 1 combination of runs.",
+      ],
+      exit_code: 4,
+    )
   })
 }
 
@@ -72,6 +78,7 @@ test "check says why a plan doesn't win" with scenarios {
     for (moves, reason) in [
       ("RR UUU", "Paradox: self 2 shuts door B on self 1 at tick 1."),
       ("UUU", "Rejected: door A isn't open for self 1 at tick 2."),
+      ("UUU RR.....", "Rejected: door A isn't open for self 1 at tick 2."),
       ("RR .L", "Rejected: self 2 walks into a wall at tick 2."),
       ("RR...", "Rejected: self 1 has more moves than the loop's 4 steps."),
       ("RR", "Rejected: the last self isn't on an exit when the clock resets."),
@@ -92,6 +99,8 @@ test "bad input is refused" with scenarios {
     expect run_command("check trap R X") == refusal("self 2 has a move that isn't one of U D L R .")
     expect run_command("check - R", input: "steps 1\n@@")
       == refusal("line 2: the map already has a start")
+    expect run_command("solve -", input: "steps 5\n\n#@.\n\n#.*\n")
+      == refusal("line 5: the map has already ended, so this would be a second one")
     expect run_command("check trap").exit_code == 2
     expect run_command("solve trap --effort 0").exit_code == 2
   })
@@ -250,6 +259,20 @@ test "clock tells an impossible level from one that it couldn't decide" with sce
     expect undecided.exit_code == 4
     expect undecided.stdout.starts_with("1 to 3 steps: no number of selves\n")
     expect undecided.stdout.contains(" 63 steps: 1 or more selves, if any, not settled")
+  })
+}
+
+test "clock says what it knows of each length when the effort runs out" with scenarios {
+  with_tool(() => {
+    expect run_command("clock - --effort 20 --plans", input: detour) == printed(
+      [
+        "1 to 4 steps: no number of selves",
+        "5 to 6 steps: 3 or more selves, if any, not settled",
+        "7 to 9 steps: 2 or more selves, if any, not settled (this level has 9)",
+        "10 to 63 steps: 1 or more selves, if any, not settled",
+      ],
+      exit_code: 4,
+    )
   })
 }
 
@@ -523,6 +546,57 @@ test "a self that would shut a door by staying keeps just the moves that it need
   with_tool(() => {
     expect run_command("solve -", input: text).stdout
       .contains("\nMoves\n  self 1  LL...R\n  self 2  RRRRRRRD\n\n")
+  })
+}
+
+test "a self leaves its switch if it would shut a door by staying" with scenarios {
+  with_tool(() => {
+    expect run_command("solve -", input: "steps 22\ndoor B = !a\n\n#a@A.B*#\n") == CommandResult {
+      stdout: """
+        Solved with 2 selves, which is the minimum.
+        Tried 8 combinations of runs.
+
+        Moves
+          self 1  LR
+          self 2  RRRR
+
+        Timeline
+          tick    0
+          self 1  .a...
+          self 2  .A.B*
+          door A  #_###
+          door B  _#___
+
+        """,
+    }
+  })
+}
+
+const spare_time: [u8] = embed "../test/awkward/spare_time_2.txt"
+
+test "a deduced plan is printed like any other, with the search's count" with scenarios {
+  set_time_limit(120s)
+  with_tool(() => {
+    expect run_command("solve -", input: spare_time.utf8_lossy()) == CommandResult {
+      stdout: """
+        Solved with 2 selves, which is the minimum.
+        Tried 197,897 combinations of runs.
+
+        Moves
+          self 1  .......U
+          self 2  L......LL
+
+        Timeline
+          tick    0    5
+          self 1  ........aa
+          self 2  .DDDDDDDB*
+          door A  ########__
+          door B  ########__
+          door C  ##########
+          door D  ________##
+
+        """,
+    }
   })
 }
 
