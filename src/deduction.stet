@@ -10,7 +10,6 @@
 import ./board { Board, Run }
 import ./clauses { Clauses, Literal, no, opposite, yes }
 import ./demands { Demands }
-import ./search { Outcome }
 import ./ticks { Tick, Ticks }
 
 // About 300 MB. A board that needs more is left to the search.
@@ -36,6 +35,8 @@ pub type Deduction {
   places: List<Place> = [],
   moments: List<Moment> = [],
   clauses: Clauses = Clauses.new(),
+  // The time that was spent outside the clause solver, which counts its own.
+  set_up_steps: Int = 0,
   // By self, tick and feature, whether the self is there.
   stops: List<List<List<Literal>>> = [],
   pub readonly can_win: Bool? = none,
@@ -49,33 +50,25 @@ pub fn Deduction.advance(edit self, on: Board, steps: Int) -> Int {
   // Running out of steps or room decides nothing.
   claim @can_win == old @can_win or (last Clauses.solve returned answer and answer == @can_win)
 
-  var start = @clauses.steps
-  if @places.is_empty() {
-    @set_up(on)
-    start -= on.spots.size * on.grid.tiles.size
-  }
+  start = @steps_taken()
+  if @places.is_empty() { @set_up(on) }
 
   if @selves * on.steps * (@places.size + 2 * on.features.size) <= max_variables {
-    while @stops.size < @selves and @clauses.steps < start + steps { @add_self(on) }
-    if @stops.size == @selves { @can_win = @clauses.solve(start + steps) }
+    while @stops.size < @selves and @steps_taken() < start + steps { @add_self(on) }
+    if @stops.size == @selves { @can_win = @clauses.solve(start + steps - @set_up_steps) }
   }
 
-  @clauses.steps - start
+  @steps_taken() - start
 }
 
-pub fn Deduction.outcome(self, on: Board) -> Outcome {
-  claim (result is :ruled_out) == (@can_win == false)
-  claim if result is :found(runs) { runs.size <= @selves }
-
-  match @can_win {
-    some(true) => :found(@runs(on))
-    some(false) => :ruled_out
-    none => :gave_up
-  }
-}
+fn Deduction.steps_taken(self) -> Int { @set_up_steps + @clauses.steps }
 
 fn Deduction.set_up(edit self, on: Board) {
+  // Finding the cells floods the whole grid once for each spot. On a large board, that can take as
+  // long as many turns, so it has to be paid for.
   cells = on.needed_cells()
+  @set_up_steps = on.spots.size * on.grid.tiles.size
+
   indexes = Map.of_pairs(List.filled_by(cells.size, index => (cells[index], Size(index))))
   @places = cells.map(cell => Place {
     feature: on.feature_on(on.grid.tiles[cell]) else floor,
@@ -176,9 +169,13 @@ fn Deduction.add_not_both(edit self, a: Literal, b: Literal) {
   @clauses.add([opposite(a), opposite(b)])
 }
 
-// The solution's selves wander. Once they don't, they stay longer on their switches, which may open
-// a straighter way for the later ones.
-fn Deduction.runs(self, on: Board) -> List<Run> {
+// Returns runs that win, with the earliest self's first.
+pub fn Deduction.runs(self, on: Board) -> List<Run> {
+  require @can_win == true
+  claim result.size <= @selves
+
+  // The solution's selves wander. Once they don't, they stay longer on their switches, which may
+  // open a straighter way for the later ones.
   straightened(on, straightened(on, @stops.map(stops => @masks(on, stops))))
 }
 

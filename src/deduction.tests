@@ -16,7 +16,9 @@ fn deduced(map: Level, selves: Size, steps_per_turn: Int = 1 << 40) -> List<Move
   var deduction = Deduction.new(selves)
   while deduction.can_win is none { _ = deduction.advance(on, steps_per_turn) }
 
-  :found(runs) = deduction.outcome(on) else return none
+  if deduction.can_win == false { return none }
+
+  runs = deduction.runs(on)
   moves = runs.map(run => on.moves_for(run) else panic("no walk makes {run}"))
   expect referee.first_fault(map, moves) is none and moves.size <= selves
   moves
@@ -108,5 +110,5 @@ test "a board that needs too many variables is never decided" {
   on = Board.new(level_file.parse(labyrinths.labyrinth(edit rng, 9, 63)))
   var deduction = Deduction.new(1000)
   _ = deduction.advance(on, 1 << 40)
-  expect deduction.outcome(on) == :gave_up and deduction.stops.is_empty()
+  expect deduction.can_win is none and deduction.stops.is_empty()
 }

@@ -109,7 +109,11 @@ pub fn Search.try_selves(edit self, on: Board, selves: Size, effort: Size) -> Ou
   match @combiner.decide(on, Demands.escape(on), edit @layers[..selves], :runs, start + effort) {
     some(true) => :found(chosen_runs(@layers[..selves]))
     some(false) => :ruled_out
-    none => @combiner.deduction.outcome(on)
+    none => match @combiner.deduction.can_win {
+      some(true) => :found(@combiner.deduction.runs(on))
+      some(false) => :ruled_out
+      none => :gave_up
+    }
   }
 }
 
