@@ -33,9 +33,9 @@ const dead_ends_per_restart = 100
 const initial_room = 2000
 const added_room = 300
 
-// A step is about as long as a look at one clause. These take longer.
-const steps_per_variable = 20
-const steps_per_guess = 8
+// Time is counted in *looks*, each about as long as a look at one clause. These take longer.
+const looks_per_variable = 20
+const looks_per_guess = 8
 
 pub type Clauses {
   // Each clause's size, and then its literals, of which the first two are watched. Lessons are
@@ -62,7 +62,7 @@ pub type Clauses {
 
   is_contradictory: Bool = false,
   dead_ends: Int = 0,
-  pub readonly steps: Int = 0,
+  pub readonly looks: Int = 0,
 }
 
 pub fn Clauses.new() -> Clauses {
@@ -79,7 +79,7 @@ pub fn Clauses.add_variable(edit self) -> Literal {
   @is_set.grow_by(2, false)
   @watches.grow_by(2, [])
   @is_blamed.push(false)
-  @steps += steps_per_variable
+  @looks += looks_per_variable
   literal
 }
 
@@ -87,7 +87,7 @@ pub fn Clauses.add_variable(edit self) -> Literal {
 pub fn Clauses.add(edit self, literals: [Literal]) {
   require @followed == 0
 
-  @steps += literals.size
+  @looks += literals.size
   if literals.any(literal => @is_true(literal)) { return }
 
   @draft.clear()
@@ -107,11 +107,11 @@ pub inline fn Clauses.is_true(self, literal: Literal) -> Bool { @is_set[literal]
 
 inline fn Clauses.is_false(self, literal: Literal) -> Bool { @is_set[opposite(literal)] }
 
-// Says whether all the clauses can be true. It returns none once the count of steps reaches the
+// Says whether all the clauses can be true. It returns none once the count of looks reaches the
 // limit, and the next call goes on from there.
 pub fn Clauses.solve(edit self, limit: Int) -> Bool? {
   while not @is_contradictory {
-    if @steps >= limit { return none }
+    if @looks >= limit { return none }
 
     if @follow() is some(broken) {
       if @guesses.is_empty() { @is_contradictory = true } else { @learn(broken) }
@@ -154,7 +154,7 @@ inline fn Clauses.set(edit self, literal: Literal, reason: Clause?) {
 fn Clauses.next_guess(edit self) -> Literal? {
   loop {
     literal = @variables[try @agenda.take_first()].last_value
-    @steps += steps_per_guess
+    @looks += looks_per_guess
     if not @is_true(literal) and not @is_false(literal) { return literal }
   }
 }
@@ -167,7 +167,7 @@ fn Clauses.follow(edit self) -> Clause? {
     @followed += 1
 
     var watches = replace(edit @watches[lost], []), kept = 0
-    @steps += 1 + watches.size
+    @looks += 1 + watches.size
     for index in 0..watches.size {
       var watch = watches[index]
       if broken is none and not @is_true(watch.other) {
@@ -200,7 +200,7 @@ inline fn Clauses.moves_on(edit self, edit watch: Watch, lost: Literal) -> Bool 
 
   var at = 2
   while at < literals.size and @is_set[opposite(literals[at])] { at += 1 }
-  @steps += 1 + at / 4
+  @looks += 1 + at / 4
   if at == literals.size { return false }
 
   (literals[0], literals[1], literals[at]) = (watch.other, literals[at], lost)
@@ -229,7 +229,7 @@ fn Clauses.learn(edit self, broken: Clause) {
 fn Clauses.draft_lesson(edit self, broken: Clause) {
   var blamed = List<Literal>(), clause = broken, recent = 0, at = @trail.size
   loop {
-    @steps += @words[clause]
+    @looks += @words[clause]
     for index in 0..@words[clause] {
       literal = @words[clause + 1 + index]
       if @is_blamed[variable_of(literal)] or @depth_of(literal) == 0 { continue }
@@ -287,7 +287,7 @@ fn Clauses.forget_lessons(edit self) {
   kept = best.map(lesson => (copy @literals(lesson.clause), lesson.depths))
   @words.truncate(first)
   for edit watches in @watches { watches.retain(watch => watch.clause < first) }
-  @steps += @watches.size
+  @looks += @watches.size
 
   @lessons.clear()
   for (literals, depths) in take kept {

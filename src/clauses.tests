@@ -55,7 +55,7 @@ test "it agrees with the second solver, though it keeps stopping and forgetting"
     is_possible = formula.solve(max_conflicts: 1_000_000) else panic("it's too hard")
 
     var clauses = clauses_of(150, lists, room: 10), answer: Bool? = none
-    while answer is none { answer = clauses.solve(clauses.steps + rng.between(1, 1000)) }
+    while answer is none { answer = clauses.solve(clauses.looks + rng.between(1, 1000)) }
     expect (seed, answer) == (seed, is_possible)
     expect not is_possible or clauses.satisfies(lists)
     tally[Int(is_possible)] += 1
@@ -65,9 +65,9 @@ test "it agrees with the second solver, though it keeps stopping and forgetting"
   expect tally.all(count => count >= 15) and forgetful >= 30
 }
 
-test "with no steps to spare, it gives no answer" {
+test "with no looks to spare, it gives no answer" {
   var clauses = clauses_of(2, [[2, 4], [2, 5], [3, 4], [3, 5]])
-  expect clauses.solve(clauses.steps) is none
+  expect clauses.solve(clauses.looks) is none
   expect clauses.solve(1 << 40) == false
 }
 

@@ -29,14 +29,14 @@ type Moment {
   is_used: List<Literal>,
 }
 
-// It does nothing until it's given steps, and then adds the earliest self first.
+// It does nothing until it's given time, and then adds the earliest self first.
 pub type Deduction {
   pub readonly selves: Size,
   places: List<Place> = [],
   moments: List<Moment> = [],
   clauses: Clauses = Clauses.new(),
   // The time that was spent outside the clause solver, which counts its own.
-  set_up_steps: Int = 0,
+  set_up_looks: Int = 0,
   // By self, tick and feature, whether the self is there.
   stops: List<List<List<Literal>>> = [],
   pub readonly can_win: Bool? = none,
@@ -45,29 +45,29 @@ pub type Deduction {
 
 pub fn Deduction.new(selves: Size) -> Deduction { Deduction { selves } }
 
-// Goes on for about this many steps, and returns how many it took.
-pub fn Deduction.advance(edit self, on: Board, steps: Int) -> Int {
-  // Running out of steps or room decides nothing.
+// Goes on for about this many of the clause solver's looks, and returns how many it took.
+pub fn Deduction.advance(edit self, on: Board, looks: Int) -> Int {
+  // Running out of looks or room decides nothing.
   claim @can_win == old @can_win or (last Clauses.solve returned answer and answer == @can_win)
 
-  start = @steps_taken()
+  start = @looks_taken()
   if @places.is_empty() { @set_up(on) }
 
   if @selves * on.steps * (@places.size + 2 * on.features.size) <= max_variables {
-    while @stops.size < @selves and @steps_taken() < start + steps { @add_self(on) }
-    if @stops.size == @selves { @can_win = @clauses.solve(start + steps - @set_up_steps) }
+    while @stops.size < @selves and @looks_taken() < start + looks { @add_self(on) }
+    if @stops.size == @selves { @can_win = @clauses.solve(start + looks - @set_up_looks) }
   }
 
-  @steps_taken() - start
+  @looks_taken() - start
 }
 
-fn Deduction.steps_taken(self) -> Int { @set_up_steps + @clauses.steps }
+fn Deduction.looks_taken(self) -> Int { @set_up_looks + @clauses.looks }
 
 fn Deduction.set_up(edit self, on: Board) {
   // Finding the cells floods the whole grid once for each spot. On a large board, that can take as
   // long as many turns, so it has to be paid for.
   cells = on.needed_cells()
-  @set_up_steps = on.spots.size * on.grid.tiles.size
+  @set_up_looks = on.spots.size * on.grid.tiles.size
 
   indexes = Map.of_pairs(List.filled_by(cells.size, index => (cells[index], Size(index))))
   @places = cells.map(cell => Place {

@@ -11,10 +11,10 @@ import ./plan { Moves }
 import ./referee
 
 // Returns a plan with at most this many selves, which the referee has checked, if there is one.
-fn deduced(map: Level, selves: Size, steps_per_turn: Int = 1 << 40) -> List<Moves>? {
+fn deduced(map: Level, selves: Size, looks_per_turn: Int = 1 << 40) -> List<Moves>? {
   on = Board.new(map)
   var deduction = Deduction.new(selves)
-  while deduction.can_win is none { _ = deduction.advance(on, steps_per_turn) }
+  while deduction.can_win is none { _ = deduction.advance(on, looks_per_turn) }
 
   if deduction.can_win == false { return none }
 
@@ -58,7 +58,7 @@ test "a self goes through doors sooner once its helper has stopped wandering" {
     == [plan.parse_moves("L"), plan.parse_moves("RRR")]
 }
 
-test "it agrees with the plain solver, however its steps are shared among its turns" {
+test "it agrees with the plain solver, however its looks are shared among its turns" {
   set_time_limit(120s)
   var tally = [0, 0]
   for seed in 0..1500 {

@@ -2,18 +2,18 @@
 //
 // The search is quick to find runs that work, and a rewind is quick to see that none do. So a run's
 // beginning is rewound once the search has struggled with it, and the harder it has struggled, the
-// more effort the rewind gets. Work is counted in a rewind's steps, and never by the clock, so that
+// more effort the rewind gets. Work is counted in a rewind's beats, and never by the clock, so that
 // a level always gets the same answer.
 import ./rewind { Help, Report }
 
-// A combination of runs takes about as long as this many steps, and so does setting up a rewind.
-const steps_per_combination = 4
-const steps_per_rewind = 10
+// A combination of runs takes about as long as this many beats, and so does setting up a rewind.
+const beats_per_combination = 4
+const beats_per_rewind = 10
 
 // Enough to try rewinds on a level before any has paid off.
 const initial_credit = 400_000
 
-// How much fruitless rewinding each step of a successful one pays for.
+// How much fruitless rewinding each beat of a successful one pays for.
 const reward = 4
 
 const least_effort = 1000
@@ -27,16 +27,16 @@ const generosity = [6, 2]
 // The search has this much work to itself, which is about a tenth of a second. After that, there's
 // no telling whether it or the deduction will finish first, so they get about the same time.
 pub const usual_head_start = 1_000_000
-const deduction_steps_per_step = 8
+const looks_per_beat = 8
 const least_turn = 100_000
 
-// The most steps that the deduction gets for each combination that the search may try. At the
+// The most looks that the deduction gets for each combination that the search may try. At the
 // default effort, they come to about 25 s.
 const max_deduction_share = 30
 
-// On a large board, a combination takes a step longer for each so many spots and links.
-const spots_per_step = 8
-const links_per_step = 200
+// On a large board, a combination takes a beat longer for each so many spots and links.
+const spots_per_beat = 8
+const links_per_beat = 200
 
 const never_due = Int.max_value()
 
@@ -49,47 +49,45 @@ pub type Pacer {
   work: [Int; 2] = [0, 0],
   // Rewinds that rule nothing out use this up, so they can't swamp a level that they don't suit.
   credit: Int = initial_credit,
-  steps: Int = 0,
-  max_steps: Int = 0,
-  // The steps that the deduction may take now, and how many more it gets for each combination.
+  // The beats that all the rewinds have taken, and the limit on those.
+  spent: Int = 0,
+  max_spent: Int = 0,
+  // The looks that the deduction may take now, and how many more it gets for each combination.
   owed: Int,
   owed_per_combination: Int,
-  // The steps that it has taken, and the limit on those.
+  // The looks that it has taken, and the limit on those.
   pub readonly deduced: Int = 0,
   max_deduced: Int = 0,
 }
 
 pub fn Pacer.new(spots: Size = 0, links: Size = 0, head_start: Size = usual_head_start) -> Pacer {
-  steps = steps_per_combination + spots / spots_per_step + links / links_per_step
-  Pacer {
-    owed: -head_start * deduction_steps_per_step,
-    owed_per_combination: steps * deduction_steps_per_step,
-  }
+  beats = beats_per_combination + spots / spots_per_beat + links / links_per_beat
+  Pacer { owed: -head_start * looks_per_beat, owed_per_combination: beats * looks_per_beat }
 }
 
-// All the rewinds together get a step for each combination that the search may try, so they add
+// All the rewinds together get a beat for each combination that the search may try, so they add
 // little to the time that it takes to run out of effort.
 pub fn Pacer.set_limit(edit self, combinations: Int) {
-  @max_steps = initial_credit + combinations
+  @max_spent = initial_credit + combinations
   @max_deduced = max_deduction_share * combinations
 }
 
 pub fn Pacer.count_combination(edit self) {
-  @work[Int(Help.from_anyone)] += steps_per_combination
-  @credit += steps_per_combination
+  @work[Int(Help.from_anyone)] += beats_per_combination
+  @credit += beats_per_combination
   @owed += @owed_per_combination
 }
 
-// Returns the steps for a turn of the deduction, if one is due.
+// Returns the looks for a turn of the deduction, if one is due.
 pub fn Pacer.turn_due(self) -> Int? {
-  steps = min(@owed, @max_deduced - @deduced)
-  if steps >= least_turn { steps } else { none }
+  looks = min(@owed, @max_deduced - @deduced)
+  if looks >= least_turn { looks } else { none }
 }
 
-// A turn that goes on too long is made up for, but steps that it had no use for aren't saved.
-pub fn Pacer.record_turn(edit self, steps: Int) {
-  @owed = min(@owed - steps, 0)
-  @deduced += steps
+// A turn that goes on too long is made up for, but looks that it had no use for aren't saved.
+pub fn Pacer.record_turn(edit self, looks: Int) {
+  @owed = min(@owed - looks, 0)
+  @deduced += looks
 }
 
 pub fn Pacer.watch(self) -> Watch { Watch { start: @work, due: patience } }
@@ -104,17 +102,17 @@ pub fn Pacer.eager_watch(self) -> Watch {
 // Returns the effort for a rewind, if one is due.
 pub fn Pacer.effort_due(self, watch: Watch, help: Help) -> Int? {
   work = @work_since(watch, help)
-  if work < watch.due[Int(help)] or @credit < 0 or @steps >= @max_steps { return none }
-  min(max(work * generosity[Int(help)], least_effort), @max_steps - @steps)
+  if work < watch.due[Int(help)] or @credit < 0 or @spent >= @max_spent { return none }
+  min(max(work * generosity[Int(help)], least_effort), @max_spent - @spent)
 }
 
 // Takes note of a rewind for the last of the watches, each of which is for one more stop.
 pub fn Pacer.record(edit self, edit watches: [Watch], help: Help, report: Report) {
-  steps = report.effort + steps_per_rewind
-  @steps += steps
-  @owed += steps * deduction_steps_per_step
-  @credit += if report.finding is :ruled_out { reward * steps } else { -steps }
-  if report.finding is not :gave_up { @work[Int(Help.from_anyone)] += steps }
+  beats = report.effort + beats_per_rewind
+  @spent += beats
+  @owed += beats * looks_per_beat
+  @credit += if report.finding is :ruled_out { reward * beats } else { -beats }
+  if report.finding is not :gave_up { @work[Int(Help.from_anyone)] += beats }
 
   match report.finding {
     :ruled_out => {}

@@ -14,9 +14,9 @@ fn rewinds(finding: rewind.Finding, combinations: Int, limit: Int) -> List<Int> 
 }
 
 test "rewinds that rule nothing out take about as long as the search, and no longer" {
-  fair = initial_credit + 100_000 * steps_per_combination
+  fair = initial_credit + 100_000 * beats_per_combination
   efforts = rewinds(each(:plausible, :gave_up), 100_000, 1 << 40)
-  expect (efforts.sum(effort => effort + steps_per_rewind) - fair).abs() <= least_effort
+  expect (efforts.sum(effort => effort + beats_per_rewind) - fair).abs() <= least_effort
 }
 
 test "even rewinds that pay off stop at the limit" {
@@ -35,26 +35,26 @@ test "an exact rewind is due only once a quick one has misled the search" {
   expect pacer.effort_due(watches[0], :from_earlier) is not none
 }
 
-// Has each turn of the deduction take this many times its steps, and returns their total.
+// Has each turn of the deduction take this many times its looks, and returns their total.
 fn deduced(combinations: Int, limit: Int, overrun: Int = 1) -> Int {
   var pacer = Pacer.new(), total = 0
   pacer.set_limit(limit)
   for _ in 0..combinations {
     pacer.count_combination()
-    steps = overrun * (pacer.turn_due() else continue)
-    pacer.record_turn(steps)
-    total += steps
+    looks = overrun * (pacer.turn_due() else continue)
+    pacer.record_turn(looks)
+    total += looks
   }
 
   total
 }
 
 test "the deduction gets no turn in a short search, and then as long as the search" {
-  short = usual_head_start / steps_per_combination
+  short = usual_head_start / beats_per_combination
   expect deduced(short, limit: 1 << 40) == 0
 
   overrun = each(1, 5)
-  fair = 100_000 * steps_per_combination * deduction_steps_per_step
+  fair = 100_000 * beats_per_combination * looks_per_beat
   expect (deduced(short + 100_000, 1 << 40, overrun) - fair).abs() <= overrun * least_turn
 }
 

@@ -19,7 +19,7 @@ import ./ticks { Tick, Ticks }
 
 // About 50 MB with 8 selves. A rewind gives up at this many, and earlier ones are forgotten.
 pub const max_crowds = 1 << 19
-const crowds_revised_per_step = 8
+const crowds_revised_per_beat = 8
 
 pub type Help =
   | from_anyone   // Selves are alike, which is far quicker, but lets a later one help an earlier.
@@ -30,7 +30,7 @@ pub type Finding = ruled_out | plausible | gave_up
 // What a rewind can find while it still has crowds to go on from.
 type EarlyFinding = Finding where it != :ruled_out
 
-// The effort is a count of steps, each of which is one way to take a crowd back a tick.
+// The effort is a count of *beats*. It takes one to try one way to take a crowd back a tick.
 pub data Report { finding: Finding, effort: Int }
 
 // What's been chosen so far for one tick.
@@ -163,7 +163,7 @@ pub simd fn Rewinder.rewind(
 ) -> Report {
   require 0 < selves <= @ranks_known
 
-  // It rules demands out only when no crowd is left, and no step was refused for want of effort or
+  // It rules demands out only when no crowd is left, and no beat was refused for want of effort or
   // room.
   claim if result.finding is :ruled_out {
     last Crowds.take_next returned none and not was_cut_short()
@@ -200,7 +200,7 @@ pub simd fn Rewinder.rewind(
 
   swap(edit @crowds, edit trail.crowds)
   (@help, @selves, @first_demand) = (help, selves, ticks.first(moments))
-  (@effort_left, @finding) = (effort - @crowds.size() / crowds_revised_per_step, none)
+  (@effort_left, @finding) = (effort - @crowds.size() / crowds_revised_per_beat, none)
   @before.fill(nobody)
   @crowds.revise(changed)
   @crowds.add(length - 1, [anywhere; max_selves], u32.max_value(), () => 0)
@@ -411,7 +411,7 @@ inline fn Rewinder.finish_tick(edit self, choices: Choices) {
   })
 }
 
-// Counts a step, and says whether the rewind goes on.
+// Counts a beat, and says whether the rewind goes on.
 inline fn Rewinder.spend(edit self) -> Bool {
   if @finding is not none { return false }
   if @effort_left <= 0 or @crowds.size() >= @crowd_limit {

@@ -324,8 +324,8 @@ fn Combiner.find_run(
 
 // Gives the deduction a turn if one is due, and says whether it has decided.
 inline fn Combiner.is_deduced(edit self, on: Board) -> Bool {
-  if @deduction.can_win is none and @pacer.turn_due() is some(steps) {
-    @pacer.record_turn(@deduction.advance(on, steps))
+  if @deduction.can_win is none and @pacer.turn_due() is some(looks) {
+    @pacer.record_turn(@deduction.advance(on, looks))
   }
 
   @deduction.can_win is not none
