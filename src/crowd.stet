@@ -15,12 +15,12 @@ pub type Count = Int where 0 <= it <= max_selves
 pub type Who = Int where 0 <= it < max_selves
 
 // A set of selves, or of ranks.
-pub type Selves = u32
+pub type SelfSet = u32
 
-pub inline fn below(count: Count) -> Selves { (u32(1) << count) - 1 }
+pub inline fn below(count: Count) -> SelfSet { (u32(1) << count) - 1 }
 
 // Returns those of the first few selves that pass a test. It may run the test on others too.
-pub inline fn those(count: Count, passes: fn(Who) -> Bool) -> Selves {
+pub inline fn those(count: Count, passes: fn(Who) -> Bool) -> SelfSet {
   claim every who in 0..max_selves { ((result >> who) & 1 == 1) == (who < count and passes(who)) }
   claim (result == 0) == every who in 0..count { not passes(who) }
 

@@ -74,14 +74,14 @@ pub fn Demands.keep_missed(edit self, on: Board, feature: Size, tick: Tick) {
 }
 
 // Looks for more wanted holds than there are selves, so close in time that no self could walk from
-// one of them to another. It's greedy, so it may miss such a crowd, but it never imagines one.
+// one of them to another. It's greedy, so it may miss such holds, but it never imagines them.
 pub fn Demands.outnumber(self, on: Board, selves: Size) -> Bool {
   if selves >= on.first_door { return false }
 
   for switch, mask in @wanted[..on.first_door] {
     var rest = mask
     while rest != 0 {
-      if @crowd_around(on, switch, ticks.first(rest)) > selves { return true }
+      if @count_holds_apart(on, switch, ticks.first(rest)) > selves { return true }
       rest &= rest - 1
     }
   }
@@ -89,8 +89,9 @@ pub fn Demands.outnumber(self, on: Board, selves: Size) -> Bool {
   false
 }
 
-// Starts from one hold, and adds a hold of each other switch if it's out of reach of all so far.
-inline fn Demands.crowd_around(self, on: Board, first: Size, tick: Tick) -> Int {
+// Counts wanted holds that each need a self of their own. It starts from one, and adds a hold of
+// each other switch if it's out of reach of all so far.
+inline fn Demands.count_holds_apart(self, on: Board, first: Size, tick: Tick) -> Int {
   var switches = [u8(0); max_switches], times = [u8(0); max_switches], size = 1
   (switches[0], times[0]) = (u8(first), u8(tick))
   for switch, mask in @wanted[..on.first_door] {

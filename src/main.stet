@@ -31,7 +31,7 @@ data Options { command: Command }
 type Command =
   | solve(level: cli.FileOrDash, Solve)  // find a plan with the fewest selves
   // replay a plan: a word of U D L R . for each self
-  | check(level: cli.FileOrDash, moves: Selves, Check)
+  | check(level: cli.FileOrDash, moves: MoveWords, Check)
   | clock(level: cli.FileOrDash, ClockOptions)  // show the fewest selves for each length of loop
 
 data Solve {
@@ -51,7 +51,7 @@ data ClockOptions {
 const default_effort = 50_000_000
 
 type Effort = Int where 1 <= it <= 1 << 56
-type Selves = List<Text> where it.size > 0
+type MoveWords = List<Text> where it.size > 0
 
 Options is cli.Cli { command as "COMMAND" }
 Solve is cli.Cli { effort as "--effort N", steps as "--steps N" }

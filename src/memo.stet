@@ -9,7 +9,7 @@ const initial_slots = 64
 // one leads to a header that knows nothing.
 const empty: u64 = 0
 
-pub type Selves = u32 where it > 0
+pub type SelfCount = u32 where it > 0
 
 // The entries are packed into `words`, after that first header. Each has a header, a mask of its
 // key's nonzero words for each 64 of them, and just those words. The header's low half is the most
@@ -26,13 +26,13 @@ pub fn Memo.new(max_words: Size) -> Memo {
 }
 
 // Says whether this many selves are enough, if that's known.
-pub fn Memo.recall(self, key: [u64], selves: Selves) -> Bool? {
+pub fn Memo.recall(self, key: [u64], selves: SelfCount) -> Bool? {
   header = @words[place(@slots[@find(key, hash(key))])]
   if selves <= too_few(header) { return false }
   if 0 < enough(header) <= selves { true } else { none }
 }
 
-pub fn Memo.record(edit self, key: [u64], selves: Selves, is_enough: Bool) {
+pub fn Memo.record(edit self, key: [u64], selves: SelfCount, is_enough: Bool) {
   @make_room(key.size)
 
   tag = hash(key)

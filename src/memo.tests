@@ -6,10 +6,10 @@ fn needed(key: [u64]) -> Int { Int((key[0] + (key[1] >> 60)) % 7) + 1 }
 // Records random facts, and compares what the memo recalls with a plain list of them.
 fn exercise(seed: Int, max_words: Size) -> Int {
   var rng = random.new(seed), memo = Memo.new(max_words), forgotten = 0
-  var facts = Map<List<u64>, List<Selves>>()
+  var facts = Map<List<u64>, List<SelfCount>>()
   for _ in 0..600 {
     key: List<u64> = [u64(rng.below(12)), u64(rng.below(16)) << 60]
-    selves = Selves(u32(rng.between(1, 8)))
+    selves = SelfCount(u32(rng.between(1, 8)))
     is_enough = selves >= needed(key)
     edit tried = facts.get_or_insert(key, [])
     follows =

@@ -40,8 +40,8 @@ const links_per_beat = 200
 
 const never_due = Int.max_value()
 
-// Follows the work on the runs that begin with some stops. It has a count for each kind of help.
-pub type Watch { start: [Int; 2], due: [Int; 2] }
+// Measures the work on the runs that begin with some stops. It has a count for each kind of help.
+pub type Gauge { start: [Int; 2], due: [Int; 2] }
 
 pub type Pacer {
   // By kind of help, the work that a rewind might have saved. For the quick kind, that's all of it.
@@ -90,24 +90,24 @@ pub fn Pacer.record_turn(edit self, looks: Int) {
   @deduced += looks
 }
 
-pub fn Pacer.watch(self) -> Watch { Watch { start: @work, due: patience } }
+pub fn Pacer.gauge(self) -> Gauge { Gauge { start: @work, due: patience } }
 
 // New demands are worth a quick rewind before any run is tried.
-pub fn Pacer.eager_watch(self) -> Watch {
-  var watch = @watch()
-  watch.due[Int(Help.from_anyone)] = 0
-  watch
+pub fn Pacer.eager_gauge(self) -> Gauge {
+  var gauge = @gauge()
+  gauge.due[Int(Help.from_anyone)] = 0
+  gauge
 }
 
 // Returns the effort for a rewind, if one is due.
-pub fn Pacer.effort_due(self, watch: Watch, help: Help) -> Int? {
-  work = @work_since(watch, help)
-  if work < watch.due[Int(help)] or @credit < 0 or @spent >= @max_spent { return none }
+pub fn Pacer.effort_due(self, gauge: Gauge, help: Help) -> Int? {
+  work = @work_since(gauge, help)
+  if work < gauge.due[Int(help)] or @credit < 0 or @spent >= @max_spent { return none }
   min(max(work * generosity[Int(help)], least_effort), @max_spent - @spent)
 }
 
-// Takes note of a rewind for the last of the watches, each of which is for one more stop.
-pub fn Pacer.record(edit self, edit watches: [Watch], help: Help, report: Report) {
+// Takes note of a rewind for the last of the gauges, each of which is for one more stop.
+pub fn Pacer.record(edit self, edit gauges: [Gauge], help: Help, report: Report) {
   beats = report.effort + beats_per_rewind
   @spent += beats
   @owed += beats * looks_per_beat
@@ -117,22 +117,22 @@ pub fn Pacer.record(edit self, edit watches: [Watch], help: Help, report: Report
   match report.finding {
     :ruled_out => {}
     // It would be just as plausible with fewer stops, or with help from anyone.
-    :plausible => for edit watch in watches { watch.due[..Int(help) + 1].fill(never_due) }
+    :plausible => for edit gauge in gauges { gauge.due[..Int(help) + 1].fill(never_due) }
     :gave_up => {
-      edit watch = watches[watches.size - 1]
-      watch.due[Int(help)] = max(3 * @work_since(watch, help), patience[Int(help)])
+      edit gauge = gauges[gauges.size - 1]
+      gauge.due[Int(help)] = max(3 * @work_since(gauge, help), patience[Int(help)])
     }
   }
 }
 
-// Takes note that every run under this watch has failed.
-pub fn Pacer.record_failure(edit self, watch: Watch) {
-  if watch.due[Int(Help.from_anyone)] == never_due {
+// Takes note that every run under this gauge has failed.
+pub fn Pacer.record_failure(edit self, gauge: Gauge) {
+  if gauge.due[Int(Help.from_anyone)] == never_due {
     exact = Int(Help.from_earlier)
-    @work[exact] = watch.start[exact] + @work_since(watch, :from_anyone)
+    @work[exact] = gauge.start[exact] + @work_since(gauge, :from_anyone)
   }
 }
 
-fn Pacer.work_since(self, watch: Watch, help: Help) -> Int {
-  @work[Int(help)] - watch.start[Int(help)]
+fn Pacer.work_since(self, gauge: Gauge, help: Help) -> Int {
+  @work[Int(help)] - gauge.start[Int(help)]
 }

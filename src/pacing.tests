@@ -4,9 +4,9 @@ fn rewinds(finding: rewind.Finding, combinations: Int, limit: Int) -> List<Int> 
   pacer.set_limit(limit)
   for _ in 0..combinations {
     pacer.count_combination()
-    var watches = [pacer.eager_watch()]
-    effort = pacer.effort_due(watches[0], :from_anyone) else continue
-    pacer.record(edit watches, :from_anyone, Report { finding, effort })
+    var gauges = [pacer.eager_gauge()]
+    effort = pacer.effort_due(gauges[0], :from_anyone) else continue
+    pacer.record(edit gauges, :from_anyone, Report { finding, effort })
     efforts.push(effort)
   }
 
@@ -26,13 +26,13 @@ test "even rewinds that pay off stop at the limit" {
 test "an exact rewind is due only once a quick one has misled the search" {
   var pacer = Pacer.new()
   pacer.set_limit(1 << 40)
-  var watches = [pacer.watch(), pacer.watch()]
-  pacer.record(edit watches, :from_anyone, Report { finding: :plausible, effort: 50_000 })
-  expect Help.all.all(help => pacer.effort_due(watches[0], help) is none)
+  var gauges = [pacer.gauge(), pacer.gauge()]
+  pacer.record(edit gauges, :from_anyone, Report { finding: :plausible, effort: 50_000 })
+  expect Help.all.all(help => pacer.effort_due(gauges[0], help) is none)
 
-  pacer.record_failure(watches[1])
-  expect pacer.effort_due(watches[0], :from_anyone) is none
-  expect pacer.effort_due(watches[0], :from_earlier) is not none
+  pacer.record_failure(gauges[1])
+  expect pacer.effort_due(gauges[0], :from_anyone) is none
+  expect pacer.effort_due(gauges[0], :from_earlier) is not none
 }
 
 // Has each turn of the deduction take this many times its looks, and returns their total.

@@ -10,7 +10,7 @@
 //
 // A self's *rank* is the number of selves that come before it.
 import ./board { Board }
-import ./crowd { Count, Crowd, Selves, Who, below, max_selves, nobody, row, those }
+import ./crowd { Count, Crowd, SelfSet, Who, below, max_selves, nobody, row, those }
 import ./crowds { Crowds }
 import ./demands { Demands }
 import ./rooms { Doors, Features, Rooms, Whereabouts, anywhere, gone, lanes, room_of, start_room }
@@ -39,9 +39,9 @@ type Choices {
   barred: Features,
   woken: Doors,
   // The selves that are on a switch or in a door.
-  busy: Selves = 0,
+  busy: SelfSet = 0,
   // The selves that are beside a door, and could still be put in it.
-  at_doors: Selves,
+  at_doors: SelfSet,
 }
 
 // What's asked of the selves at one tick. The last self has to be on the feature in `stop`, if any.
@@ -84,11 +84,11 @@ pub type Rewinder {
   now: Crowd = [nobody; max_selves],
   before: Crowd = [nobody; max_selves],
   // The ranks that each self could have, going by what it does at this tick.
-  ranks: [Selves; max_selves] = [0; max_selves],
+  ranks: [SelfSet; max_selves] = [0; max_selves],
   // The selves that may be crossing an unsafe switch, and so depend on what the others bar.
-  exposed: Selves = 0,
+  exposed: SelfSet = 0,
   // The selves that could be anywhere.
-  unplaced: Selves = 0,
+  unplaced: SelfSet = 0,
   holders: [u8; 64] = [0; 64],
 }
 
@@ -236,7 +236,7 @@ simd fn Rewinder.step_back(edit self) {
 
   barred = @script[@tick].barred
   last = below(@selves) & ~(below(@selves) >> 1)
-  var at_doors: Selves = 0, exposed: Selves = 0
+  var at_doors: SelfSet = 0, exposed: SelfSet = 0
   var woken = @map.always_awake | @script[@tick].wakes
   for who in 0..@selves {
     place = @now[who]
@@ -255,23 +255,23 @@ simd fn Rewinder.step_back(edit self) {
 }
 
 // Returns the ranks that a self could have, if this is where it was a tick ago.
-inline fn Rewinder.ranks_from(self, before: Whereabouts) -> Selves {
+inline fn Rewinder.ranks_from(self, before: Whereabouts) -> SelfSet {
   at = (@tick - 1) * @map.all.size + room_of(before)
   low = @ways_home[at]
   high = @ways_home[@ways_home.size - @tick_count * @map.all.size + at]
   those(@selves, rank => before & (if rank < row { low[rank] } else { high[rank - row] }) != 0)
 }
 
-inline fn Rewinder.ranks_on(self, post: u16) -> Selves {
+inline fn Rewinder.ranks_on(self, post: u16) -> SelfSet {
   @post_ranks[@tick * @map.posts.size + post]
 }
 
-inline fn Rewinder.ranks_for(self, who: Who) -> Selves {
+inline fn Rewinder.ranks_for(self, who: Who) -> SelfSet {
   if @help is :from_earlier { u32(1) << who } else { below(@selves) }
 }
 
 // Says whether the self before this one is free and is just like it, and so stands for both.
-inline fn Rewinder.has_twin(self, who: Who, busy: Selves) -> Bool {
+inline fn Rewinder.has_twin(self, who: Who, busy: SelfSet) -> Bool {
   @help is :from_anyone and who > 0 and @now[who - 1] == @now[who] and (busy >> (who - 1)) & 1 == 0
 }
 
@@ -322,7 +322,7 @@ simd fn Rewinder.hold_first(edit self, switches: Features, helpers: Count, choic
 
 // Of two selves that could do a job, it's best to tie down the one that has fewer options. That one
 // comes first, since the crowd is sorted.
-inline fn Rewinder.is_freer_than_any(self, who: Who, others: Selves) -> Bool {
+inline fn Rewinder.is_freer_than_any(self, who: Who, others: SelfSet) -> Bool {
   var rest = others
   while rest != 0 {
     if @now[rest.trailing_zeros()] & ~@now[who] == 0 { return true }

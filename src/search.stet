@@ -9,8 +9,8 @@ import ./board { Board, Run }
 import ./crowd
 import ./deduction { Deduction }
 import ./demands { Demands, key_size }
-import ./memo { Memo, Selves }
-import ./pacing { Pacer, Watch, usual_head_start }
+import ./memo { Memo, SelfCount }
+import ./pacing { Pacer, Gauge, usual_head_start }
 import ./rewind { Finding, Help, Rewinder, max_crowds }
 import ./runs { RunLister }
 import ./ticks { Tick, Ticks }
@@ -43,14 +43,8 @@ type Survey {
   unreached: List<Ticks>,
 }
 
-// The working space for one self, with a watch for each stop of its run and one for the start.
-type Layer {
-  survey: Survey,
-  lister: RunLister,
-  rest: Demands,
-  key: List<u64>,
-  watches: List<Watch>,
-}
+// The working space for one self, with a gauge for each stop of its run and one for the start.
+type Layer { survey: Survey, lister: RunLister, rest: Demands, key: List<u64>, gauges: List<Gauge> }
 
 // A combination is one run, or the start of one, tried together with the later selves' runs.
 type Combiner {
@@ -158,7 +152,7 @@ fn Search.add_layer(edit self, on: Board, limit: Int, probe_effort: Int) {
     lister,
     rest: Demands.nothing(on),
     key: List.filled(key_size(on), u64(0)),
-    watches: [],
+    gauges: [],
   })
 }
 
@@ -247,7 +241,7 @@ fn Combiner.can_meet(
     return false
   }
 
-  selves = Selves(u32(layers.size))
+  selves = SelfCount(u32(layers.size))
   demands.write_key(on, edit layers[last].key)
   recalled = @memo.recall(layers[last].key, selves)
   if recalled is some(is_enough) and (not is_enough or goal is :check) { return is_enough }
@@ -283,12 +277,12 @@ fn Combiner.find_run(
   // Earlier selves have fewer helpers and more bars, so what this one can't reach, they can't.
   if not layer.lister.can_reach_each(on, demands) { return false }
 
-  layer.watches.clear()
-  layer.watches.push(if is_new { @pacer.eager_watch() } else { @pacer.watch() })
+  layer.gauges.clear()
+  layer.gauges.push(if is_new { @pacer.eager_gauge() } else { @pacer.gauge() })
   while layer.lister.back_up(on) {
     kept = layer.lister.stop_count() + 1
-    if layer.watches.get(kept) is some(watch) { @pacer.record_failure(watch) }
-    layer.watches.truncate(kept)
+    if layer.gauges.get(kept) is some(gauge) { @pacer.record_failure(gauge) }
+    layer.gauges.truncate(kept)
 
     match @rewind_if_due(on, demands, edit layer, earlier.size + 1) {
       :ruled_out => {
@@ -313,12 +307,12 @@ fn Combiner.find_run(
         layer.rest.keep_missed(on, stop.feature, stop.tick)
         if not @can_meet(on, layer.rest, edit earlier, :check) { continue }
         layer.lister.follow(on)
-        layer.watches.push(@pacer.watch())
+        layer.gauges.push(@pacer.gauge())
       }
     }
   }
 
-  @pacer.record_failure(layer.watches[0])
+  @pacer.record_failure(layer.gauges[0])
   false
 }
 
@@ -345,13 +339,13 @@ inline fn Combiner.rewind_if_due(
   if selves == 1 or selves > crowd.max_selves { return :gave_up }
 
   for help in Help.all {
-    effort = @pacer.effort_due(layer.watches[layer.watches.size - 1], help) else continue
+    effort = @pacer.effort_due(layer.gauges[layer.gauges.size - 1], help) else continue
     layer.rest.set_after(on, demands, layer.lister.run)
 
     // A few selves have so few orders that it costs no more to be exact.
     kind: Help = if selves <= 3 { :from_earlier } else { help }
     report = rewinder.rewind(layer.rest, selves, layer.lister.last_stop(), kind, effort)
-    @pacer.record(edit layer.watches, help, report)
+    @pacer.record(edit layer.gauges, help, report)
     if report.finding is not :gave_up { return report.finding }
   }
 
