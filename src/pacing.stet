@@ -1,4 +1,4 @@
-// Decides when the search stops for a rewind or for the deduction, and how much effort that gets.
+// Decides when the search stops for a rewind, and how much effort that gets.
 //
 // The search is quick to find runs that work, and a rewind is quick to see that none do. So a run's
 // beginning is rewound once the search has struggled with it, and the harder it has struggled, the
@@ -7,7 +7,7 @@
 import ./rewind { Help, Report }
 
 // A combination of runs takes about as long as this many beats, and so does setting up a rewind.
-const beats_per_combination = 4
+pub const beats_per_combination = 4
 const beats_per_rewind = 10
 
 // Enough to try rewinds on a level before any has paid off.
@@ -24,20 +24,6 @@ const patience = [3000, 1000]
 // A rewind's effort as a multiple of the work so far, by its kind of help.
 const generosity = [6, 2]
 
-// The search has this much work to itself, which is about a tenth of a second. After that, there's
-// no telling whether it or the deduction will finish first, so they get about the same time.
-pub const usual_head_start = 1_000_000
-const looks_per_beat = 8
-const least_turn = 100_000
-
-// The most looks that the deduction gets for each combination that the search may try. At the
-// default effort, they come to about 25 s.
-const max_deduction_share = 30
-
-// On a large board, a combination takes a beat longer for each so many spots and links.
-const spots_per_beat = 8
-const links_per_beat = 200
-
 const never_due = Int.max_value()
 
 // Measures the work on the runs that begin with some stops. It has a count for each kind of help.
@@ -52,42 +38,20 @@ pub type Pacer {
   // The beats that all the rewinds have taken, and the limit on those.
   spent: Int = 0,
   max_spent: Int = 0,
-  // The looks that the deduction may take now, and how many more it gets for each combination.
-  owed: Int,
-  owed_per_combination: Int,
-  // The looks that it has taken, and the limit on those.
-  pub readonly deduced: Int = 0,
-  max_deduced: Int = 0,
 }
 
-pub fn Pacer.new(spots: Size = 0, links: Size = 0, head_start: Size = usual_head_start) -> Pacer {
-  beats = beats_per_combination + spots / spots_per_beat + links / links_per_beat
-  Pacer { owed: -head_start * looks_per_beat, owed_per_combination: beats * looks_per_beat }
-}
+pub fn Pacer.new() -> Pacer { Pacer {} }
+
+// How long a rewind took, with its setting up.
+pub fn beats_taken(report: Report) -> Int { report.effort + beats_per_rewind }
 
 // All the rewinds together get a beat for each combination that the search may try, so they add
 // little to the time that it takes to run out of effort.
-pub fn Pacer.set_limit(edit self, combinations: Int) {
-  @max_spent = initial_credit + combinations
-  @max_deduced = max_deduction_share * combinations
-}
+pub fn Pacer.set_limit(edit self, combinations: Int) { @max_spent = initial_credit + combinations }
 
 pub fn Pacer.count_combination(edit self) {
   @work[Int(Help.from_anyone)] += beats_per_combination
   @credit += beats_per_combination
-  @owed += @owed_per_combination
-}
-
-// Returns the looks for a turn of the deduction, if one is due.
-pub fn Pacer.turn_due(self) -> Int? {
-  looks = min(@owed, @max_deduced - @deduced)
-  if looks >= least_turn { looks } else { none }
-}
-
-// A turn that goes on too long is made up for, but looks that it had no use for aren't saved.
-pub fn Pacer.record_turn(edit self, looks: Int) {
-  @owed = min(@owed - looks, 0)
-  @deduced += looks
 }
 
 pub fn Pacer.gauge(self) -> Gauge { Gauge { start: @work, due: patience } }
@@ -108,9 +72,8 @@ pub fn Pacer.effort_due(self, gauge: Gauge, help: Help) -> Int? {
 
 // Takes note of a rewind for the last of the gauges, each of which is for one more stop.
 pub fn Pacer.record(edit self, edit gauges: [Gauge], help: Help, report: Report) {
-  beats = report.effort + beats_per_rewind
+  beats = beats_taken(report)
   @spent += beats
-  @owed += beats * looks_per_beat
   @credit += if report.finding is :ruled_out { reward * beats } else { -beats }
   if report.finding is not :gave_up { @work[Int(Help.from_anyone)] += beats }
 

@@ -34,30 +34,3 @@ test "an exact rewind is due only once a quick one has misled the search" {
   expect pacer.effort_due(gauges[0], :from_anyone) is none
   expect pacer.effort_due(gauges[0], :from_earlier) is not none
 }
-
-// Has each turn of the deduction take this many times its looks, and returns their total.
-fn deduced(combinations: Int, limit: Int, overrun: Int = 1) -> Int {
-  var pacer = Pacer.new(), total = 0
-  pacer.set_limit(limit)
-  for _ in 0..combinations {
-    pacer.count_combination()
-    looks = overrun * (pacer.turn_due() else continue)
-    pacer.record_turn(looks)
-    total += looks
-  }
-
-  total
-}
-
-test "the deduction gets no turn in a short search, and then as long as the search" {
-  short = usual_head_start / beats_per_combination
-  expect deduced(short, limit: 1 << 40) == 0
-
-  overrun = each(1, 5)
-  fair = 100_000 * beats_per_combination * looks_per_beat
-  expect (deduced(short + 100_000, 1 << 40, overrun) - fair).abs() <= overrun * least_turn
-}
-
-test "the deduction stops at the limit" {
-  expect 0 < deduced(1_000_000, limit: 30_000) <= max_deduction_share * 30_000
-}

@@ -10,10 +10,11 @@ import ./crowd
 import ./deduction { Deduction }
 import ./demands { Demands, key_size }
 import ./memo { Memo, SelfCount }
-import ./pacing { Pacer, Gauge, usual_head_start }
+import ./pacing { Pacer, Gauge }
 import ./rewind { Finding, Help, Rewinder, max_crowds }
 import ./runs { RunLister }
 import ./ticks { Tick, Ticks }
+import ./turns { Schedule, Turns, usual_schedule }
 
 pub type Outcome =
   | found(List<Run>)  // The earliest self's run is first.
@@ -54,6 +55,7 @@ type Combiner {
   rewinder: Rewinder?,
   deduction: Deduction = Deduction.new(0),
   pacer: Pacer,
+  turns: Turns,
   // A rewind can't see traps, so where there may be any, its "plausible" doesn't settle a check.
   has_traps: Bool,
 }
@@ -65,12 +67,13 @@ pub fn Search.new(
   on: Board,
   memo_words: Size = max_memo_words,
   crowd_limit: Size = max_crowds,
-  head_start: Size = usual_head_start,
+  schedule: Schedule = usual_schedule,
 ) -> Search {
   combiner = Combiner {
     memo: Memo.new(memo_words),
     rewinder: Rewinder.of(on, crowd_limit),
-    pacer: Pacer.new(on.spots.size, on.link_count(), head_start),
+    pacer: Pacer.new(),
+    turns: Turns.new(schedule, on.spots.size, on.link_count()),
     has_traps: on.spots.any(spot => not spot.can_step_to_safety),
   }
 
@@ -80,7 +83,7 @@ pub fn Search.new(
 pub fn Search.combinations(self) -> Int { @combiner.combinations }
 
 // Says whether it has used up its head start on the deduction.
-pub fn Search.has_struggled(self) -> Bool { @combiner.pacer.deduced > 0 }
+pub fn Search.has_struggled(self) -> Bool { @combiner.turns.have_begun() }
 
 // It gives up rather than try more than `effort` combinations to decide.
 pub fn Search.try_selves(edit self, on: Board, selves: Size, effort: Size) -> Outcome {
@@ -95,6 +98,7 @@ pub fn Search.try_selves(edit self, on: Board, selves: Size, effort: Size) -> Ou
 
   start = @combinations()
   @combiner.pacer.set_limit(start + effort)
+  @combiner.turns.set_limit(start + effort)
   @combiner.deduction = Deduction.new(selves)
   while @layers.size < selves {
     @add_layer(on, start + effort / survey_shares, effort / probe_shares)
@@ -297,6 +301,7 @@ fn Combiner.find_run(
     if @combinations >= @limit or @is_deduced(on) { fail CutShort {} }
     @combinations += 1
     @pacer.count_combination()
+    @turns.count_combination()
 
     layer.rest.set_after(on, demands, layer.lister.run)
     match found {
@@ -318,8 +323,8 @@ fn Combiner.find_run(
 
 // Gives the deduction a turn if one is due, and says whether it has decided.
 inline fn Combiner.is_deduced(edit self, on: Board) -> Bool {
-  if @deduction.can_win is none and @pacer.turn_due() is some(looks) {
-    @pacer.record_turn(@deduction.advance(on, looks))
+  if @deduction.can_win is none and @turns.due() is some(looks) {
+    @turns.record(@deduction.advance(on, looks))
   }
 
   @deduction.can_win is not none
@@ -346,6 +351,7 @@ inline fn Combiner.rewind_if_due(
     kind: Help = if selves <= 3 { :from_earlier } else { help }
     report = rewinder.rewind(layer.rest, selves, layer.lister.last_stop(), kind, effort)
     @pacer.record(edit layer.gauges, help, report)
+    @turns.count_rewind(report)
     if report.finding is not :gave_up { return report.finding }
   }
 

@@ -12,14 +12,11 @@ import ./plain_search
 import ./referee
 import ./samples
 
-// A search with this head start never takes turns with a deduction.
-const alone = 1 << 50
-
 // Returns the fewest selves that win, up to a limit, and has the referee check their plan.
 fn fewest(text: Str, limit: Size, memo_words: Size = max_memo_words) -> Int? {
   map = level_file.parse(text)
   on = Board.new(map)
-  var search = Search.new(on, memo_words, head_start: alone)
+  var search = Search.new(on, memo_words, schedule: :search_alone)
   for selves in 1..=limit {
     match search.try_selves(on, selves, effort: 1 << 40) {
       :ruled_out => {}
@@ -119,7 +116,7 @@ test "it agrees with the plain solver on levels with several exits" {
 fn expect_plain_plan(text: Str, limit: Size) {
   map = level_file.parse(text)
   on = Board.new(map)
-  var search = Search.new(on, head_start: alone)
+  var search = Search.new(on, schedule: :search_alone)
   for selves in 1..=limit {
     outcome = search.try_selves(on, selves, effort: 1 << 40)
     if plain_search.first_plan(on, selves) is some(runs) {
@@ -146,7 +143,7 @@ test "it finds the very plan that the plain search does, in crowded levels" (see
 
 // Surveys a board for this many selves, as a search does on its way to trying them.
 fn surveyed(on: Board, selves: Size, crowd_limit: Size = max_crowds) -> Search {
-  var search = Search.new(on, crowd_limit: crowd_limit, head_start: alone)
+  var search = Search.new(on, crowd_limit: crowd_limit, schedule: :search_alone)
   search.combiner.pacer.set_limit(1 << 40)
   for _ in 0..selves { search.add_layer(on, limit: 1 << 40, probe_effort: 200) }
   search
@@ -243,8 +240,8 @@ test "rewinds that have little room for crowds change no plan" {
   set_time_limit(120s)
   for seed in 0..40 {
     on = Board.new(level_file.parse(audit.sample(:small_warren, seed)))
-    var roomy = Search.new(on, head_start: alone)
-    var tight = Search.new(on, crowd_limit: 2 * seed, head_start: alone)
+    var roomy = Search.new(on, schedule: :search_alone)
+    var tight = Search.new(on, crowd_limit: 2 * seed, schedule: :search_alone)
     for selves in 1..=5 {
       outcome = roomy.try_selves(on, selves, effort: 1 << 40)
       expect (seed, tight.try_selves(on, selves, effort: 1 << 40)) == (seed, outcome)
@@ -265,10 +262,11 @@ test "a deduction that cuts the search short changes no later answer" {
   for seed in 0..150 {
     text = audit.sample([Family.labyrinth, :cramped, :small_warren][seed % 3], seed)
     on = Board.new(level_file.parse(text))
-    var plain = Search.new(on, head_start: alone), mixed = Search.new(on, head_start: 0)
+    var plain = Search.new(on, schedule: :search_alone)
+    var mixed = Search.new(on, schedule: :turns_after(0))
     for selves in 1..=6 {
       // The deduction gets a long turn at once, which may be in a survey.
-      if (seed + selves) % 2 == 0 { owe_a_long_turn(edit mixed.combiner.pacer) }
+      if (seed + selves) % 2 == 0 { turns.grant(edit mixed.combiner.turns, looks: 4_000_000) }
       outcome = mixed.try_selves(on, selves, effort: 1 << 40)
       expect outcome is not :gave_up
       expect (seed, outcome is :ruled_out)
@@ -278,8 +276,4 @@ test "a deduction that cuts the search short changes no later answer" {
   }
 
   expect deduced >= 150
-}
-
-fn owe_a_long_turn(edit pacer: Pacer) {
-  for _ in 0..100_000 { pacer.count_combination() }
 }
