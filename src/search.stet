@@ -21,8 +21,11 @@ pub type Outcome =
   | ruled_out         // No plan has this many selves, or fewer.
   | gave_up
 
-// The effort has run out, or the deduction has the answer.
-type CutShort {}
+// Why the search has to stop before it has decided.
+type Halt = out_of_effort | deduced
+
+// What became of a question about some demands.
+type Decision = met | unmet | halted(Halt)
 
 // 512 MB.
 const max_memo_words = 1 << 26
@@ -30,6 +33,9 @@ const max_memo_words = 1 << 26
 // A survey may use half of a try's effort, and one feature at one tick far less.
 const survey_shares = 2
 const probe_shares = 50
+
+// The count of combinations at which a survey stops, and how many each of its probes may try.
+type Budget { limit: Int, each_probe: Int }
 
 // What the caller wants to know about some demands.
 type Goal =
@@ -53,7 +59,6 @@ type Combiner {
   limit: Int = 0,
   memo: Memo,
   rewinder: Rewinder?,
-  deduction: Deduction = Deduction.new(0),
   pacer: Pacer,
   turns: Turns,
   // A rewind can't see traps, so where there may be any, its "plausible" doesn't settle a check.
@@ -88,30 +93,41 @@ pub fn Search.has_struggled(self) -> Bool { @combiner.turns.have_begun() }
 // It gives up rather than try more than `effort` combinations to decide.
 pub fn Search.try_selves(edit self, on: Board, selves: Size, effort: Size) -> Outcome {
   claim if result is :ruled_out {
-    (last Combiner.decide(_, _, asked, layers, _, _) returned some(false)
+    (last Combiner.decide(_, _, asked, layers, _, _, _) returned :unmet
         and asked == Demands.escape(on)
         and layers.size == selves)
-      or (@combiner.deduction.selves == selves and @combiner.deduction.can_win == false)
+      or any Search.try_beside(_, _, deduction, _) returned _ {
+        deduction.selves == selves and deduction.can_win == false
+      }
   }
 
   claim if result is :found(runs) { runs.size <= selves }
 
-  start = @combinations()
-  @combiner.pacer.set_limit(start + effort)
-  @combiner.turns.set_limit(start + effort)
-  @combiner.deduction = Deduction.new(selves)
-  while @layers.size < selves {
-    @add_layer(on, start + effort / survey_shares, effort / probe_shares)
-  }
+  var deduction = Deduction.new(selves)
+  @try_beside(on, edit deduction, effort)
+}
 
-  match @combiner.decide(on, Demands.escape(on), edit @layers[..selves], :runs, start + effort) {
-    some(true) => :found(chosen_runs(@layers[..selves]))
-    some(false) => :ruled_out
-    none => match @combiner.deduction.can_win {
-      some(true) => :found(@combiner.deduction.runs(on))
-      some(false) => :ruled_out
-      none => :gave_up
+// Tries the deduction's number of selves, and gives it its turns.
+fn Search.try_beside(edit self, on: Board, edit deduction: Deduction, effort: Size) -> Outcome {
+  selves = deduction.selves
+  start = @combinations()
+  limit = start + effort
+  @combiner.pacer.set_limit(limit)
+  @combiner.turns.set_limit(limit)
+
+  budget = Budget { limit: start + effort / survey_shares, each_probe: effort / probe_shares }
+  while @layers.size < selves { @add_layer(on, edit deduction, budget) }
+
+  escape = Demands.escape(on)
+  match @combiner.decide(on, escape, edit @layers[..selves], edit deduction, :runs, limit) {
+    :met => :found(chosen_runs(@layers[..selves]))
+    :unmet => :ruled_out
+    :halted(:deduced) => if deduction.can_win == false {
+      :ruled_out
+    } else {
+      :found(deduction.runs(on))
     }
+    :halted(:out_of_effort) => :gave_up
   }
 }
 
@@ -131,9 +147,9 @@ fn chosen_runs(layers: [Layer]) -> List<Run> {
 }
 
 // The survey keeps the new self from trying every way to reach a door that it could never pass.
-fn Search.add_layer(edit self, on: Board, limit: Int, probe_effort: Int) {
+fn Search.add_layer(edit self, on: Board, edit deduction: Deduction, budget: Budget) {
   clock = ticks.before(on.steps + 1)
-  if @layers.size > 1 { @survey_switches(on, limit, probe_effort) }
+  if @layers.size > 1 { @survey_switches(on, edit deduction, budget) }
   unreached = if @layers.last() is some(layer) {
     copy layer.survey.unreached
   } else {
@@ -144,7 +160,7 @@ fn Search.add_layer(edit self, on: Board, limit: Int, probe_effort: Int) {
   var reach = lister.reach(on, closed)
   for door in on.first_door..on.features.size {
     // What fewer selves can do, these can too.
-    shut = @probe(on, door, reach[door] & unreached[door], limit, probe_effort)
+    shut = @probe(on, door, reach[door] & unreached[door], edit deduction, budget)
     if shut == 0 { continue }
     closed[door] |= shut
     reach = lister.reach(on, closed)
@@ -161,11 +177,11 @@ fn Search.add_layer(edit self, on: Board, limit: Int, probe_effort: Int) {
 }
 
 // Each door on the way to a switch may open in time, though they can't all open for the one walk.
-fn Search.survey_switches(edit self, on: Board, limit: Int, effort: Int) {
+fn Search.survey_switches(edit self, on: Board, edit deduction: Deduction, budget: Budget) {
   last = @layers.size - 1
   for switch in board.exit + 1..on.first_door {
     in_doubt = @layers[last - 1].survey.unreached[switch] & ~@layers[last].survey.unreached[switch]
-    unheld = @probe(on, switch, in_doubt, limit, effort)
+    unheld = @probe(on, switch, in_doubt, edit deduction, budget)
     @layers[last].survey.unreached[switch] |= unheld
   }
 }
@@ -177,27 +193,33 @@ fn Search.probe(
   on: Board,
   feature: Size,
   in_doubt: Ticks,
-  limit: Int,
-  effort: Int,
+  edit deduction: Deduction,
+  budget: Budget,
 ) -> Ticks {
-  if in_doubt == 0 or not @rules_out(on, feature, ticks.first(in_doubt), limit, effort) { return 0 }
-  if @rules_out(on, feature, in_doubt.bit_width() - 1, limit, effort) { return in_doubt }
+  if in_doubt == 0 or not @rules_out(on, feature, ticks.first(in_doubt), edit deduction, budget) {
+    return 0
+  }
+
+  if @rules_out(on, feature, in_doubt.bit_width() - 1, edit deduction, budget) { return in_doubt }
 
   var rest = in_doubt & (in_doubt - 1)
-  while rest != 0 and @rules_out(on, feature, ticks.first(rest), limit, effort) { rest &= rest - 1 }
+  while rest != 0 and @rules_out(on, feature, ticks.first(rest), edit deduction, budget) {
+    rest &= rest - 1
+  }
+
   in_doubt & ~rest
 }
 
-// Running out of effort proves nothing, so it rules nothing out.
+// A search that halts proves nothing about this feature, so it rules nothing out.
 fn Search.rules_out(
   edit self,
   on: Board,
   feature: Size,
   tick: Tick,
-  limit: Int,
-  effort: Int,
+  edit deduction: Deduction,
+  budget: Budget,
 ) -> Bool {
-  claim if result { Combiner.decide returned some(false) }
+  claim if result { Combiner.decide returned :unmet }
 
   needs = if feature < on.first_door {
     Demands.hold_switch(on, feature, tick)
@@ -205,23 +227,28 @@ fn Search.rules_out(
     Demands.open_door(on, feature, tick)
   }
 
-  @combiner.decide(on, needs, edit @layers, :check, min(limit, @combinations() + effort)) == false
+  limit = min(budget.limit, @combinations() + budget.each_probe)
+  @combiner.decide(on, needs, edit @layers, edit deduction, :check, limit) is :unmet
 }
 
-// Returns none if the count of combinations reaches the limit first, or the deduction decides.
+// The effort runs out when the count of combinations reaches the limit.
 fn Combiner.decide(
   edit self,
   on: Board,
   demands: Demands,
   edit layers: [Layer],
+  edit deduction: Deduction,
   goal: Goal,
   limit: Int,
-) -> Bool? {
-  claim if result is not none { Combiner.find_run never failed }
-  claim @deduction.selves == old @deduction.selves
+) -> Decision {
+  claim if result is :met | :unmet { Combiner.find_run never failed }
 
   @limit = limit
-  @can_meet(on, demands, edit layers, goal) catch _ { return none }
+  is_met = @can_meet(on, demands, edit layers, edit deduction, goal) catch halt {
+    return :halted(halt)
+  }
+
+  if is_met { :met } else { :unmet }
 }
 
 // Says whether the demands can be met with one self for each layer, or with fewer.
@@ -230,12 +257,12 @@ fn Combiner.can_meet(
   on: Board,
   demands: Demands,
   edit layers: [Layer],
+  edit deduction: Deduction,
   goal: Goal,
 ) -> Bool {
-  // Once it's cut short, at any depth, there's no answer and nothing more is remembered.
+  // Once it halts, at any depth, there's no answer and nothing more is remembered.
   claim if succeeds { Combiner.find_run never failed }
   claim before Memo.record(_, _, _, _) { Combiner.find_run never failed }
-  claim @deduction.selves == old @deduction.selves
 
   if demands.are_met() { return true }
   if layers.is_empty() { return false }
@@ -250,7 +277,15 @@ fn Combiner.can_meet(
   recalled = @memo.recall(layers[last].key, selves)
   if recalled is some(is_enough) and (not is_enough or goal is :check) { return is_enough }
 
-  is_found = @find_run(on, demands, edit layers[last], edit layers[..last], goal, recalled is none)
+  is_found = @find_run(
+    on,
+    demands,
+    edit layers[last],
+    edit layers[..last],
+    edit deduction,
+    goal,
+    recalled is none,
+  )
   @memo.record(layers[last].key, selves, is_found)
   is_found
 }
@@ -262,11 +297,11 @@ fn Combiner.find_run(
   demands: Demands,
   edit layer: Layer,
   edit earlier: [Layer],
+  edit deduction: Deduction,
   goal: Goal,
   is_new: Bool,
 ) -> Bool {
   claim if succeeds { Combiner.find_run never failed }
-  claim @deduction.selves == old @deduction.selves
   claim before RunLister.abandon(_) {
     last Rewinder.rewind returned report and report.finding is :ruled_out
   }
@@ -298,19 +333,16 @@ fn Combiner.find_run(
     }
 
     found = layer.lister.next(on) else panic("back_up said that there's a next run")
-    if @combinations >= @limit or @is_deduced(on) { fail CutShort {} }
-    @combinations += 1
-    @pacer.count_combination()
-    @turns.count_combination()
+    @count_combination(on, edit deduction)
 
     layer.rest.set_after(on, demands, layer.lister.run)
     match found {
-      :complete => if @can_meet(on, layer.rest, edit earlier, goal) { return true }
+      :complete => if @can_meet(on, layer.rest, edit earlier, edit deduction, goal) { return true }
       :partial(stop) => {
         // However a run goes on, the earlier selves have to do what it has missed so far. If they
         // can't, every run that starts this way is ruled out at once.
         layer.rest.keep_missed(on, stop.feature, stop.tick)
-        if not @can_meet(on, layer.rest, edit earlier, :check) { continue }
+        if not @can_meet(on, layer.rest, edit earlier, edit deduction, :check) { continue }
         layer.lister.follow(on)
         layer.gauges.push(@pacer.gauge())
       }
@@ -321,13 +353,20 @@ fn Combiner.find_run(
   false
 }
 
-// Gives the deduction a turn if one is due, and says whether it has decided.
-inline fn Combiner.is_deduced(edit self, on: Board) -> Bool {
-  if @deduction.can_win is none and @turns.due() is some(looks) {
-    @turns.record(@deduction.advance(on, looks))
+// The deduction first gets its turn, if one is due. Once it has an answer, that halts every search
+// in the try, even one that has no effort left.
+inline fn Combiner.count_combination(edit self, on: Board, edit deduction: Deduction) {
+  has_effort = @combinations < @limit
+  if has_effort and deduction.can_win is none and @turns.due() is some(looks) {
+    @turns.record(deduction.advance(on, looks))
   }
 
-  @deduction.can_win is not none
+  if deduction.can_win is not none { fail Halt.deduced }
+  if not has_effort { fail Halt.out_of_effort }
+
+  @combinations += 1
+  @pacer.count_combination()
+  @turns.count_combination()
 }
 
 // Judges every run that begins with the layer's stops so far.

@@ -145,7 +145,11 @@ test "it finds the very plan that the plain search does, in crowded levels" (see
 fn surveyed(on: Board, selves: Size, crowd_limit: Size = max_crowds) -> Search {
   var search = Search.new(on, crowd_limit: crowd_limit, schedule: :search_alone)
   search.combiner.pacer.set_limit(1 << 40)
-  for _ in 0..selves { search.add_layer(on, limit: 1 << 40, probe_effort: 200) }
+  var deduction = Deduction.new(selves)
+  for _ in 0..selves {
+    search.add_layer(on, edit deduction, Budget { limit: 1 << 40, each_probe: 200 })
+  }
+
   search
 }
 
@@ -267,11 +271,12 @@ test "a deduction that cuts the search short changes no later answer" {
     for selves in 1..=6 {
       // The deduction gets a long turn at once, which may be in a survey.
       if (seed + selves) % 2 == 0 { turns.grant(edit mixed.combiner.turns, looks: 4_000_000) }
-      outcome = mixed.try_selves(on, selves, effort: 1 << 40)
+      var deduction = Deduction.new(selves)
+      outcome = mixed.try_beside(on, edit deduction, effort: 1 << 40)
       expect outcome is not :gave_up
       expect (seed, outcome is :ruled_out)
         == (seed, plain.try_selves(on, selves, effort: 1 << 40) is :ruled_out)
-      deduced += Int(mixed.combiner.deduction.can_win is not none)
+      deduced += Int(deduction.can_win is not none)
     }
   }
 
