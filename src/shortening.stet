@@ -1,5 +1,4 @@
-// Leaves out the earlier selves that a plan wins without, and the pointless moves that the others
-// make once their work is done.
+// Leaves out the pointless moves that a plan's earlier selves make once their work is done.
 import ./lengths { is_same_map }
 import ./level { Level }
 import ./plan { Moves }
@@ -64,44 +63,9 @@ pub spec fn was_shortened(level: Level, plan: [Moves]) -> Bool {
   any shorten(judged, _) returned short { short == plan and is_same_map(judged, level) }
 }
 
-// Takes a plan that wins. Cutting a self's moves can leave another with nothing to do, and deleting
-// a self can end another's work sooner, so it does each in turn.
-pub fn tidy(level: Level, found: [Moves]) -> List<Moves> {
-  claim needs_every_self(level, result) and was_shortened(level, result)
-  claim result.size <= found.size and result.last() == found.last()
-  claim every moves in result {
-    any whole in found { whole.first_items(moves.size) == moves }
-  }
-
-  claim before first_fault(judged, _) { judged == level }
-
-  var plan = shorten(level, found)
-  while without_spare_self(level, plan) is some(fewer) { plan = shorten(level, fewer) }
-  plan
-}
-
-// Looks for an earlier self that the plan wins without. The latest is tried first, since the selves
-// that help only that one can't go before it does.
-fn without_spare_self(level: Level, plan: [Moves]) -> List<Moves>? {
-  claim if result is some(fewer) {
-    any who in 0..plan.size - 1 { fewer == plan.without(who) }
-  }
-
-  claim if result is none {
-    every who in 0..plan.size - 1 { not wins(level, plan.without(who)) }
-  }
-
-  for who in reverse 0..plan.size - 1 {
-    fewer = plan[..who] + plan[who + 1..]
-    if first_fault(level, fewer) is none { return fewer }
-  }
-
-  none
-}
-
 // Takes a plan that wins. Every self is first stopped at its last work, and then given back moves
 // while it's in the way. Cutting one self at a time would miss two that move only for each other.
-fn shorten(level: Level, found: [Moves]) -> List<Moves> {
+pub fn shorten(level: Level, found: [Moves]) -> List<Moves> {
   claim is_shortened(level, found, result)
   claim before first_fault(judged, _) { judged == level }
 

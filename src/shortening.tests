@@ -3,19 +3,21 @@ import ./level_file
 import ./plan { Move }
 
 // Reads a plan that's written as `check` takes it.
-fn plan_of(words: Str) -> List<Moves> {
+pub fn plan_of(words: Str) -> List<Moves> {
   words.words().map(word => plan.parse_moves(word) else panic("typo"))
 }
+
+pub fn words_of(selves: [Moves]) -> Text { selves.map(moves => plan.moves_text(moves)).join(" ") }
 
 fn shortened(text: Str, words: Str) -> Text {
   map = level_file.parse(text)
   found = plan_of(words)
   expect first_fault(map, found) is none
 
-  shorten(map, found).map(moves => plan.moves_text(moves)).join(" ")
+  words_of(shorten(map, found))
 }
 
-const one_door = "steps 6\n.a@A*"
+pub const one_door = "steps 6\n.a@A*"
 
 test "a self stays on its switch after its last work, with no waits at the end" {
   expect shortened(one_door, "LL RR") == "L RR"
@@ -83,7 +85,7 @@ test "a self stops in a door once another that had to move has come to hold it" 
 }
 
 // Three switches, three doors and two exits, around a start that's an exit too.
-fn tiny_level(edit rng: Rng) -> Level {
+pub fn tiny_level(edit rng: Rng) -> Level {
   var cells = concat(["abcABC**"]), text = "steps 8\n"
   for door in "ABC".chars {
     rule = ["a", "!b", "!c", "a !b", "b !a", "b !c", "c !a", "!a !b"][rng.below(8)]
@@ -109,7 +111,7 @@ fn door_entries(map: Level, moves: Moves) -> Int {
 
 // The search's plans seldom get in each other's way, so this makes a winning plan by random
 // changes, and favors those that go through doors.
-fn wandering(edit rng: Rng, map: Level) -> List<Moves> {
+pub fn wandering(edit rng: Rng, map: Level) -> List<Moves> {
   var found = List.filled(rng.between(3, 5), List<Move>())
   for _ in 0..200 {
     who = rng.below(found.size)
@@ -172,41 +174,4 @@ test "a plan that wanders keeps its work, still wins and can't be cut any furthe
   }
 
   expect in_the_way >= 50
-}
-
-fn tidied(text: Str, words: Str) -> Text {
-  tidy(level_file.parse(text), plan_of(words)).map(moves => plan.moves_text(moves)).join(" ")
-}
-
-test "a self that the plan wins without is deleted, and the rest are shortened" {
-  expect tidied(one_door, "LLR LL RR") == "L RR"
-  expect tidied("steps 6\n@*.", ". R RRL.") == "RRL."
-}
-
-test "a self is deleted if it was needed only for a visit that's cut" {
-  // Self 1 holds b just for self 2, who goes through B after its work.
-  expect tidied("steps 6\nBa@A*\n  b", "D LLR RR") == "L RR"
-}
-
-test "a self stops sooner once the one that it worked for is deleted" {
-  expect tidied("steps 6\n.a@Aa\n###*", "LL..R ....RR RD") == "L RD"
-}
-
-test "a plan that wanders is left with only the selves that it needs" {
-  set_time_limit(120s)
-  var deleted = 0
-  for seed in 0..1000 {
-    var rng = random.new(seed)
-    map = tiny_level(edit rng)
-    found = wandering(edit rng, map)
-    kept = tidy(map, found)
-    expect first_fault(map, kept) is none and kept.last() == found.last()
-    for who in 0..kept.size - 1 {
-      expect first_fault(map, kept[..who] + kept[who + 1..]) is not none
-    }
-
-    deleted += found.size - kept.size
-  }
-
-  expect deleted >= 1000
 }

@@ -6,7 +6,8 @@ import ./plan { Moves }
 import ./referee { are_too_few, is_impossible, needs_every_self, wins }
 import ./seal
 import ./search { Search }
-import ./shortening { tidy, was_shortened }
+import ./shortening { was_shortened }
+import ./spare_selves
 
 // ruled_out is the number of selves up to which there's no plan.
 pub type Verdict =
@@ -151,7 +152,7 @@ pub fn Bounds.narrow(edit self, level: Level, effort: Size) -> Int {
 
     share = if best is none and selves < most { left.ceil_div(shares) } else { left }
     match search.try_selves(on, selves, share) {
-      :found(runs) => best = tidy(level, refereed_plan(level, on, runs))
+      :found(runs) => best = spare_selves.shorten_and_delete(level, refereed_plan(level, on, runs))
       :ruled_out => @ruled_out = selves
       :gave_up => {}
     }
