@@ -5,10 +5,9 @@
 // twice as far each time that a leap settles all that it passed.
 import ./board { Board }
 import ./lengths {
-  Lengths, Row, cover, is_same_map, is_true_throughout, searches_were_right,
-  needs_every_self_throughout,
+  Lengths, Row, cover, is_true_throughout, searches_were_right, needs_every_self_throughout,
 }
-import ./level { Level, Steps, max_steps, with_steps }
+import ./level { Level, Steps, is_same_map, max_steps, with_steps }
 import ./plan { Moves }
 import ./referee
 import ./search { Search }

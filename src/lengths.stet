@@ -1,7 +1,7 @@
 // What's known about a level at each length of loop. Whatever is learned at one length is passed on
 // to the others that it's true of.
 import ./board { Board }
-import ./level { Level, Steps, max_steps, with_steps }
+import ./level { Level, Steps, is_same_map, max_steps, with_steps }
 import ./plan { Moves }
 import ./referee { are_too_few, needs_every_self }
 import ./retiming { fits }
@@ -40,11 +40,6 @@ pub spec fn Lengths.adds_only_shortened(self, before: Lengths) -> Bool {
 
 pub spec fn Lengths.has(self, plan: List<Moves>) -> Bool {
   any known in @bounds { known.best == plan }
-}
-
-// The two differ at most in their steps.
-pub spec fn is_same_map(a: Level, b: Level) -> Bool {
-  a.start == b.start and a.rows == b.rows and a.doors == b.doors
 }
 
 // This is the one thing about a row that isn't proved. test/clock_opinion.stet tests it.

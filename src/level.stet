@@ -28,6 +28,11 @@ pub fn Level.tile(self, at: Point) -> Tile {
 // The same map and doors, in a loop of another length.
 pub spec fn with_steps(level: Level, steps: Steps) -> Level { Level { ..level, steps } }
 
+// The two differ at most in their steps.
+pub spec fn is_same_map(a: Level, b: Level) -> Bool {
+  a.start == b.start and a.rows == b.rows and a.doors == b.doors
+}
+
 pub fn switch_name(letter: Letter) -> Char { Char(u8('a') + u8(letter)) }
 
 pub fn door_name(letter: Letter) -> Char { Char(u8('A') + u8(letter)) }

@@ -1,6 +1,5 @@
 // Leaves out the pointless moves that a plan's earlier selves make once their work is done.
-import ./lengths { is_same_map }
-import ./level { Level }
+import ./level { Level, is_same_map }
 import ./plan { Moves }
 import ./referee { Fault, first_fault, needs_every_self, tile_at, tile_under, wins }
 
