@@ -48,10 +48,34 @@ pub type Board {
   distances: List<Distance>,
 }
 
+// Each feature's tile, in the board's order.
+type Order { tiles: List<Tile>, first_unsafe: Size, first_door: Size }
+
 pub fn Board.new(level: Level) -> Board {
   grid = Grid.new(level)
-  letters = List.filled_by(letter_count, letter => Letter(letter))
   marked = indexes_where(grid.tiles, tile => tile is not :wall | :floor)
+  Order { tiles, first_unsafe, first_door } = order_features(level, grid, marked)
+  is_safe = safe_cells(grid, marked, tiles[first_unsafe..])
+  spots = find_spots(grid, is_safe, marked, tiles)
+  features = List.filled_by(tiles.size, feature => describe_feature(level, tiles, spots, feature))
+  links = all_links(grid, is_safe, spots)
+  distances = features.flat_map(feature => measure_distances(grid, feature, features, spots))
+  Board {
+    steps: level.steps,
+    features,
+    first_unsafe,
+    first_door,
+    spots,
+    grid,
+    is_safe,
+    links,
+    distances,
+  }
+}
+
+// The marked cells are those that have a switch, a door or an exit.
+fn order_features(level: Level, grid: Grid, marked: [Size]) -> Order {
+  letters = List.filled_by(letter_count, letter => Letter(letter))
   doors = letters.filter(letter => marked.any(cell => grid.tiles[cell] == :door(letter)))
   shutting = letters.filter(switch => doors.any(door => level.doors[door].shut_by.has(switch)))
   opening = letters.filter(switch => doors.any(door => level.doors[door].opened_by.has(switch)))
@@ -66,48 +90,43 @@ pub fn Board.new(level: Level) -> Board {
   first_door = tiles.size
   for door in doors { tiles.push(:door(door)) }
 
-  var is_safe = grid.tiles.map(tile => tile is not :wall)
-  for cell in marked {
-    is_safe[cell] = not tiles[first_unsafe..].has(grid.tiles[cell])
-  }
+  Order { tiles, first_unsafe, first_door }
+}
 
+fn safe_cells(grid: Grid, marked: [Size], unsafe_tiles: [Tile]) -> List<Bool> {
+  var is_safe = grid.tiles.map(tile => tile is not :wall)
+  for cell in marked { is_safe[cell] = not unsafe_tiles.has(grid.tiles[cell]) }
+  is_safe
+}
+
+// The spots are in the order of their features.
+fn find_spots(grid: Grid, is_safe: [Bool], marked: [Size], tiles: [Tile]) -> List<Spot> {
   others = marked.filter(cell => tiles[exit + 1..].has(grid.tiles[cell]))
   exits = nearest_exits(grid, is_safe, others + [Size(grid.start)])
 
-  var features = List<Feature>(), spots = List<Spot>()
+  var spots = List<Spot>()
   for feature, tile in tiles {
-    first_spot = spots.size
     for cell in (if feature == exit { exits } else { others }) {
       if grid.tiles[cell] != tile { continue }
       can_step_to_safety = grid.around(cell).any(next => is_safe[next])
       spots.push(Spot { cell, feature, can_step_to_safety })
     }
-
-    needs = conditions(level, tile)
-    features.push(Feature {
-      tile,
-      first_spot,
-      end_spot: spots.size,
-      opened_by: indexes_where(tiles, other => {
-        tile is :door(_) and other is :switch(switch) and needs.opened_by.has(switch)
-      }),
-      clashes: indexes_where(tiles, other => contradict(needs, conditions(level, other))),
-    })
   }
 
-  var links = spots.map(spot => measure_links(grid, is_safe, spot.cell, spots))
-  links.push(measure_links(grid, is_safe, grid.start, spots))
-  distances = features.flat_map(feature => measure_distances(grid, feature, features, spots))
-  Board {
-    steps: level.steps,
-    features,
-    first_unsafe,
-    first_door,
-    spots,
-    grid,
-    is_safe,
-    links,
-    distances,
+  spots
+}
+
+fn describe_feature(level: Level, tiles: [Tile], spots: [Spot], feature: Size) -> Feature {
+  tile = tiles[feature]
+  needs = conditions(level, tile)
+  Feature {
+    tile,
+    first_spot: spots.partition_point(spot => spot.feature < feature),
+    end_spot: spots.partition_point(spot => spot.feature <= feature),
+    opened_by: indexes_where(tiles, other => {
+      tile is :door(_) and other is :switch(switch) and needs.opened_by.has(switch)
+    }),
+    clashes: indexes_where(tiles, other => contradict(needs, conditions(level, other))),
   }
 }
 
@@ -155,6 +174,12 @@ fn conditions(level: Level, tile: Tile) -> Door {
 fn contradict(a: Door, b: Door) -> Bool {
   a.opened_by.any(switch => b.shut_by.has(switch))
     or b.opened_by.any(switch => a.shut_by.has(switch))
+}
+
+fn all_links(grid: Grid, is_safe: [Bool], spots: [Spot]) -> List<List<Link>> {
+  var links = spots.map(spot => measure_links(grid, is_safe, spot.cell, spots))
+  links.push(measure_links(grid, is_safe, grid.start, spots))
+  links
 }
 
 // A walk with a safe cell in it can wait there, and so can take any longer time. One that steps
