@@ -1,6 +1,6 @@
 // make_level SEED prints one level of the pack that pack.sh times.
 import random
-import ./labyrinths
+import /test/fixtures/labyrinths
 
 fn main() -> u8 {
   [argument] = Env.args() else return 2

@@ -3,10 +3,6 @@
 // A wrong ruling is easiest to catch where there are hardly any plans. So a level is tried with
 // shorter loops too, and the second solver is asked about the longest loop in which the real one
 // rules out each number of selves.
-import random
-import /bench/cramped
-import /bench/labyrinths
-import /bench/warrens
 import /src/clock
 import /src/level { Level, Steps }
 import /src/level_file
@@ -16,25 +12,12 @@ import ./game
 const max_conflicts = 20_000
 const any_number = Int.max_value()
 
-pub type Family = labyrinth | cramped | small_warren | large_warren | wide_labyrinth
-
 pub data Tally {
   // For each ruling that the second solver agreed with, the number of selves.
   confirmed: List<Int> = [],
   impossible: Int = 0,
   too_hard: Int = 0,
   wrong: List<Text> = [],
-}
-
-pub fn sample(family: Family, seed: Int) -> Text {
-  var rng = random.new(seed)
-  match family {
-    :labyrinth => labyrinths.labyrinth(edit rng, 5 + seed % 5, 30 + seed % 21)
-    :cramped => cramped.random_level(edit rng, max_cells: 12 + seed % 19, max_steps: 24)
-    :small_warren => warrens.warren(edit rng, 2 + seed % 6, 16 + seed % 6 * 4)
-    :large_warren => warrens.warren(edit rng, 10 + seed % 10, 63)
-    :wide_labyrinth => labyrinths.labyrinth(edit rng, 7 + seed % 3, 40 + seed % 24, 2 + seed % 2)
-  }
 }
 
 pub fn Tally.audit(edit self, text: Str, effort: Size) {

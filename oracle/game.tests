@@ -1,8 +1,8 @@
 import random
-import /bench/cramped
 import /src/level_file
 import /src/model
 import /src/referee
+import /test/fixtures/cramped
 
 test "it agrees with the plain solver, and the referee accepts its plans" {
   set_time_limit(120s)

@@ -1,8 +1,7 @@
-import /oracle/audit { Family }
+import /test/fixtures/drawn { Family }
 import ./level_file
 import ./model
 import ./referee
-import ./samples
 import ./solver { Verdict }
 
 const no_limit = Int.max_value()
@@ -48,7 +47,7 @@ fn expect_sound(map: Level, found: Chart, effort: Size) {
 test "every length gets the answer that solve gives it" {
   set_time_limit(120s)
   family = each(Family.labyrinth, :cramped, :small_warren)
-  map = level_file.parse(audit.sample(family, each(0..6)))
+  map = level_file.parse(drawn.level(family, each(0..6)))
   found = chart(map, 1_000_000)
   expect_sound(map, found, 1_000_000)
   expect found.is_settled()
@@ -58,7 +57,7 @@ test "every length gets the answer that solve gives it" {
 }
 
 test "however little effort it has, every row is true" (seed: u32, effort: u8) {
-  map = level_file.parse(samples.level_needing_help(seed, max_cells: 8, max_steps: 7))
+  map = level_file.parse(drawn.level_needing_help(seed, max_cells: 8, max_steps: 7))
   found = chart(map, effort)
   expect_sound(map, found, effort)
 

@@ -1,9 +1,8 @@
 import random
-import /bench/cramped
-import /bench/halls
-import /bench/labyrinths
-import /oracle/audit { Family }
 import /oracle/game
+import /test/fixtures/drawn { Family }
+import /test/fixtures/halls
+import /test/fixtures/labyrinths
 import ./level { Level }
 import ./level_file
 import ./model
@@ -62,11 +61,8 @@ test "it agrees with the plain solver, however its looks are shared among its tu
   set_time_limit(120s)
   var tally = [0, 0]
   for seed in 0..1500 {
-    var rng = random.new(seed), text = ""
-    for symbol in cramped.random_level(edit rng, max_cells: 10, max_steps: 10).chars {
-      text.push_char(if symbol is '.' | '#' and rng.chance(0.1) { '*' } else { symbol })
-    }
-
+    var rng = random.new(seed)
+    text = drawn.level_with_exits(edit rng, max_cells: 10, max_steps: 10, chance: 0.1)
     map = level_file.parse(text)
     selves = rng.between(1, 3)
     can = model.can_win(map, selves)
@@ -98,7 +94,7 @@ test "the second solver agrees with what it rules out, in loops that are only ju
     var rng = random.new(seed)
     confirmed += Int(expect_tight(halls.hall(edit rng, 5, 4, steps: 30), 2 + seed % 3))
     for family in [Family.wide_labyrinth, :cramped, :small_warren] {
-      confirmed += Int(expect_tight(audit.sample(family, seed), 4 + seed % 4))
+      confirmed += Int(expect_tight(drawn.level(family, seed), 4 + seed % 4))
     }
   }
 

@@ -1,5 +1,5 @@
 import random
-import /bench/cramped
+import /test/fixtures/cramped
 import ./level_file
 
 fn grid_of(text: Str) -> Grid { Grid.new(level_file.parse(text)) }

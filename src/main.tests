@@ -1,7 +1,6 @@
 // These tests run the real main on a simulated machine.
 import server/scenarios { CommandResult, run_command }
-import /oracle/audit
-import ./samples
+import /test/fixtures/drawn
 
 const trap = "steps 4\ndoor B = !b\n *\n A\n b\n @Ba\n"
 
@@ -54,7 +53,7 @@ test "solve tells an impossible level from one that it couldn't decide" with sce
 }
 
 test "the moves that solve prints are a plan that check accepts" (seed: u32) with scenarios {
-  text = samples.level_needing_help(seed, max_cells: 10, max_steps: 8)
+  text = drawn.level_needing_help(seed, max_cells: 10, max_steps: 8)
   with_tool(() => {
     solved = run_command("solve - --effort 5000", input: text)
     if solved.exit_code is 1 | 4 { return }
@@ -650,7 +649,7 @@ test "at any effort, a printed plan needs all of its selves, and is counted righ
   with_tool(() => {
     var unsettled = 0
     for seed in 0..120 {
-      text = audit.sample(:wide_labyrinth, seed)
+      text = drawn.level(:wide_labyrinth, seed)
       effort = [1000, 3000][seed % 2]
       solved =
         run_command("solve - --effort {effort}", input: text).stdout.split_text("\n\n").list()

@@ -1,7 +1,7 @@
 import random { Rng }
-import /bench/cramped
-import /bench/labyrinths
 import /oracle/game
+import /test/fixtures/cramped
+import /test/fixtures/labyrinths
 import ./level { Level }
 import ./level_file
 import ./model

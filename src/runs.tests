@@ -1,5 +1,5 @@
 import random
-import /bench/cramped
+import /test/fixtures/cramped
 import ./level { Level }
 import ./level_file
 import ./plan { Move, Moves }

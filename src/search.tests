@@ -1,12 +1,10 @@
 import random
-import /bench/cramped
-import /bench/labyrinths
-import /oracle/audit { Family }
+import /test/fixtures/drawn { Family }
+import /test/fixtures/labyrinths
 import ./level_file
 import ./model
 import ./plain_search
 import ./referee
-import ./samples
 
 // Returns the fewest selves that win, up to a limit, and has the referee check their plan.
 fn fewest(text: Str, limit: Size, memo_words: Size = max_memo_words) -> Int? {
@@ -55,14 +53,14 @@ test "it gives up when its effort runs out, and no later" {
 }
 
 test "it needs as many selves as the plain solver does" (seed: u32) {
-  text = samples.level_needing_help(seed, max_cells: 10, max_steps: 9)
+  text = drawn.level_needing_help(seed, max_cells: 10, max_steps: 9)
   map = level_file.parse(text)
   expect fewest(text, 3) == [1, 2, 3].first_where(selves => model.can_win(map, selves))
 }
 
 test "a memo that keeps forgetting changes no answer" (seed: u32) {
   set_time_limit(120s)  // A rare level, with almost no floor, takes millions of combinations.
-  text = samples.level_needing_help(seed, max_cells: 15, max_steps: 14)
+  text = drawn.level_needing_help(seed, max_cells: 15, max_steps: 14)
   expect fewest(text, 4, memo_words: 0) == fewest(text, 4)
 }
 
@@ -71,7 +69,7 @@ test "it agrees with the plain solver on a fixed set of levels" {
   set_time_limit(120s)
   var tally = Map<Int, Int>()
   for seed in 0..400 {
-    text = samples.level_needing_help(seed, max_cells: 10, max_steps: 10)
+    text = drawn.level_needing_help(seed, max_cells: 10, max_steps: 10)
     map = level_file.parse(text)
     expected = [2, 3].first_where(selves => model.can_win(map, selves))
     expect (seed, fewest(text, 3)) == (seed, expected)
@@ -86,11 +84,8 @@ test "it agrees with the plain solver on levels with several exits" {
   set_time_limit(120s)
   var with_choice = 0
   for seed in 0..1500 {
-    var rng = random.new(seed), text = ""
-    for symbol in cramped.random_level(edit rng, max_cells: 12, max_steps: 7).chars {
-      text.push_char(if symbol is '.' | '#' and rng.chance(0.4) { '*' } else { symbol })
-    }
-
+    var rng = random.new(seed)
+    text = drawn.level_with_exits(edit rng, max_cells: 12, max_steps: 7, chance: 0.4)
     map = level_file.parse(text)
     expect (seed, fewest(text, 2))
       == (seed, [1, 2].first_where(selves => model.can_win(map, selves)))
@@ -125,13 +120,13 @@ test "it finds the very plan that the plain search does, in small labyrinths" {
 
 test "it finds the very plan that the plain search does, in crowded levels" (seed: u32) {
   set_time_limit(120s)
-  expect_plain_plan(samples.level_needing_help(seed, max_cells: 12, max_steps: 8), 4)
+  expect_plain_plan(drawn.level_needing_help(seed, max_cells: 12, max_steps: 8), 4)
 }
 
 test "rewinds that have little room for crowds change no plan" {
   set_time_limit(120s)
   for seed in 0..40 {
-    on = Board.new(level_file.parse(audit.sample(:small_warren, seed)))
+    on = Board.new(level_file.parse(drawn.level(:small_warren, seed)))
     var roomy = Search.new(on, schedule: :search_alone)
     var tight = Search.new(on, crowd_limit: 2 * seed, schedule: :search_alone)
     for selves in 1..=5 {
@@ -152,7 +147,7 @@ test "a deduction that cuts the search short changes no later answer" {
   set_time_limit(120s)
   var deduced = 0
   for seed in 0..150 {
-    text = audit.sample([Family.labyrinth, :cramped, :small_warren][seed % 3], seed)
+    text = drawn.level([Family.labyrinth, :cramped, :small_warren][seed % 3], seed)
     on = Board.new(level_file.parse(text))
     var plain = Search.new(on, schedule: :search_alone)
     var mixed = Search.new(on, schedule: :turns_after(0))

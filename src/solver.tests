@@ -1,7 +1,6 @@
-import /oracle/audit { Family }
+import /test/fixtures/drawn { Family }
 import ./level_file
 import ./model
-import ./samples
 
 fn verdict_on(text: Str, effort: Size = 1_000_000) -> Verdict {
   solve(level_file.parse(text), effort).verdict
@@ -28,7 +27,7 @@ test "a level takes no search if it has no plan even where no switch shuts a doo
   set_time_limit(120s)
   var hopeless = 0
   for seed in 0..600 {
-    var map = level_file.parse(audit.sample(Family.all[seed % 3], seed))
+    var map = level_file.parse(drawn.level(Family.all[seed % 3], seed))
     map.steps = 1 + seed * 7 % map.steps
     var easier = copy map
     for edit door in easier.doors { door.shut_by.clear() }
@@ -56,7 +55,7 @@ test "it doesn't give up while it has the effort to finish" {
 }
 
 test "however little effort it has, all that it says is true" (seed: u32, effort: u8) {
-  map = level_file.parse(samples.level_needing_help(seed, max_cells: 8, max_steps: 7))
+  map = level_file.parse(drawn.level_needing_help(seed, max_cells: 8, max_steps: 7))
   answer = solve(map, effort)
   expect answer.combinations <= effort
 
@@ -84,7 +83,7 @@ test "a switch that traps its holder is seen at once, and not after every way to
 }
 
 test "a search that starts from what's known ends where solve does" (seed: u32, effort: u8) {
-  map = level_file.parse(samples.level_needing_help(seed, max_cells: 8, max_steps: 7))
+  map = level_file.parse(drawn.level_needing_help(seed, max_cells: 8, max_steps: 7))
   var resumed = Bounds.new(map), fresh = Bounds.new(map)
   _ = resumed.narrow(map, effort)
   _ = resumed.narrow(map, 1_000_000)

@@ -1,8 +1,8 @@
 import random
-import /bench/warrens
-import /oracle/audit { Family }
 import /oracle/game { Game }
 import /oracle/rewinds { Tally }
+import /test/fixtures/drawn { Family }
+import /test/fixtures/warrens
 import ./level { Tile }
 import ./level_file
 
@@ -31,9 +31,7 @@ test "the second solver agrees with what a survey says is out of reach" {
   set_time_limit(120s)
   var confirmed = 0
   for seed in 0..30 {
-    map = level_file.parse(
-      audit.sample([Family.labyrinth, :cramped, :small_warren][seed % 3], seed)
-    )
+    map = level_file.parse(drawn.level([Family.labyrinth, :cramped, :small_warren][seed % 3], seed))
     on = Board.new(map)
     for rank, layer in surveyed(on, 5).layers {
       // One of the selves is somewhere at a tick that the survey rules out.
@@ -73,7 +71,7 @@ test "the second solver agrees with what surveyed rewinds rule out, for up to 8 
   var tally = Tally {}
   for seed in 0..42 {
     family = [Family.labyrinth, :cramped, :small_warren][seed % 3]
-    audit_rewinds(edit tally, audit.sample(family, seed), 2 + seed % 7, seed)
+    audit_rewinds(edit tally, drawn.level(family, seed), 2 + seed % 7, seed)
   }
 
   expect tally.plausible > 1000 and tally.ruled_out > 300
@@ -97,7 +95,7 @@ test "the second solver agrees with surveyed rewinds on new levels" (seed: u32) 
   selves = rng.between(2, 6)
   audit_rewinds(
     edit tally,
-    audit.sample(each(:cramped, :small_warren), seed),
+    drawn.level(each(:cramped, :small_warren), seed),
     selves,
     seed,
     questions: 20,
@@ -108,7 +106,7 @@ test "the second solver agrees with rewinds that keep running out of room for cr
   set_time_limit(120s)
   var tally = Tally {}
   for seed in 0..16 {
-    audit_rewinds(edit tally, audit.sample(:small_warren, seed), 3 + seed % 4, seed, 20 + 4 * seed)
+    audit_rewinds(edit tally, drawn.level(:small_warren, seed), 3 + seed % 4, seed, 20 + 4 * seed)
   }
 
   expect tally.gave_up > 100 and tally.ruled_out > 50

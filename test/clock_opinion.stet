@@ -1,6 +1,7 @@
 // Has the second solver check the rows that clock gives for levels of their real size, both with
 // enough effort and with too little.
-import /oracle/audit { Family, Tally }
+import /oracle/audit { Tally }
+import ./fixtures/drawn { Family }
 
 const samples = embed "../levels/"
 const batches = [(Family.labyrinth, 30), (:cramped, 150), (:small_warren, 80)]
@@ -11,7 +12,7 @@ fn main() -> u8 {
   for (family, count) in batches {
     for seed in 0..count {
       tally.audit_chart(
-        audit.sample(family, seed),
+        drawn.level(family, seed),
         effort: if seed % 2 == 0 { 100_000 } else { 500 },
       )
     }

@@ -1,21 +1,21 @@
 // Draws levels of each kind that's hard on a search by runs, and has `solve` settle them all with a
 // tenth of the default effort, which takes it a few seconds at most.
 import random
-import /bench/cramped
-import /bench/halls
-import /bench/labyrinths
-import /oracle/audit
 import /src/level_file
 import /src/solver
+import ./fixtures/cramped
+import ./fixtures/drawn
+import ./fixtures/halls
+import ./fixtures/labyrinths
 
 const effort = 5_000_000
 
 fn many_exits(seed: Int) -> Text? {
-  labyrinths.with_annex(audit.sample(:labyrinth, seed), '*', [2, 3, 10, 40][seed % 4])
+  labyrinths.with_annex(drawn.level(:labyrinth, seed), '*', [2, 3, 10, 40][seed % 4])
 }
 
 fn large_switch(seed: Int) -> Text? {
-  labyrinths.with_annex(audit.sample(:labyrinth, seed), 'a' + u8(seed % 4), [2, 3, 10][seed % 3])
+  labyrinths.with_annex(drawn.level(:labyrinth, seed), 'a' + u8(seed % 4), [2, 3, 10][seed % 3])
 }
 
 fn spare_time(seed: Int) -> Text? {
@@ -45,7 +45,7 @@ fn settles(kind: Str, seeds: Int, draw: fn(Int) -> Text?) -> Bool {
 fn main() -> u8 {
   results = [
     settles("many exits", 1000, many_exits),
-    settles("wide doors", 300, seed => audit.sample(:wide_labyrinth, seed)),
+    settles("wide doors", 300, seed => drawn.level(:wide_labyrinth, seed)),
     settles("large switches", 200, large_switch),
     settles("spare time", 10_000, spare_time),
     settles("doors in a row", 30, doors_in_a_row),

@@ -1,6 +1,7 @@
 // Has the second solver check what the real one rules out, in levels of their real size. To try
 // other levels, build this file and give it a round number above 0.
-import /oracle/audit { Family, Tally }
+import /oracle/audit { Tally }
+import ./fixtures/drawn { Family }
 
 const samples = embed "../levels/"
 const hard = embed "hard/"
@@ -26,7 +27,7 @@ fn main() -> u8 {
 
   for (family, count) in batches {
     for seed in round * count..(round + 1) * count {
-      tally.audit(audit.sample(family, seed), effort: 100_000)
+      tally.audit(drawn.level(family, seed), effort: 100_000)
     }
   }
 
