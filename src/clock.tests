@@ -1,4 +1,5 @@
 import /test/fixtures/drawn { Family }
+import /test/fixtures/written { crowded }
 import ./level_file
 import ./model
 import ./referee
@@ -69,19 +70,9 @@ test "however little effort it has, every row is true" (seed: u32, effort: u8) {
   }
 }
 
-// Ruling out 5 selves takes 100 combinations in 11 steps, and over twice as many for each step
-// more.
-const crowded = """
-  steps 40
-  door A = b e !f
-  door B = c d b
-  door C = f a !e
-  door D = !c !b
-  .cDf@dbB.#DDBC.
-  aA..Ce....DDBC*
-  """
-
 test "hard long loops don't use up the effort that short ones need" {
+  // Ruling out 5 selves takes 100 combinations in 11 steps, and over twice as many for each step
+  // more.
   map = level_file.parse(crowded)
   found = chart(map, 30_000)
   expect_sound(map, found, 30_000)
@@ -92,7 +83,7 @@ test "hard long loops don't use up the effort that short ones need" {
 
 test "hard short loops don't use up the effort that long ones need" {
   // This adds a way round all the doors, for one self in a long loop.
-  map = level_file.parse(crowded + "\n" + "  .           .\n".repeat(20) + "  .............")
+  map = level_file.parse(crowded + "  .           .\n".repeat(20) + "  .............")
   found = chart(map, 30_000)
   expect_sound(map, found, 30_000)
   expect not found.is_settled() and found.range_at(max_steps) == (1, 1)

@@ -1,7 +1,5 @@
+import /test/fixtures/written { detour, stranded }
 import ./level_file
-
-// One self needs 13 steps, two need 7 and three need 5.
-const detour = "steps 9\n#a..#####\n#.@.A.B*#\n#..b###.#\n#.#####.#\n#.......#"
 
 // For each row, its lengths, the selves that are ruled out and the selves in its plan.
 fn Lengths.outline(self) -> List<Text> {
@@ -42,9 +40,6 @@ test "a plan with more selves doesn't replace one with fewer" {
 }
 
 test "a loop that no number of selves can win settles the shorter ones" {
-  // Whoever holds b for door B can't then get off b and c, so door C is shut.
-  rules = "door A = !a b\ndoor B = a b\ndoor C = !b !c\ndoor D = !a"
-  trap = "steps 1\n{rules}\nbcaaBC.\nAaD@#A*"
-  expect after_searching(trap, [])[0] != "1-14: none"
-  expect after_searching(trap, [14]) == ["1-14: none", "15-63: 1 or more"]
+  expect after_searching(stranded, [])[0] != "1-14: none"
+  expect after_searching(stranded, [14]) == ["1-14: none", "15-63: 1 or more"]
 }

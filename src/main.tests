@@ -1,8 +1,9 @@
 // These tests run the real main on a simulated machine.
 import server/scenarios { CommandResult, run_command }
 import /test/fixtures/drawn
-
-const trap = "steps 4\ndoor B = !b\n *\n A\n b\n @Ba\n"
+import /test/fixtures/written {
+  airlock, detour, handover, hardest, labyrinth, spare_time_door_to_door, trap,
+}
 
 fn with_tool(scene: fn()) {
   scenarios.run(main, autostart: false, files: [("trap", trap)], scene)
@@ -158,9 +159,6 @@ test "a note that's spelled from the level's own switches is a row" with scenari
   })
 }
 
-const detour =
-  "steps 9\n\n#########\n#a..#####\n#.@.A.B*#\n#..b###.#\n#.#####.#\n#.......#\n#########\n"
-
 test "--steps sets the length of the loop" with scenarios {
   with_tool(() => {
     expect run_command("solve - --steps 5", input: detour) == CommandResult {
@@ -216,8 +214,6 @@ test "--steps has to be from 1 to 63, and doesn't excuse the level's own line" w
     }
   })
 }
-
-const labyrinth: [u8] = embed "../levels/labyrinth.txt"
 
 fn printed(lines: [Str], exit_code: Int = 0) -> CommandResult {
   CommandResult { exit_code, stdout: lines.join("\n") + "\n" }
@@ -309,7 +305,7 @@ test "--plans prints a plan for each row's shortest loop" with scenarios {
 }
 
 test "check accepts each row's plan at both ends of that row" with scenarios {
-  text = each(detour, labyrinth.utf8_lossy())
+  text = each(detour, labyrinth)
   command = "clock - --effort {each(100, 2000, 100_000)}"
   with_tool(() => {
     sections = run_command("{command} --plans", input: text).stdout.split_text("\n\n").list()
@@ -334,12 +330,9 @@ test "check accepts each row's plan at both ends of that row" with scenarios {
   })
 }
 
-const airlock: [u8] = embed "../levels/airlock.txt"
-const handover: [u8] = embed "../levels/handover.txt"
-
 test "a self stays on its switch once its work is done" with scenarios {
   with_tool(() => {
-    expect run_command("solve -", input: airlock.utf8_lossy()) == CommandResult {
+    expect run_command("solve -", input: airlock) == CommandResult {
       stdout: """
         Solved with 4 selves, which is the minimum.
         Tried 25 combinations of runs.
@@ -415,7 +408,7 @@ test "a self that works more than once keeps its moves up to the last time" with
 
 test "several selves of one plan are stopped" with scenarios {
   with_tool(() => {
-    expect run_command("solve -", input: labyrinth.utf8_lossy()) == CommandResult {
+    expect run_command("solve -", input: labyrinth) == CommandResult {
       stdout: """
         Solved with 7 selves, which is the minimum.
         Tried 235 combinations of runs.
@@ -454,7 +447,7 @@ test "several selves of one plan are stopped" with scenarios {
 
 test "a plan with no pointless moves is printed as it was found" with scenarios {
   with_tool(() => {
-    expect run_command("solve -", input: handover.utf8_lossy()) == CommandResult {
+    expect run_command("solve -", input: handover) == CommandResult {
       stdout: """
         Solved with 2 selves, which is the minimum.
         Tried 14 combinations of runs.
@@ -534,7 +527,7 @@ test "a plan that isn't known to be the minimum is shortened too" with scenarios
 test "check still accepts a plan with pointless moves" with scenarios {
   with_tool(() => {
     command = "check - ULDDRRU RRRRRRRDRR RRRRRRRURR RRRRRRRRRRR"
-    expect run_command(command, input: airlock.utf8_lossy())
+    expect run_command(command, input: airlock)
       == CommandResult { stdout: "The plan wins with 4 selves.\n" }
   })
 }
@@ -571,12 +564,10 @@ test "a self leaves its switch if it would shut a door by staying" with scenario
   })
 }
 
-const spare_time: [u8] = embed "../test/awkward/spare_time_2.txt"
-
 test "a deduced plan is printed like any other, with the search's count" with scenarios {
   set_time_limit(120s)
   with_tool(() => {
-    expect run_command("solve -", input: spare_time.utf8_lossy()) == CommandResult {
+    expect run_command("solve -", input: spare_time_door_to_door) == CommandResult {
       stdout: """
         Solved with 2 selves, which is the minimum.
         Tried 197,897 combinations of runs.
@@ -601,7 +592,7 @@ test "a deduced plan is printed like any other, with the search's count" with sc
 
 test "--plans prints shortened plans, whatever the level's own length" with scenarios {
   own = each(24, 1)
-  text = airlock.utf8_lossy().replace("steps 24", "steps {own}")
+  text = airlock.replace("steps 24", "steps {own}")
   (short, long) = if own == 1 { (" (this level has 1)", "") } else { ("", " (this level has 24)") }
   with_tool(() => {
     expect run_command("clock - --plans", input: text) == printed([
@@ -616,8 +607,6 @@ test "--plans prints shortened plans, whatever the level's own length" with scen
     ])
   })
 }
-
-const hardest: [u8] = embed "../test/hardest.txt"
 
 // Takes the part of a printout that lists the moves, with its heading.
 fn words_in(listing: Str) -> List<Text> {
@@ -635,7 +624,7 @@ fn expect_every_self_needed(text: Str, words: [Text], options: Str = "") {
 }
 
 test "a plan that isn't known to be the minimum has no self that it wins without" with scenarios {
-  text = hardest.utf8_lossy()
+  text = hardest
   with_tool(() => {
     sections = run_command("solve - --effort 100000", input: text).stdout.split_text("\n\n").list()
     words = words_in(sections[1])

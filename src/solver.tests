@@ -1,4 +1,5 @@
 import /test/fixtures/drawn { Family }
+import /test/fixtures/written
 import ./level_file
 import ./model
 
@@ -77,9 +78,7 @@ test "a door with every switch takes 27 selves, and that's known without trying 
 }
 
 test "a switch that traps its holder is seen at once, and not after every way to reach it" {
-  // Whoever holds b for door B can't then get off b and c, so door C is shut.
-  rules = "door A = !a b\ndoor B = a b\ndoor C = !b !c\ndoor D = !a"
-  expect verdict_on("steps 14\n{rules}\nbcaaBC.\nAaD@#A*", effort: 100_000) == :impossible
+  expect verdict_on(written.stranded, effort: 100_000) == :impossible
 }
 
 test "a search that starts from what's known ends where solve does" (seed: u32, effort: u8) {

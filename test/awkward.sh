@@ -2,7 +2,7 @@
 # Has the built program, $PROGRAM, settle levels that are hard on a search by runs, at the default
 # effort and within ten seconds each. It runs in an empty folder.
 set -eu
-levels=$(dirname "$0")/awkward
+levels=$(dirname "$0")/fixtures/awkward
 
 # Takes a level's name, its fewest selves and any options.
 expect_minimum() {
@@ -30,15 +30,15 @@ expect_minimum wide_doors 7
 expect_table wide_doors '1 to 33 steps: no number of selves' '34 steps: 8 selves' \
   '35 to 63 steps: 7 selves (this level has 60)'
 
-expect_minimum spare_time_1 3
-expect_minimum spare_time_2 2
-expect_minimum spare_time_3 2
+expect_minimum spare_time_two_routes 3
+expect_minimum spare_time_door_to_door 2
+expect_minimum spare_time_shut_behind 2
 expect_minimum no_floor 4
-expect_table spare_time_1 '1 to 6 steps: no number of selves' \
+expect_table spare_time_two_routes '1 to 6 steps: no number of selves' \
   '7 to 63 steps: 3 selves (this level has 30)'
-expect_table spare_time_2 '1 to 2 steps: no number of selves' \
+expect_table spare_time_door_to_door '1 to 2 steps: no number of selves' \
   '3 to 63 steps: 2 selves (this level has 30)'
-expect_table spare_time_3 '1 to 3 steps: no number of selves' \
+expect_table spare_time_shut_behind '1 to 3 steps: no number of selves' \
   '4 to 63 steps: 2 selves (this level has 30)'
 
 expect_minimum doors_in_a_row 3

@@ -3,6 +3,7 @@
 # plan that it prints. It runs in an empty folder.
 set -eu
 levels=$(dirname "$0")/../levels
+fixtures=$(dirname "$0")/fixtures
 
 expect_minimum() {
   "$PROGRAM" solve "$1" > out
@@ -32,32 +33,21 @@ expect_last_row "$levels/airlock.txt" '11 to 63 steps: 4 selves'
 expect_last_row "$levels/vault.txt" '21 to 63 steps: 5 selves'
 expect_last_row "$levels/labyrinth.txt" '43 to 63 steps: 5 selves'
 
-# These answers came from the search before it had rewinds, which mustn't change them, and have
-# since been shortened. In order.txt, one self fewer would do if a later one could help an earlier.
-for level in "$(dirname "$0")"/hard/*.txt; do
+# Each plan is the first in the search's order, so a rewind that skipped too much would change it.
+for level in "$fixtures"/hard/*.txt; do
   "$PROGRAM" solve "$level" > out
   sed '/^Tried /d; /^Timeline$/,$d' out | sed '$d' | diff - "${level%.txt}.answer"
 done
 
-# Without rewinds, the default effort got this one only down to 10 selves.
-expect_minimum "$(dirname "$0")/hardest.txt" '8 selves'
-expect_last_row "$(dirname "$0")/hardest.txt" '41 to 63 steps: 8 selves'
+expect_minimum "$fixtures/hard/hardest.txt" '8 selves'
+expect_last_row "$fixtures/hard/hardest.txt" '41 to 63 steps: 8 selves'
 
 # With too little effort, it still finds a plan, and doesn't call it the minimum.
-cat > cramped.txt <<'END'
-steps 40
-door A = b e !f
-door B = c d b
-door C = f a !e
-door D = !c !b
-.cDf@dbB.#DDBC.
-aA..Ce....DDBC*
-END
-"$PROGRAM" solve cramped.txt --effort 1000000 > out
+"$PROGRAM" solve "$fixtures/small/crowded.txt" --effort 1000000 > out
 grep -q '^Solved with .* The effort ran out before .* could be ruled out\.$' out
 
 # Its long loops can use any effort, and still leave enough for the short ones.
-"$PROGRAM" clock cramped.txt --effort 1000000 > out
+"$PROGRAM" clock "$fixtures/small/crowded.txt" --effort 1000000 > out
 grep -Eqx '11 to (1[7-9]|2.) steps: 6 selves' out
 grep -q ' to 63 steps: . to 6 selves, not settled' out
 

@@ -12,7 +12,7 @@ expect() {
   [ "$actual" = "$expected" ] || { echo "$*: expected '$expected', but got '$actual'"; exit 1; }
 }
 
-printf 'steps 4\ndoor B = !b\n *\n A\n b\n @Ba\n' > trap.txt
+cp "$(dirname "$0")/fixtures/small/trap.txt" .
 expect 0 'Solved with 2 selves, which is the minimum.' solve trap.txt
 expect 0 'The plan wins with 2 selves.' check trap.txt RR .UUU
 expect 1 'Paradox: self 2 shuts door B on self 1 at tick 1.' check trap.txt RR UUU

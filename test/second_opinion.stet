@@ -4,9 +4,8 @@ import /oracle/audit { Tally }
 import ./fixtures/drawn { Family }
 
 const samples = embed "../levels/"
-const hard = embed "hard/"
-const awkward = embed "awkward/"
-const hardest: [u8] = embed "hardest.txt"
+const hard = embed "fixtures/hard/"
+const awkward = embed "fixtures/awkward/"
 
 const batches = [
   (Family.labyrinth, 100),
@@ -19,7 +18,6 @@ fn main() -> u8 {
   round = Env.args().first()?.to_int() else 0
   var tally = Tally {}
   if round == 0 {
-    tally.audit(hardest.utf8_lossy(), effort: 50_000_000)
     for (name, bytes) in samples[..] + hard + awkward {
       if name.ends_with(".txt") { tally.audit(bytes.utf8_lossy(), effort: 50_000_000) }
     }
