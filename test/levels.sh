@@ -2,15 +2,8 @@
 # Solves the sample levels and some extreme ones with the built program, $PROGRAM, and replays each
 # plan that it prints. It runs in an empty folder.
 set -eu
+. "$(dirname "$0")/helpers.sh"
 levels=$(dirname "$0")/../levels
-fixtures=$(dirname "$0")/fixtures
-
-expect_minimum() {
-  "$PROGRAM" solve "$1" > out
-  grep -qx "Solved with $2, which is the minimum." out || { echo "$1: $(head -n 1 out)"; exit 1; }
-  "$PROGRAM" check "$1" $(sed -n '/^Moves$/,/^$/s/^  self [0-9]* *//p' out) > checked
-  grep -qx "The plan wins with $2." checked
-}
 
 # The last row of the table, with every row settled. The samples take a few milliseconds.
 expect_last_row() {
