@@ -8,9 +8,9 @@ import /src/level { Level, Steps }
 import /src/level_file
 import /src/solver
 import ./game
+import ./verdicts { no_limit, range_of }
 
 const max_conflicts = 20_000
-const any_number = Int.max_value()
 
 pub data Tally {
   // For each ruling that the second solver agreed with, the number of selves.
@@ -21,10 +21,10 @@ pub data Tally {
 }
 
 pub fn Tally.audit(edit self, text: Str, effort: Size) {
-  var map = level_file.parse(text), count = ruled_out(map, effort)
-  while count != any_number {
-    if count > 0 and @agrees(text, map, count) { @confirmed.push(count) }
-    (map, count) = try_shorter(map, count, effort) else return
+  var map = level_file.parse(text), fewest = fewest_possible(map, effort)
+  while fewest != no_limit {
+    @audit_fewer_than(text, map, fewest)
+    (map, fewest) = try_shorter(map, fewest, effort) else return
   }
 
   @audit_impossible(text, map)
@@ -36,13 +36,17 @@ pub fn Tally.audit_chart(edit self, text: Str, effort: Size) {
   var map = level_file.parse(text)
   for row in clock.chart(map, effort).rows {
     map.steps = row.last
-    count = ruled_out_by(row.verdict)
-    if count == any_number {
+    fewest = range_of(row.verdict).low
+    if fewest == no_limit {
       @audit_impossible(text, map)
-    } else if count > 0 and @agrees(text, map, count) {
-      @confirmed.push(count)
+    } else {
+      @audit_fewer_than(text, map, fewest)
     }
   }
+}
+
+fn Tally.audit_fewer_than(edit self, text: Str, map: Level, fewest: Int) {
+  if fewest > 1 and @agrees(text, map, fewest - 1) { @confirmed.push(fewest - 1) }
 }
 
 // It can't be asked about every number, so it gets a self for each door and one to spare.
@@ -51,24 +55,18 @@ fn Tally.audit_impossible(edit self, text: Str, map: Level) {
   if @agrees(text, map, doors + 2) { @impossible += 1 }
 }
 
-// Returns the number of selves up to which the real solver says that there's no plan.
-fn ruled_out(map: Level, effort: Size) -> Int { ruled_out_by(solver.solve(map, effort).verdict) }
-
-fn ruled_out_by(verdict: solver.Verdict) -> Int {
-  match verdict {
-    :minimum(plan) => plan.size - 1
-    :best_found(_, count) | :undecided(count) => count
-    :impossible => any_number
-  }
+// Returns the smallest number of selves that the real solver doesn't rule out.
+fn fewest_possible(map: Level, effort: Size) -> Int {
+  range_of(solver.solve(map, effort).verdict).low
 }
 
 // Looks for the longest loop in which more selves are ruled out, by halving.
-fn try_shorter(map: Level, count: Int, effort: Size) -> (Level, Int)? {
+fn try_shorter(map: Level, fewest: Int, effort: Size) -> (Level, Int)? {
   var found: (Level, Int)? = none, low = 1, high = Int(map.steps)
   while low < high {
     shorter = Level { ..copy map, steps: Steps((low + high) / 2) }
-    more = ruled_out(shorter, effort)
-    if more > count {
+    more = fewest_possible(shorter, effort)
+    if more > fewest {
       (found, low) = ((shorter, more), shorter.steps + 1)
     } else {
       high = shorter.steps

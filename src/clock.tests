@@ -1,23 +1,12 @@
+import /oracle/verdicts { Range, range_of }
 import /test/fixtures/drawn { Family }
 import /test/fixtures/written { crowded }
 import ./level_file
 import ./model
 import ./referee
-import ./solver { Verdict }
+import ./solver
 
-const no_limit = Int.max_value()
-
-// The smallest number of selves that isn't ruled out, and the fewest that are known to win.
-fn range_of(verdict: Verdict) -> (Int, Int) {
-  match verdict {
-    :minimum(plan) => (plan.size, plan.size)
-    :best_found(plan, ruled_out) => (ruled_out + 1, plan.size)
-    :impossible => (no_limit, no_limit)
-    :undecided(ruled_out) => (ruled_out + 1, no_limit)
-  }
-}
-
-fn Chart.range_at(self, steps: Steps) -> (Int, Int) {
+fn Chart.range_at(self, steps: Steps) -> Range {
   row = @rows.first_where(row => row.first <= steps <= row.last) else panic("no row has {steps}")
   range_of(row.verdict)
 }
@@ -34,7 +23,7 @@ fn expect_sound(map: Level, found: Chart, effort: Size) {
     (shorter, longer) = (found.rows[index - 1], found.rows[index])
     (before, after) = (range_of(shorter.verdict), range_of(longer.verdict))
     expect longer.first == shorter.last + 1
-    expect after != before and after.0 <= before.0 and after.1 <= before.1
+    expect after != before and after.low <= before.low and after.high <= before.high
   }
 
   for row in found.rows {
@@ -64,7 +53,7 @@ test "however little effort it has, every row is true" (seed: u32, effort: u8) {
 
   // The plain solver is too slow for more than three selves.
   for row in found.rows {
-    for selves in 1..=min(range_of(row.verdict).0 - 1, 3) {
+    for selves in 1..=min(range_of(row.verdict).low - 1, 3) {
       expect not model.can_win(lasting(map, row.last), selves)
     }
   }
@@ -76,9 +65,9 @@ test "hard long loops don't use up the effort that short ones need" {
   map = level_file.parse(crowded)
   found = chart(map, 30_000)
   expect_sound(map, found, 30_000)
-  for steps in 11..=14 { expect found.range_at(steps) == (6, 6) }
-  (fewest, most) = found.range_at(max_steps)
-  expect 1 < fewest < most == 6
+  for steps in 11..=14 { expect found.range_at(steps) == Range { low: 6, high: 6 } }
+  longest = found.range_at(max_steps)
+  expect 1 < longest.low < longest.high == 6
 }
 
 test "hard short loops don't use up the effort that long ones need" {
@@ -86,7 +75,7 @@ test "hard short loops don't use up the effort that long ones need" {
   map = level_file.parse(crowded + "  .           .\n".repeat(20) + "  .............")
   found = chart(map, 30_000)
   expect_sound(map, found, 30_000)
-  expect not found.is_settled() and found.range_at(max_steps) == (1, 1)
+  expect not found.is_settled() and found.range_at(max_steps) == Range { low: 1, high: 1 }
 }
 
 test "the level's own length makes no difference" {

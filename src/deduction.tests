@@ -7,7 +7,7 @@ import ./level { Level }
 import ./level_file
 import ./model
 import ./plan { Moves }
-import ./referee
+import ./solver { refereed_plan }
 
 // Returns a plan with at most this many selves, which the referee has checked, if there is one.
 fn deduced(map: Level, selves: Size, looks_per_turn: Int = 1 << 40) -> List<Moves>? {
@@ -17,9 +17,8 @@ fn deduced(map: Level, selves: Size, looks_per_turn: Int = 1 << 40) -> List<Move
 
   if deduction.can_win == false { return none }
 
-  runs = deduction.runs(on)
-  moves = runs.map(run => on.moves_for(run) else panic("no walk makes {run}"))
-  expect referee.first_fault(map, moves) is none and moves.size <= selves
+  moves = refereed_plan(map, on, deduction.runs(on))
+  expect moves.size <= selves
   moves
 }
 

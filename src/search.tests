@@ -4,7 +4,7 @@ import /test/fixtures/labyrinths
 import ./level_file
 import ./model
 import ./plain_search
-import ./referee
+import ./solver { refereed_plan }
 
 // Returns the fewest selves that win, up to a limit, and has the referee check their plan.
 fn fewest(text: Str, limit: Size, memo_words: Size = max_memo_words) -> Int? {
@@ -16,8 +16,7 @@ fn fewest(text: Str, limit: Size, memo_words: Size = max_memo_words) -> Int? {
       :ruled_out => {}
       :gave_up => panic("there was effort to spare")
       :found(runs) => {
-        moves = runs.map(run => on.moves_for(run) else panic("no walk makes {run}"))
-        expect referee.first_fault(map, moves) is none and runs.size == selves
+        expect refereed_plan(map, on, runs).size == selves
         return selves
       }
     }

@@ -162,7 +162,8 @@ pub fn Bounds.narrow(edit self, level: Level, effort: Size) -> Int {
   search.combinations()
 }
 
-fn refereed_plan(level: Level, on: Board, runs: [Run]) -> List<Moves> {
+// Turns runs into moves, and panics unless the referee accepts them.
+pub fn refereed_plan(level: Level, on: Board, runs: [Run]) -> List<Moves> {
   claim wins(level, result) and result.size == runs.size
 
   plan = runs.map(run => on.moves_for(run) else panic("the search made a run that no walk fits"))

@@ -1,3 +1,4 @@
+import /oracle/verdicts { range_of }
 import /test/fixtures/drawn { Family }
 import /test/fixtures/written
 import ./level_file
@@ -60,14 +61,10 @@ test "however little effort it has, all that it says is true" (seed: u32, effort
   answer = solve(map, effort)
   expect answer.combinations <= effort
 
-  ruled_out = match answer.verdict {
-    :minimum(plan) => plan.size - 1
-    :best_found(_, count) | :undecided(count) => count
-    :impossible => 3
-  }
-
   // The plain solver is too slow for more than three.
-  for selves in 1..=min(ruled_out, 3) { expect not model.can_win(map, selves) }
+  for selves in 1..=min(range_of(answer.verdict).low - 1, 3) {
+    expect not model.can_win(map, selves)
+  }
 }
 
 test "a door with every switch takes 27 selves, and that's known without trying each order" {
