@@ -1,4 +1,4 @@
-// Nine rooms and eight doors. It takes millions of combinations to be sure of the minimum.
+// Nine rooms and eight doors, in the shortest loop that has a plan.
 steps 36
 door A = a !d !h
 door B = b !a

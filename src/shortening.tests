@@ -130,7 +130,8 @@ pub fn wandering(edit rng: Rng, map: Level) -> List<Moves> {
   found
 }
 
-// The ticket's rules 1 to 3, with no thought for who's in the way.
+// A self's moves up to its last work, less any waits at the end, with no thought for who's in the
+// way.
 fn stopped_at_work(map: Level, found: [Moves], who: Size) -> Moves {
   var kept = List<Move>()
   for tick in 0..=map.steps {
