@@ -25,6 +25,8 @@ fn fewest(text: Str, limit: Size, memo_words: Size = max_memo_words) -> Int? {
   none
 }
 
+// Levels that are worked out by hand.
+
 test "one self can hold two switches in turn, if there's time" {
   map = "  a\nb.@A.B*"
   expect fewest("steps 5\n{map}", 4) == 2
@@ -43,6 +45,12 @@ test "a plan whose last self has to shut a door on an earlier one is rejected" {
   expect fewest("steps 3\ndoor B = !c\n*\nA\n.\n@Bac", 4) == 2
 }
 
+test "a board that's too large for rewinds is still searched" {
+  map = "{"a".repeat(30)}\n  b\n..@A.B*\n"
+  expect Rewinder.of(Board.new(level_file.parse("steps 40\n{map}"))) is none
+  expect fewest("steps 40\n{map}", 3) == 2
+}
+
 test "it gives up when its effort runs out, and no later" {
   on = Board.new(level_file.parse("steps 9\nb.a@A.B*"))
   var search = Search.new(on)
@@ -51,16 +59,12 @@ test "it gives up when its effort runs out, and no later" {
   expect search.try_selves(on, 2, effort: 1000) is :found(_)
 }
 
+// Comparisons with the plain solver, for the number of selves.
+
 test "it needs as many selves as the plain solver does" (seed: u32) {
   text = drawn.level_needing_help(seed, max_cells: 10, max_steps: 9)
   map = level_file.parse(text)
   expect fewest(text, 3) == [1, 2, 3].first_where(selves => model.can_win(map, selves))
-}
-
-test "a memo that keeps forgetting changes no answer" (seed: u32) {
-  set_time_limit(120s)  // A rare level, with almost no floor, takes millions of combinations.
-  text = drawn.level_needing_help(seed, max_cells: 15, max_steps: 14)
-  expect fewest(text, 4, memo_words: 0) == fewest(text, 4)
 }
 
 // Generated tests try few seeds, and the pruning has rare cases.
@@ -94,6 +98,8 @@ test "it agrees with the plain solver on levels with several exits" {
   expect with_choice >= 300
 }
 
+// Comparisons with the plain search, for the plan.
+
 fn expect_plain_plan(text: Str, limit: Size) {
   map = level_file.parse(text)
   on = Board.new(map)
@@ -122,6 +128,14 @@ test "it finds the very plan that the plain search does, in crowded levels" (see
   expect_plain_plan(drawn.level_needing_help(seed, max_cells: 12, max_steps: 8), 4)
 }
 
+// What's only there for speed changes no answer.
+
+test "a memo that keeps forgetting changes no answer" (seed: u32) {
+  set_time_limit(120s)  // A rare level, with almost no floor, takes millions of combinations.
+  text = drawn.level_needing_help(seed, max_cells: 15, max_steps: 14)
+  expect fewest(text, 4, memo_words: 0) == fewest(text, 4)
+}
+
 test "rewinds that have little room for crowds change no plan" {
   set_time_limit(120s)
   for seed in 0..40 {
@@ -134,12 +148,6 @@ test "rewinds that have little room for crowds change no plan" {
       if outcome is :found(_) { break }
     }
   }
-}
-
-test "a board that's too large for rewinds is still searched" {
-  map = "{"a".repeat(30)}\n  b\n..@A.B*\n"
-  expect Rewinder.of(Board.new(level_file.parse("steps 40\n{map}"))) is none
-  expect fewest("steps 40\n{map}", 3) == 2
 }
 
 test "a deduction that cuts the search short changes no later answer" {

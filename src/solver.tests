@@ -8,9 +8,24 @@ fn verdict_on(text: Str, effort: Size = 1_000_000) -> Verdict {
   solve(level_file.parse(text), effort).verdict
 }
 
+// Levels that have a plan.
+
 test "a level with no doors takes one self" {
   expect verdict_on("steps 5\n@.*") == :minimum([[:right, :right]])
 }
+
+test "a door with three switches takes three helpers" {
+  expect verdict_on("steps 4\ndoor A = a b c\n b\na@AAA*\n c") is :minimum(plan) and plan.size == 4
+}
+
+test "a door with every switch takes 27 selves, and that's known without trying each order" {
+  switches = "abcdefghijklmnopqrstuvwxyz"
+  rule = switches.char_list().map(switch => "{switch}").join(" ")
+  text = "steps 30\ndoor A = {rule}\n{switches}@A*"
+  expect verdict_on(text, effort: 100_000) is :minimum(plan) and plan.size == 27
+}
+
+// Levels that have none.
 
 test "a level can be impossible for any number of selves" {
   expect verdict_on("steps 1\n@.*") == :impossible
@@ -43,9 +58,17 @@ test "a level takes no search if it has no plan even where no switch shuts a doo
   expect hopeless > 200
 }
 
-test "a door with three switches takes three helpers" {
-  expect verdict_on("steps 4\ndoor A = a b c\n b\na@AAA*\n c") is :minimum(plan) and plan.size == 4
+test "a switch that traps its holder is seen at once, and not after every way to reach it" {
+  expect verdict_on(written.stranded, effort: 100_000) == :impossible
 }
+
+test "a hard level that no number of selves can win doesn't take a try for each number" {
+  set_time_limit(120s)
+  text = "steps 45\ndoor A = !a\ndoor B = b\ndoor C = !a !b\ndoor D = !a !b\nba@aAaDBAC*"
+  expect verdict_on(text, effort: 3_000_000) == :impossible
+}
+
+// Running out of effort.
 
 test "with no effort, nothing is ruled out" {
   expect verdict_on("steps 5\na@A*", effort: 0) == :undecided(0)
@@ -67,17 +90,6 @@ test "however little effort it has, all that it says is true" (seed: u32, effort
   }
 }
 
-test "a door with every switch takes 27 selves, and that's known without trying each order" {
-  switches = "abcdefghijklmnopqrstuvwxyz"
-  rule = switches.char_list().map(switch => "{switch}").join(" ")
-  text = "steps 30\ndoor A = {rule}\n{switches}@A*"
-  expect verdict_on(text, effort: 100_000) is :minimum(plan) and plan.size == 27
-}
-
-test "a switch that traps its holder is seen at once, and not after every way to reach it" {
-  expect verdict_on(written.stranded, effort: 100_000) == :impossible
-}
-
 test "a search that starts from what's known ends where solve does" (seed: u32, effort: u8) {
   map = level_file.parse(drawn.level_needing_help(seed, max_cells: 8, max_steps: 7))
   var resumed = Bounds.new(map), fresh = Bounds.new(map)
@@ -87,10 +99,4 @@ test "a search that starts from what's known ends where solve does" (seed: u32, 
 
   expect resumed.is_settled() and resumed.best?.size == fresh.best?.size
   expect resumed.narrow(map, 1_000_000) == 0
-}
-
-test "a hard level that no number of selves can win doesn't take a try for each number" {
-  set_time_limit(120s)
-  text = "steps 45\ndoor A = !a\ndoor B = b\ndoor C = !a !b\ndoor D = !a !b\nba@aAaDBAC*"
-  expect verdict_on(text, effort: 3_000_000) == :impossible
 }
