@@ -19,6 +19,8 @@
    unchanged, and leave it winning.
 
 ## Other rules that a user would notice
+src/README.md says what a rewind and a deduction are.
+
 Levels:
 - A door whose switch isn't on the map, or a rule for a door that isn't, is a mistake.
 - A rule can't name a switch twice, and a door can't have two rules.

@@ -14,7 +14,8 @@ You draw a level in a text file. `solve` finds a plan that wins with the fewest 
 - A self can be in a door only at a tick when it's open, going by the switches at that same tick. So
   nobody can hold a door for themselves.
 - Every loop has to be legal: the first self alone, then the first two, and so on. So a self can't
-  count on a later one to open a door. If a later self shuts a door on it, that's a paradox.
+  count on a later one to open a door. If a later self shuts a door on it, that's a paradox, and the
+  plan is rejected.
 - To win, the last self has to be on an exit when the clock resets. Walking over one isn't enough.
 
 ## Writing a level
